@@ -1,0 +1,60 @@
+// A small case to work out by hand. No two estimates are equal, so using the wrong one shows.
+import ./packaging { Letter, Option, Source }
+import ./scenario { Estimates, Event, Happening, Library, Scenario }
+
+pub const toolkit = 1
+pub const codec = 2
+
+pub fn year_of(happenings: [(Int, Happening)]) -> Scenario {
+  var events = List<Event>()
+  for id, (day, what) in happenings { events.push(Event { id, day, what }) }
+
+  Scenario {
+    libraries: [
+      Library {
+        id: toolkit,
+        name: "Toolkit",
+        size: 40,
+        porting: 6.0,
+        stock: :preinstalled,
+        is_in_runtime: true,
+      },
+      Library {
+        id: codec,
+        name: "Codec",
+        size: 15,
+        porting: 2.5,
+        stock: :fetched,
+        is_in_runtime: false,
+      },
+    ],
+    events,
+    estimates: Estimates {
+      app_size: 10,
+      runtime_size: 300,
+      response: 2,
+      system_delay: 9,
+      runtime_delay: 5,
+      refreshing: 0.4,
+      patching: 1.1,
+      checking: 0.7,
+      migrating: 4.0,
+    },
+  }
+}
+
+pub fn option_with(toolkit_from: Source, codec_from: Source, letter: Letter = :a) -> Option {
+  var sources = Map<Int, Source>()
+  sources[toolkit] = toolkit_from
+  sources[codec] = codec_from
+  Option {
+    letter,
+    name: "Option {letter.label}",
+    sources,
+    targets: 3,
+    building: 1.5,
+    publishing: 1,
+    update_share: 50,
+    is_sandboxed: false,
+  }
+}

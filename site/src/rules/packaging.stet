@@ -1,0 +1,60 @@
+// One way to package the application.
+import json { Json }
+import ./scenario { Days, Hours, Library, Name, Scenario }
+
+// Where the application gets a library from.
+pub table Source | place: Str {
+  bundled        | "Inside the package"
+  runtime        | "In the shared runtime"
+  system         | "On the system"
+}
+
+// An option keeps its letter, and the color that goes with it, while others come and go.
+pub table Letter | label: Str {
+  a              | "A"
+  b              | "B"
+  c              | "C"
+  d              | "D"
+  e              | "E"
+  f              | "F"
+}
+
+pub type Targets = Int where 1 <= it <= 20, "Enter 1 to 20 builds."
+pub type Percent = Int where 1 <= it <= 100, "Enter 1 to 100 percent."
+
+pub data Option {
+  key letter: Letter,
+  name: Name,
+  // By library id. A library that isn't listed is bundled.
+  sources: Map<Int, Source>,
+  // How many builds one update takes, as when each distribution needs its own.
+  targets: Targets,
+  building: Hours,
+  publishing: Days,
+  // How much of the package a user downloads for an update.
+  update_share: Percent,
+  is_sandboxed: Bool,
+}
+
+pub Option is Json
+
+pub fn Option.source(self, library: Int) -> Source { @sources.get(library) else :bundled }
+
+pub fn Option.move(edit self, library: Int, to: Source) {
+  claim @source(library) == to
+  claim every other: Int {
+    other == library or @source(other) == (old self).source(other)
+  }
+
+  claim identical(self, Option { ..old self, sources: @sources })
+
+  if @source(library) != to { @sources[library] = to }
+}
+
+pub fn Option.libraries_from(self, source: Source, scenario: Scenario) -> List<Library> {
+  scenario.libraries.filter(library => @source(library.id) == source)
+}
+
+pub fn Option.package_size(self, scenario: Scenario) -> Int {
+  scenario.estimates.app_size + @libraries_from(:bundled, scenario).sum(library => library.size)
+}

@@ -1,0 +1,74 @@
+// What every option has to face: the application, its libraries and the year.
+import json { Json }
+import ./calendar { Day }
+
+pub type Name = Text
+  where not it.is_blank() and it.char_count() <= 40, "Give it a name of up to 40 letters."
+
+pub type Tenths = Decimal(1)
+pub type Hours = Tenths where 0 <= it.units <= 9990, "Enter 0 to 999 hours."
+pub type Megabytes = Int where 1 <= it <= 9999, "Enter 1 to 9,999 MB."
+pub type Days = Int where 0 <= it <= 365, "Enter 0 to 365 days."
+pub type Stretch = Int where 1 <= it <= 90, "Enter 1 to 90 days."
+
+// Whether the operating system has a library.
+pub table Stock | label: Str {
+  preinstalled  | "Preinstalled"
+  fetched       | "Fetched on demand"
+  missing       | "Not available"
+}
+
+pub data Library {
+  key id: Int,
+  name: Name,
+  size: Megabytes,
+  // The work of adapting the application when an upgrade changes the system's copy.
+  porting: Hours,
+  stock: Stock,
+  is_in_runtime: Bool,
+}
+
+// `changed` has the ids of the libraries whose system copies stop working with the application.
+pub data Upgrade { changed: List<Int>, renews_runtime: Bool }
+
+pub type Happening = release | fix(library: Int) | upgrade(Upgrade) | away(days: Stretch)
+
+pub data Event { key id: Int, day: Day, what: Happening }
+
+pub data Estimates {
+  app_size: Megabytes,
+  runtime_size: Megabytes,
+  // How many days at her desk the maintainer needs to get an urgent rebuild ready.
+  response: Stretch,
+  system_delay: Days,
+  runtime_delay: Days,
+  // Bringing one bundled library up to date for a release.
+  refreshing: Hours,
+  // Taking an urgent fix into a bundled library.
+  patching: Hours,
+  // Trying the application on an upgraded system.
+  checking: Hours,
+  // Moving to a new version of the shared runtime.
+  migrating: Hours,
+}
+
+pub data Scenario { libraries: List<Library>, events: List<Event>, estimates: Estimates }
+pub Scenario is Json
+
+pub fn Scenario.library(self, id: Int) -> Library {
+  @libraries.first_where(library => library.id == id) else panic("no library has this id")
+}
+
+fn Scenario.is_away(self, day: Int) -> Bool {
+  @events.any(event => event.what is :away(days) and event.day <= day < event.day + days)
+}
+
+// Counts the days off that hold up urgent work which arrives on `start`.
+pub fn Scenario.days_held_up(self, start: Day) -> Int {
+  var worked = 0, away = 0
+  while worked < @estimates.response {
+    if @is_away(start + worked + away) { away += 1 } else { worked += 1 }
+  }
+
+  away
+}
