@@ -1,5 +1,6 @@
 // A small case to work out by hand. No two estimates are equal, so using the wrong one shows.
 import ./packaging { Letter, Option, Source }
+import ./requirements { Limit, Requirements }
 import ./scenario { Estimates, Event, Happening, Library, Scenario }
 
 pub const toolkit = 1
@@ -56,5 +57,16 @@ pub fn option_with(toolkit_from: Source, codec_from: Source, letter: Letter = :a
     publishing: 1,
     update_share: 50,
     is_sandboxed: false,
+  }
+}
+
+pub fn no_requirements() -> Requirements {
+  off = Limit { is_on: false, most: 1 }
+  Requirements {
+    installs_offline: false,
+    is_sandboxed: false,
+    wait_days: off,
+    package_megabytes: off,
+    labor_hours: off,
   }
 }

@@ -1,0 +1,100 @@
+// Hard requirements, which no weight can make up for.
+import json { Json }
+import ./ledger { Line }
+import ./packaging { Option, Source }
+import ./scenario { Event, Library, Scenario, Stock }
+
+pub type Bound = Int where 1 <= it <= 99_999, "Enter 1 to 99,999."
+
+// A limit remembers its number while it's turned off.
+pub data Limit { is_on: Bool, most: Bound }
+
+pub data Requirements {
+  installs_offline: Bool,
+  is_sandboxed: Bool,
+  wait_days: Limit,
+  package_megabytes: Limit,
+  labor_hours: Limit,
+}
+
+pub Requirements is Json
+
+// Why an option is ruled out.
+pub type Breach =
+  | not_supplied(library: Text, source: Source)
+  | needs_network(library: Text, source: Source)
+  | not_sandboxed
+  | too_slow(event: Event, tenths: Int, most: Int)
+  | too_large(megabytes: Int, most: Int)
+  | too_much_work(tenths: Int, most: Int)
+
+// The requirements as the maintainer would put them. Only claims use this.
+pub spec fn are_met(
+  wanted: Requirements,
+  scenario: Scenario,
+  option: Option,
+  lines: [Line],
+) -> Bool {
+  (every library in scenario.libraries { can_be_had(wanted, library, option.source(library.id)) })
+    and (not wanted.is_sandboxed or option.is_sandboxed)
+    and (not wanted.wait_days.is_on
+      or every line in lines { line.amount(:waiting) <= wanted.wait_days.most * 10 })
+    and (not wanted.package_megabytes.is_on
+      or option.package_size(scenario) <= wanted.package_megabytes.most)
+    and (not wanted.labor_hours.is_on
+      or lines.sum(line => line.amount(:labor)) <= wanted.labor_hours.most * 10)
+}
+
+pub spec fn can_be_had(wanted: Requirements, library: Library, source: Source) -> Bool {
+  match source {
+    :bundled => true
+    :runtime => library.is_in_runtime and not wanted.installs_offline
+    :system =>
+      library.stock == :preinstalled or (library.stock == :fetched and not wanted.installs_offline)
+  }
+}
+
+pub fn breaches(
+  wanted: Requirements,
+  scenario: Scenario,
+  option: Option,
+  lines: [Line],
+) -> List<Breach> {
+  claim result.is_empty() == are_met(wanted, scenario, option, lines)
+
+  var found = scenario.libraries.filter_map(it => supply_breach(wanted, it, option.source(it.id)))
+  if wanted.is_sandboxed and not option.is_sandboxed { found.push(:not_sandboxed) }
+
+  size = option.package_size(scenario)
+  if wanted.package_megabytes.is_passed_by(size * 10) {
+    found.push(:too_large(size, wanted.package_megabytes.most))
+  }
+
+  labor = lines.sum(line => line.amount(:labor))
+  if wanted.labor_hours.is_passed_by(labor) {
+    found.push(:too_much_work(labor, wanted.labor_hours.most))
+  }
+
+  found + lines.filter_map(line => wait_breach(wanted.wait_days, line))
+}
+
+pub fn supply_breach(wanted: Requirements, library: Library, source: Source) -> Breach? {
+  stock: Stock = match source {
+    :bundled => return none
+    :runtime => if library.is_in_runtime { :fetched } else { :missing }
+    :system => library.stock
+  }
+
+  match stock {
+    :missing => some(:not_supplied(library.name, source))
+    :fetched if wanted.installs_offline => some(:needs_network(library.name, source))
+    else => none
+  }
+}
+
+fn wait_breach(limit: Limit, line: Line) -> Breach? {
+  wait = line.amount(:waiting)
+  if limit.is_passed_by(wait) { some(:too_slow(line.event, wait, limit.most)) } else { none }
+}
+
+fn Limit.is_passed_by(self, tenths: Int) -> Bool { @is_on and tenths > @most * 10 }
