@@ -1,7 +1,10 @@
 // A small case to work out by hand. No two estimates are equal, so using the wrong one shows.
+import ./measures { Each }
 import ./packaging { Letter, Option, Source }
 import ./requirements { Limit, Requirements }
 import ./scenario { Estimates, Event, Happening, Library, Scenario }
+import ./scoring { Weight, Weights }
+import ./study { Study }
 
 pub const toolkit = 1
 pub const codec = 2
@@ -68,5 +71,25 @@ pub fn no_requirements() -> Requirements {
     wait_days: off,
     package_megabytes: off,
     labor_hours: off,
+  }
+}
+
+pub fn weights_of(rebuilds: Weight, labor: Weight, download: Weight, waiting: Weight) -> Weights {
+  Each { rebuilds, labor, download, waiting }
+}
+
+// One fix to the toolkit. In points, A costs 30, 56, 25 and 30, B costs 0, 0, 40 and 50, and C
+// costs 0, 0, 40 and 90.
+pub fn one_fix() -> Study {
+  Study {
+    scenario: year_of([(5, :fix(toolkit))]),
+    options: [
+      option_with(:bundled, :system, letter: :a),
+      option_with(:runtime, :bundled, letter: :b),
+      option_with(:system, :bundled, letter: :c),
+    ],
+    requirements: no_requirements(),
+    budgets: Each { rebuilds: 10, labor: 10, download: 100, waiting: 10 },
+    weights: weights_of(10, 10, 10, 10),
   }
 }

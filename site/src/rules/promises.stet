@@ -1,0 +1,82 @@
+// The brief's rules, stated about a whole study and proved for every study.
+import ./measures { Measure }
+import ./packaging { Letter, Option }
+import ./ranking { is_among, place }
+import ./requirements
+import ./scoring { Outcome, Weights }
+import ./study { Study }
+
+pub proof fn all_face_the_same_year(given: Study) {
+  claim every outcome in given.outcomes() {
+    outcome.lines.size == given.scenario.events.size
+      and every i in 0..outcome.lines.size { outcome.lines[i].event == given.scenario.events[i] }
+  }
+}
+
+pub proof fn every_cost_is_the_sum_of_its_events(given: Study, measure: Measure) {
+  claim every outcome in given.outcomes() {
+    outcome.costs.get(measure) == outcome.lines.sum(line => line.amount(measure))
+  }
+}
+
+pub proof fn weights_leave_the_costs_alone(given: Study, weights: Weights) {
+  claim identical(Study { ..given, weights }.outcomes(), given.outcomes())
+}
+
+// The next two together say that adding or removing options never reorders the rest.
+pub proof fn an_outcome_ignores_the_other_options(given: Study, options: List<Option>) {
+  claim every before in given.outcomes() {
+    every after in (Study { ..given, options }).outcomes() {
+      if identical(before.option, after.option) { identical(before, after) }
+    }
+  }
+}
+
+pub proof fn a_pair_keeps_its_order(
+  before: [Outcome],
+  after: [Outcome],
+  one: Outcome,
+  other: Outcome,
+  weights: Weights,
+) {
+  require is_among(one, before) and is_among(one, after)
+
+  spec led_before = place(one, before, weights) < place(other, before, weights)
+  claim led_before == (place(one, after, weights) < place(other, after, weights))
+
+  proof ranking.places_follow_the_pair(one, other, before, weights)
+  proof ranking.places_follow_the_pair(one, other, after, weights)
+}
+
+pub proof fn a_winner_meets_every_requirement(given: Study, weights: Weights) {
+  claim every letter in ranking.winners(given.outcomes(), weights) {
+    any option in given.options {
+      option.letter == letter
+        and requirements.are_met(
+          given.requirements,
+          given.scenario,
+          option,
+          given.assess(option).lines,
+        )
+    }
+  }
+}
+
+// She's never told to choose an option when another that's allowed is cheaper in every way.
+pub proof fn a_winner_is_never_worse_at_everything(given: Study, worse: Outcome, better: Outcome) {
+  require is_among(worse, given.outcomes()) and is_among(better, given.outcomes())
+  require better.is_eligible()
+  require any measure: Measure { given.weights.get(measure) > 0 }
+  require every measure: Measure { better.costs.get(measure) < worse.costs.get(measure) }
+  claim not ranking.wins(worse, given.outcomes(), given.weights)
+
+  prove every measure: Measure { better.points.get(measure) < worse.points.get(measure) } by {
+    scoring.more_cost_is_more_points(
+      better.costs.get(measure),
+      worse.costs.get(measure),
+      given.budgets.get(measure),
+    )
+  }
+
+  proof scoring.more_points_is_more_burden(better, worse, given.weights)
+}

@@ -1,0 +1,70 @@
+// Puts outcomes in order. This is the first place where one option is compared with another.
+import ./packaging { Letter }
+import ./scoring { Outcome, Weights }
+
+// Whatever is ruled out comes after whatever isn't.
+pub fn is_ahead(one: Outcome, other: Outcome, weights: Weights) -> Bool {
+  if one.is_eligible() != other.is_eligible() { return one.is_eligible() }
+  one.burden(weights) < other.burden(weights)
+}
+
+// Counts from 1. Options that tie share a place.
+pub fn place(outcome: Outcome, outcomes: [Outcome], weights: Weights) -> Int {
+  1 + outcomes.count(rival => is_ahead(rival, outcome, weights))
+}
+
+pub spec fn is_among(outcome: Outcome, outcomes: [Outcome]) -> Bool {
+  any it in outcomes { identical(it, outcome) }
+}
+
+// Whatever else is in the list, two options' places compare as the two themselves do.
+pub proof fn places_follow_the_pair(
+  one: Outcome,
+  other: Outcome,
+  outcomes: [Outcome],
+  weights: Weights,
+) {
+  claim if not is_ahead(one, other, weights) {
+    place(one, outcomes, weights) >= place(other, outcomes, weights)
+  }
+
+  claim if is_ahead(one, other, weights) and is_among(one, outcomes) {
+    place(one, outcomes, weights) < place(other, outcomes, weights)
+  }
+
+  if outcomes.size > 0 {
+    places_follow_the_pair(one, other, outcomes[..outcomes.size - 1], weights)
+  }
+}
+
+// The best comes first, and options that tie are in the order of their letters.
+pub fn ranked(outcomes: [Outcome], weights: Weights) -> List<Outcome> {
+  claim is_permutation(result, outcomes)
+  claim every later in 0..result.size {
+    every earlier in 0..later {
+      not is_listed_before(result[later], result[earlier], weights)
+    }
+  }
+
+  outcomes.sorted_by(it => (not it.is_eligible(), it.burden(weights), Int(it.option.letter)))
+}
+
+// The order of two options depends on nothing but those two and the weights.
+pub spec fn is_listed_before(one: Outcome, other: Outcome, weights: Weights) -> Bool {
+  is_ahead(one, other, weights)
+    or (not is_ahead(other, one, weights) and Int(one.option.letter) < Int(other.option.letter))
+}
+
+pub fn wins(outcome: Outcome, outcomes: [Outcome], weights: Weights) -> Bool {
+  claim result
+    == (outcome.is_eligible() and every rival in outcomes {
+      if rival.is_eligible() { outcome.burden(weights) <= rival.burden(weights) }
+    })
+
+  outcome.is_eligible() and not outcomes.any(rival => is_ahead(rival, outcome, weights))
+}
+
+// There are several in a tie, and none if every option is ruled out.
+pub fn winners(outcomes: [Outcome], weights: Weights) -> List<Letter> {
+  outcomes.filter_map(it => if wins(it, outcomes, weights) { some(it.option.letter) } else { none })
+}
