@@ -1,0 +1,75 @@
+// How far one weight can move, while the others stay put, before the winner changes.
+import ./measures { Measure }
+import ./packaging { Letter }
+import ./scoring { Outcome, Weight, Weights, max_weight }
+import ./ranking
+
+pub fn winners_at(
+  outcomes: [Outcome],
+  weights: Weights,
+  measure: Measure,
+  weight: Weight,
+) -> List<Letter> {
+  var shifted = copy weights
+  shifted.set(measure, weight)
+  ranking.winners(outcomes, shifted)
+}
+
+// Who wins at each setting of one weight.
+pub type Sweep { winners: List<List<Letter>> }
+  claim @winners.size == max_weight + 1
+
+pub fn Sweep.new(outcomes: [Outcome], weights: Weights, measure: Measure) -> Sweep {
+  claim every weight: Weight {
+    result.at(weight) == winners_at(outcomes, weights, measure, weight)
+  }
+
+  Sweep {
+    winners: List.filled_by(max_weight + 1, it => winners_at(outcomes, weights, measure, it)),
+  }
+}
+
+pub fn Sweep.at(self, weight: Weight) -> List<Letter> { @winners[weight] }
+
+// Returns the nearest higher setting that has other winners.
+pub fn Sweep.change_above(self, now: Weight) -> Weight? {
+  claim if result is some(found) { found > now and @at(found) != @at(now) }
+  claim every weight: Weight {
+    if weight > now and @at(weight) != @at(now) { result is some(found) and found <= weight }
+  }
+
+  for weight in now + 1..=max_weight {
+    if @winners[weight] != @winners[now] { return weight }
+  }
+
+  none
+}
+
+pub fn Sweep.change_below(self, now: Weight) -> Weight? {
+  claim if result is some(found) { found < now and @at(found) != @at(now) }
+  claim every weight: Weight {
+    if weight < now and @at(weight) != @at(now) { result is some(found) and found >= weight }
+  }
+
+  for weight in reverse 0..now {
+    if @winners[weight] != @winners[now] { return weight }
+  }
+
+  none
+}
+
+// A run of settings that have the same winners. Both of its ends are included.
+pub data Band { key from: Weight, to: Weight, winners: List<Letter> }
+
+pub fn Sweep.bands(self) -> List<Band> {
+  var bands = List<Band>()
+  for weight, winners in @winners {
+    if bands.last()?.winners == winners {
+      bands[bands.size - 1].to = weight
+    } else {
+      bands.push(Band { from: weight, to: weight, winners })
+    }
+  }
+
+  bands
+}
