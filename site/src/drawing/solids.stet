@@ -91,15 +91,20 @@ pub data Face { path: Text, light: Light }
 pub fn faces(shape: Shape, thickness: F64) -> List<Face> {
   plan = shape.plan()
 
-  // With the holes reversed, every wall that faces the viewer runs from right to left.
-  loops = [plan.outline] + plan.holes.map(hole => hole.reversed())
-  walls = loops
-    .flat_map(points => edges(points))
+  // The inside of a hole faces the other way.
+  inner = plan.holes.flat_map(hole => visible_walls(hole.reversed(), thickness))
+  outer = visible_walls(plan.outline, thickness)
+  loops = [plan.outline] + plan.holes
+  top = loops.map(points => closed_path(points.map(it => on_paper(it, 0.0)))).join("")
+  inner + outer + [Face { path: top, light: :top }]
+}
+
+// A wall that faces the viewer runs from right to left.
+fn visible_walls(points: [Point], thickness: F64) -> List<Face> {
+  edges(points)
     .filter(((from, to)) => to.x < from.x)
     .sorted_by(((from, to)) => from.y + to.y)
     .map(((from, to)) => wall(from, to, thickness))
-  top = loops.map(points => closed_path(points.map(it => on_paper(it, 0.0)))).join("")
-  walls + [Face { path: top, light: :top }]
 }
 
 fn edges(points: [Point]) -> List<(Point, Point)> {

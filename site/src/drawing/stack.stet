@@ -23,7 +23,7 @@ pub data Stack { parts: List<Part>, zones: List<Zone>, height: Int }
 table housing_room(source: Source) -> (Int, Int) {
   :bundled => (29, 61)
   :runtime => (29, 41)
-  :system  => (35, 45)
+  :system  => (35, 53)
 }
 
 pub fn explode(option: Option, libraries: [Library]) -> Stack {
@@ -31,7 +31,7 @@ pub fn explode(option: Option, libraries: [Library]) -> Stack {
   for source in Source.all {
     for index, library in libraries {
       if option.source(library.id) != source { continue }
-      parts.push(Part { library, number: index + 1, source, y: y + 21 })
+      parts.push(Part { library, number: index + 1, source, y: y + part_room / 2 })
       y += part_room
     }
 

@@ -10,5 +10,5 @@ test "each library is drawn once, in its source's zone and above that housing" {
   }
 
   // Drawings that stand side by side are the same height.
-  expect drawn.height == 440
+  expect drawn.height == 448
 }

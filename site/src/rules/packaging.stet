@@ -9,6 +9,14 @@ pub table Source | place: Str {
   system         | "On the system"
 }
 
+pub fn Source.has(self, library: Library) -> Bool {
+  match self {
+    :bundled => true
+    :runtime => library.is_in_runtime
+    :system => library.stock != :missing
+  }
+}
+
 // An option keeps its letter, and the color that goes with it, while others come and go.
 pub table Letter | label: Str {
   a              | "A"

@@ -2,7 +2,7 @@
 import json { Json }
 import ./ledger { Line }
 import ./packaging { Option, Source }
-import ./scenario { Event, Library, Scenario, Stock }
+import ./scenario { Event, Library, Scenario }
 
 pub type Bound = Int where 1 <= it <= 99_999, "Enter 1 to 99,999."
 
@@ -78,18 +78,12 @@ pub fn breaches(
   found + lines.filter_map(line => wait_breach(wanted.wait_days, line))
 }
 
-pub fn supply_breach(wanted: Requirements, library: Library, source: Source) -> Breach? {
-  stock: Stock = match source {
-    :bundled => return none
-    :runtime => if library.is_in_runtime { :fetched } else { :missing }
-    :system => library.stock
-  }
+fn supply_breach(wanted: Requirements, library: Library, source: Source) -> Breach? {
+  if not source.has(library) { return some(:not_supplied(library.name, source)) }
 
-  match stock {
-    :missing => some(:not_supplied(library.name, source))
-    :fetched if wanted.installs_offline => some(:needs_network(library.name, source))
-    else => none
-  }
+  is_fetched = source == :runtime or (source == :system and library.stock == :fetched)
+  if is_fetched and wanted.installs_offline { return some(:needs_network(library.name, source)) }
+  none
 }
 
 fn wait_breach(limit: Limit, line: Line) -> Breach? {

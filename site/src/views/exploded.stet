@@ -1,0 +1,106 @@
+// An option's exploded drawing.
+import ../bench
+import ../drawing/solids { Shape }
+import ../drawing/stack { Part, Stack, Zone }
+import ../rules/packaging { Option, Source }
+
+// Where the leader lines end and the callouts begin.
+const callout_x = 200
+
+pub view Exploded(option: Option) {
+  live drawn = stack.explode(option, bench.scenario.libraries)
+
+  <div class="exploded">
+    <svg viewBox="0 0 {stack.width} {@drawn.height}" aria-hidden="true">
+      for zone in @drawn.zones {
+        <rect
+          class="zone {zone.source.name}"
+          y={zone.top}
+          width={stack.width}
+          height={zone.bottom - zone.top}
+        />
+      }
+      <line class="axis" x1={stack.axis} x2={stack.axis} y1="2" y2={@drawn.height - 2}/>
+      for zone in @drawn.zones { <Housing zone={zone}/> }
+      for part in @drawn.parts key part.library.id {
+        <Piece y={part.y} reach={48} class="library {part.source.name}">
+          <Solid shape={solids.shape_of_library(part.library.id)} thickness={part.thickness()}/>
+        </Piece>
+      }
+      <Piece y={stack.application_y} reach={47} class="application">
+        <Solid shape={:block} thickness={18.0}/>
+      </Piece>
+      <Piece y={stack.lid_y}><Solid shape={:lid} thickness={4.0}/></Piece>
+    </svg>
+    <div class="callout" style.top="{percent_down(stack.application_y, @drawn)}%">
+      <span>
+        "Application" <small>"{bench.scenario.estimates.app_size.with_commas()} MB"</small>
+      </span>
+    </div>
+    for part in @drawn.parts key part.library.id {
+      <div class="callout part" style.top="{percent_down(part.y, @drawn)}%">
+        <span class="balloon">"{part.number}"</span>
+        <span>{part.library.name} <small>"{part.library.size.with_commas()} MB"</small></span>
+      </div>
+    }
+    for zone in @drawn.zones {
+      <div class="callout housing" style.top="{percent_down(zone.housing_y + 10, @drawn)}%">
+        <HousingName option={option} zone={zone}/>
+      </div>
+    }
+  </div>
+}
+
+fn percent_down(y: Int, drawn: Stack) -> F64 { F64(y) * 100.0 / F64(drawn.height) }
+
+view HousingName(option: Option, zone: Zone) {
+  runtime_size = bench.scenario.estimates.runtime_size
+  (name, detail) = match zone.source {
+    :bundled => ("Package", "{option.package_size(bench.scenario).with_commas()} MB, fixed by you")
+    :runtime if zone.is_used =>
+      ("Shared runtime", "{runtime_size.with_commas()} MB, fixed upstream")
+    :runtime => ("Shared runtime", "Not fitted")
+    :system => ("Operating system", "Fixed by its vendor")
+  }
+
+  <span><b>{name}</b> <small>{detail}</small></span>
+}
+
+// A housing's floor, its walls, its depth and how far it reaches from the axis.
+table housing_for(source: Source) -> (Shape?, Shape, F64, Int) {
+  :bundled => (some(:lid), :crate, 28.0, 75)
+  :runtime => (some(:disc), :pan, 12.0, 69)
+  :system  => (none, :bed, 10.0, 88)
+}
+
+view Housing(zone: Zone) {
+  (floor, walls, depth, reach) = housing_for(zone.source)
+
+  <Piece y={zone.housing_y + 10} reach={reach} class.phantom={not zone.is_used}>
+    if floor is some(shape) {
+      <g transform="translate(0 {depth / 2.0})" class="floor">
+        <Solid shape={shape} thickness={0.0}/>
+      </g>
+    }
+    <Solid shape={walls} thickness={depth}/>
+  </Piece>
+}
+
+// Something on the axis. Its leader line begins `reach` from there.
+view Piece(y: Int, reach: Int? = none, children: view(), ...g) {
+  <g class="piece" style.transform="translate({stack.axis}px, {y}px)" ...>
+    children()
+    if reach is some(start) {
+      <line class="leader" x1={start} x2={callout_x - stack.axis}/>
+      <path class="arrow" d="M{start} 0l7 -2v4z"/>
+    }
+  </g>
+}
+
+view Solid(shape: Shape, thickness: F64) {
+  <g class="solid" transform="translate(0 {-thickness / 2.0})">
+    for index, face in solids.faces(shape, thickness) key index {
+      <path class={face.light.name} d={face.path}/>
+    }
+  </g>
+}
