@@ -33,6 +33,7 @@
 .option-f { --option: light-dark(#ab2f66, #f590bc); }
 
 html, body { background: var(--paper); }
+h2, h3 { font-family: var(--font-heading); }
 :root:has(:modal) { overflow: hidden; }
 
 .manual { max-width: 96rem; margin-inline: auto; padding: 0.9rem clamp(0.75rem, 2vw, 2rem) 3rem; }
@@ -74,3 +75,27 @@ html, body { background: var(--paper); }
   background: var(--sheet);
   font: 700 1em/1 var(--font-label);
 }
+
+.spread { display: grid; grid-template-columns: minmax(0, 1fr) 21.5rem; align-items: start; gap: 1.25rem; }
+
+/* The standings and the weights stay in view while the year and the estimates are edited. */
+.margin {
+  position: sticky;
+  top: 0.75rem;
+  order: 1;
+  max-height: calc(100dvh - 1.5rem);
+  overflow: auto;
+  border: 1px solid var(--ink);
+  background: var(--sheet);
+}
+.margin > section { padding: 0.8rem 1rem; }
+.margin > section + section { border-top: 1px solid var(--ink); }
+
+.note { margin: 0.15rem 0 0; color: var(--muted-foreground); font-size: 0.8rem; }
+.caption { font: 700 0.78rem/1.2 var(--font-label); letter-spacing: 0.06em; text-transform: uppercase; }
+
+/* Color stands for an option, so each cost has a hatching instead, as a material does in a section. */
+.hatch.rebuilds { background: var(--option); }
+.hatch.labor { background: repeating-linear-gradient(135deg, var(--option) 0 1.5px, transparent 1.5px 4px); }
+.hatch.download { background: radial-gradient(var(--option) 1px, transparent 1.3px) 0 0 / 4px 4px; }
+.hatch.waiting { background: color-mix(in srgb, var(--option) 30%, transparent); }

@@ -1,3 +1,5 @@
+import ./views/standings { Standings }
+import ./views/weights { WeightSliders }
 import ./views/plates { Plates }
 
 view Page() {
@@ -10,8 +12,14 @@ view Page() {
         </p>
       </hgroup>
     </header>
-    <main>
-      <Plates/>
+    <main class="spread">
+      <div class="margin">
+        <Standings/>
+        <WeightSliders/>
+      </div>
+      <div>
+        <Plates/>
+      </div>
     </main>
   </div>
 }

@@ -1,4 +1,6 @@
 // The study that's on the workbench, and what follows from it.
+import ./rules/measures { Measure }
+import ./rules/scoring { Weight }
 import ./example
 import ./rules/ranking
 
@@ -8,3 +10,5 @@ pub live scenario = @study.scenario
 pub live weights = @study.weights
 pub live outcomes = @study.outcomes()
 pub live winners = ranking.winners(@outcomes, @weights)
+
+pub fn set_weight(measure: Measure, weight: Weight) { @study.weights.set(measure, weight) }

@@ -125,6 +125,6 @@ pub fn first_study() -> Study {
       labor_hours: Limit { is_on: false, most: 30 },
     },
     budgets: Each { rebuilds: 24, labor: 60, download: 1500, waiting: 60 },
-    weights: Each { rebuilds: 20, labor: 40, download: 25, waiting: 50 },
+    weights: Each { rebuilds: 20, labor: 40, download: 25, waiting: 40 },
   }
 }

@@ -2,4 +2,20 @@
 
 .plate { background: var(--sheet); border: 1px solid var(--ink); }
 .plate > header { display: flex; align-items: center; gap: 0.5rem; padding: 0.5rem 0.3rem 0.2rem 0.7rem; }
-h3 { flex: 1; margin: 0; font-family: var(--font-heading); min-width: 0; font-size: 1.1rem; line-height: 1.15; overflow-wrap: anywhere; }
+h3 { flex: 1; margin: 0; min-width: 0; font-size: 1.1rem; line-height: 1.15; overflow-wrap: anywhere; }
+
+.plate.winner { box-shadow: 0 0 0 2px var(--option); border-color: var(--option); }
+
+.result { display: flex; align-items: center; justify-content: space-between; padding: 0 0.7rem 0.3rem 0.4rem; }
+.score { display: flex; align-items: baseline; gap: 0.3rem; padding: 0 0.3rem; }
+.score b { color: var(--option); font: 700 2rem/1.1 var(--font-heading); font-variant-numeric: lining-nums; }
+.place { color: var(--muted-foreground); font-size: 0.95rem; }
+.stamp { padding: 0.2rem 0.5rem; border: 3px double; color: var(--option); rotate: -4deg; }
+.stamp.rejected { color: var(--destructive); }
+
+.costs { display: grid; grid-template-columns: repeat(4, auto); border-block: 1px solid var(--ink); }
+.cost { display: grid; gap: 0; justify-items: center; padding: 0.3rem 0.1rem; border-radius: 0; line-height: 1.2; }
+.cost + .cost { border-inline-start: 1px solid var(--rule); }
+.cost .caption { font-size: 0.68rem; }
+.cost b { font-size: 1.05rem; }
+.cost small { color: var(--muted-foreground); font-size: 0.72rem; }

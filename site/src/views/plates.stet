@@ -1,4 +1,7 @@
 // The options, side by side like the plates of a workshop manual.
+import ../rules/measures { Measure }
+import ../rules/ranking
+import ../wording
 import ../bench
 import ../rules/scoring { Outcome }
 import ./exploded { Exploded }
@@ -12,11 +15,46 @@ pub view Plates() {
 view Plate(outcome: Outcome) {
   option = outcome.option
 
-  <article class="plate option-{option.letter.name}" aria-label="Option {option.letter.label}">
+  <article
+    class="plate option-{option.letter.name}"
+    class.winner={bench.winners == [option.letter]}
+    aria-label="Option {option.letter.label}"
+  >
     <header>
       <span class="letter">{option.letter.label}</span>
       <h3>{option.name}</h3>
     </header>
+    <div class="result">
+      <div class="score"><b>{wording.points(outcome.score(bench.weights))}</b> "points"</div>
+      <Place outcome={outcome}/>
+    </div>
+    <div class="costs">
+      for measure in Measure.all { <Cost outcome={outcome} measure={measure}/> }
+    </div>
     <Exploded option={option}/>
   </article>
+}
+
+view Place(outcome: Outcome) {
+  if not outcome.is_eligible() {
+    <span class="place caption stamp rejected">"Ruled out"</span>
+  } else if bench.winners.has(outcome.option.letter) {
+    <span class="place caption stamp">
+      if bench.winners.size == 1 { "Winner" } else { "Tied first" }
+    </span>
+  } else {
+    <span class="place caption">
+      {wording.ordinal(ranking.place(outcome, bench.outcomes, bench.weights))}
+    </span>
+  }
+}
+
+view Cost(outcome: Outcome, measure: Measure) {
+  amount = outcome.costs.get(measure)
+
+  <div class="cost">
+    <span class="caption">{measure.label}</span>
+    <b>{wording.tenths(amount)}</b>
+    <small>{wording.unit(amount, measure)}</small>
+  </div>
 }

@@ -1,0 +1,45 @@
+// Who wins, and how each score is made up.
+import ../bench
+import ../rules/measures { Measure }
+import ../rules/ranking
+import ../rules/scoring { Outcome }
+import ../wording
+
+pub view Standings() {
+  (headline, reason) = wording.verdict(bench.outcomes, bench.weights)
+  highest = max(bench.outcomes.map(it => it.score(bench.weights)).max() else 0.0, 1.0)
+
+  <section class="standings" aria-label="Standings">
+    <div class="verdict" role="status">
+      <h2>{headline}</h2>
+      <p>{reason}</p>
+    </div>
+    <ol>
+      for outcome in ranking.ranked(bench.outcomes, bench.weights) key outcome.option.letter {
+        <Standing outcome={outcome} highest={highest}/>
+      }
+    </ol>
+    <p class="note">"Points measure upkeep, so the fewest win."</p>
+  </section>
+}
+
+view Standing(outcome: Outcome, highest: F64) {
+  option = outcome.option
+
+  <li class="option-{option.letter.name}" class.out={not outcome.is_eligible()}>
+    <div class="standing">
+      <span class="letter">{option.letter.label}</span>
+      <span class="name">{option.name}</span>
+      if not outcome.is_eligible() { <span class="caption danger">"Ruled out"</span> }
+      <b class="points">{wording.points(outcome.score(bench.weights))}</b>
+      <span class="bar">
+        for measure in Measure.all {
+          <span
+            class="hatch {measure.name}"
+            style.width="{(outcome.share(bench.weights, measure) * 100.0 / highest).round_to(1)}%"
+          ></span>
+        }
+      </span>
+    </div>
+  </li>
+}

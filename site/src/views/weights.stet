@@ -1,0 +1,59 @@
+// A slider for each weight, over a band that shows who'd win at each of its settings.
+import ../bench
+import ../rules/measures { Measure }
+import ../rules/scoring { max_weight }
+import ../rules/tipping { Band, Sweep }
+import ../wording
+
+pub view WeightSliders() {
+  <section aria-labelledby="weights">
+    <h2 id="weights">"What matters to you"</h2>
+    <p class="note">"A track shows who'd win at each of its settings."</p>
+    for measure in Measure.all { <WeightSlider measure={measure}/> }
+  </section>
+}
+
+view WeightSlider(measure: Measure) {
+  live weight = bench.weights.get(measure)
+  live sweep = Sweep(bench.outcomes, bench.weights, measure)
+  live changes = [@sweep.change_below(@weight), @sweep.change_above(@weight)].filter_map(it => it)
+
+  <div class="weight weight-{measure.name}">
+    <div class="title">
+      <span class="swatch hatch {measure.name}"></span>
+      <b>{measure.label}</b>
+      <output aria-live="off">"{@weight}"</output>
+    </div>
+    <div class="gauge">
+      <div class="bands" aria-hidden="true">
+        for band in @sweep.bands() { <WinnerBand band={band}/> }
+      </div>
+      <input
+        type="range"
+        aria-label="{measure.label} weight"
+        min="0"
+        max={max_weight}
+        value={@weight}
+        on.input={bench.set_weight(measure, value)}
+      />
+    </div>
+    <ul>
+      for setting in @changes {
+        <li>{wording.tipping_point(@weight, setting, @sweep.at(setting), bench.study.options)}</li>
+      }
+      if @changes.is_empty() { <li>"No setting of this weight changes the result."</li> }
+    </ul>
+  </div>
+}
+
+view WinnerBand(band: Band) {
+  settings = band.to - band.from + 1
+
+  if band.winners is [winner] {
+    <span class="band option-{winner.name}" style.flex-grow={settings}>
+      if settings > 4 { {winner.label} }
+    </span>
+  } else {
+    <span class="band undecided" style.flex-grow={settings}></span>
+  }
+}

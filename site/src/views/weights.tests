@@ -1,0 +1,52 @@
+import test_tabs { css, open_tab }
+
+with test_tabs
+
+// These were worked out by hand from the example's year and estimates.
+const example_costs: List<Text> = [
+  "18", "28", "186", "48", "12", "40", "1,224", "23", "6", "17", "594", "59",
+]
+
+test "the example's costs, scores and places" {
+  tab = open_tab("/")
+  expect tab.texts(css(".cost b")) == example_costs
+  expect tab.texts(css(".score b")) == ["55.0", "57.9", "52.5"]
+  expect tab.texts(css(".place")) == ["2nd", "3rd", "Winner"]
+  expect tab.texts(css(".verdict > *"))
+    == ["Shared runtime wins", "It leads System libraries by 2.5 points."]
+  expect tab.texts(css(".standing .letter")) == ["C", "A", "B"]
+  expect tab.texts(css(".standing .points")) == ["52.5", "55.0", "57.9"]
+
+  // Waiting is 31.5 of C's points, and the longest bar stands for 57.9.
+  expect (tab.attribute(css(".option-c .bar .waiting"), "style") else "").contains("54.3%")
+}
+
+test "each weight says how far it is from changing the winner" {
+  tab = open_tab("/")
+  expect tab.texts(css(".weight li")) == [
+    "Down 7, at 13: System libraries wins",
+    "Down 18, at 22: System libraries wins",
+    "Down 17, at 8: Bundle everything wins",
+    "Up 12, at 37: System libraries wins",
+    "Up 12, at 52: Bundle everything wins",
+  ]
+  expect tab.texts(css(".weight-download .band")) == ["B", "C", "A"]
+  expect (tab.attribute(css(".weight-download .option-c"), "style") else "").contains("28")
+}
+
+test "the winner changes just where the page said, and the costs stay put" {
+  tab = open_tab("/")
+  tab.type("Waiting weight", "51")
+  expect tab.is_visible("Shared runtime wins")
+  tab.type("Waiting weight", "52")
+  expect tab.is_visible("Bundle everything wins")
+  expect tab.texts(css(".weight-waiting li")) == ["Down 1, at 51: Shared runtime wins"]
+  expect tab.texts(css(".cost b")) == example_costs
+}
+
+test "with every weight at zero, the page asks for one" {
+  tab = open_tab("/")
+  for measure in Measure.all { tab.type("{measure.label} weight", "0") }
+  expect tab.texts(css(".verdict > *")) == ["It's a tie", "Every weight is zero. Raise one."]
+  expect tab.texts(css(".place")) == ["Tied first", "Tied first", "Tied first"]
+}

@@ -1,0 +1,72 @@
+// How numbers and results are put into words.
+import ./rules/measures { Measure }
+import ./rules/packaging { Letter, Option }
+import ./rules/scoring { Outcome, Weight, Weights }
+import ./rules/ranking
+
+pub fn tenths(amount: Int) -> Text {
+  whole = (amount / 10).with_commas()
+  if amount % 10 == 0 { whole } else { "{whole}.{amount % 10}" }
+}
+
+pub fn points(score: F64) -> Text { score.round_to(1).to_fixed(1) }
+
+pub fn quantity(amount: Int, measure: Measure) -> Text {
+  "{tenths(amount)} {unit(amount, measure)}"
+}
+
+pub fn unit(amount: Int, measure: Measure) -> Text {
+  if amount == 10 { measure.unit.strip_suffix("s") else measure.unit } else { measure.unit }
+}
+
+pub table ordinal(place: Int) -> Text {
+  1    => "1st"
+  2    => "2nd"
+  3    => "3rd"
+  else => "{place}th"
+}
+
+pub fn listed(names: [Text]) -> Text {
+  last = names.last() else return ""
+  if names.size == 1 { last } else { "{names[..names.size - 1].join(", ")} and {last}" }
+}
+
+fn names_of(letters: [Letter], options: [Option]) -> Text {
+  listed(options.filter(it => letters.has(it.letter)).map(it => Text(it.name)))
+}
+
+// Returns a headline, and a sentence to go under it.
+pub fn verdict(outcomes: [Outcome], weights: Weights) -> (Text, Text) {
+  if outcomes.is_empty() { return ("Nothing to compare", "Add an option to begin.") }
+
+  field = ranking.ranked(outcomes, weights).filter(it => it.is_eligible())
+  winners = ranking.winners(outcomes, weights)
+  names = names_of(winners, outcomes.map(it => it.option))
+  if winners.is_empty() {
+    return ("No option wins", "Each one fails a hard requirement.")
+  }
+
+  if field.size == 1 {
+    return ("{names} wins", "No other option is in the running.")
+  }
+
+  if scoring.total_weight(weights) == 0 {
+    return ("It's a tie", "Every weight is zero. Raise one.")
+  }
+
+  if winners.size > 1 { return ("It's a tie", "{names} score the same.") }
+
+  // The lead is the difference between the scores as they're printed.
+  lead = field[1].score(weights).round_to(1) - field[0].score(weights).round_to(1)
+  margin = if lead == 0.0 { "less than 0.1" } else { points(lead) }
+  ("{names} wins", "It leads {field[1].option.name} by {margin} points.")
+}
+
+pub fn tipping_point(now: Weight, then: Weight, winners: [Letter], options: [Option]) -> Text {
+  shift = if then > now { "Up {then - now}" } else { "Down {now - then}" }
+  "{shift}, at {then}: {names_of(winners, options)} {if winners.size == 1 { "wins" } else { "tie" }}"
+}
+
+expect quantity(10, :waiting) == "1 day"
+expect quantity(12_345, :download) == "1,234.5 MB"
+expect listed(["a", "b", "c"]) == "a, b and c"
