@@ -99,3 +99,6 @@ h2, h3 { font-family: var(--font-heading); }
 .hatch.labor { background: repeating-linear-gradient(135deg, var(--option) 0 1.5px, transparent 1.5px 4px); }
 .hatch.download { background: radial-gradient(var(--option) 1px, transparent 1.3px) 0 0 / 4px 4px; }
 .hatch.waiting { background: color-mix(in srgb, var(--option) 30%, transparent); }
+
+.tools { --gap: 0.3rem; }
+.manual > .alert { margin-bottom: 1rem; }

@@ -1,9 +1,29 @@
+import widgets/shortcuts { Command }
+import ./bench
+import ./views/toolbar { Toolbar }
 import ./views/standings { Standings }
 import ./views/weights { WeightSliders }
 import ./views/plates { Plates }
 
+type Step = back | forward
+
+const commands = [
+  Command { id: Step.back, label: "Undo", keys: "mod+z" },
+  Command { id: Step.forward, label: "Redo", keys: "mod+shift+z" },
+]
+
 view Page() {
-  <div class="manual">
+  var listener = shortcuts.Listener()
+
+  fn press(key: KeyEvent) {
+    step = @listener.press(key, commands) else return
+    match step {
+      :back => bench.step_back()
+      :forward => bench.step_forward()
+    }
+  }
+
+  <div class="manual" on.keydown={press(event)}>
     <header class="masthead">
       <hgroup>
         <h1>"A Year of Packaging Upkeep"</h1>
@@ -11,7 +31,13 @@ view Page() {
           "Put each way of shipping your application through the same year, and see what it costs you."
         </p>
       </hgroup>
+      <Toolbar/>
     </header>
+    if bench.is_unreadable {
+      <p class="alert warning" role="alert">
+        "Your saved study couldn't be read, so this is the example."
+      </p>
+    }
     <main class="spread">
       <div class="margin">
         <Standings/>

@@ -1,14 +1,74 @@
-// The study that's on the workbench, and what follows from it.
-import ./rules/measures { Measure }
-import ./rules/scoring { Weight }
+// The study that's on the workbench, and what follows from it. It's saved in the browser, and
+// every change to it goes through this file, so that it can be undone.
+import storage
+import extra/undo
 import ./example
+import ./rules/measures { Measure }
 import ./rules/ranking
+import ./rules/scoring { Weight }
+import ./rules/study as studies { Study }
 
-pub var study = example.first_study()
+live saved = storage.slot(
+  "study",
+  example.first_study(),
+  from_text: studies.parse,
+  on.outside_change: forget_history(),
+)
 
+var history = undo.History<Study>.new(max_steps: 200)
+
+// The slider that's being held. All of its moves are one step to undo.
+var sliding: Measure? = none
+
+pub live study = @saved.value
 pub live scenario = @study.scenario
 pub live weights = @study.weights
 pub live outcomes = @study.outcomes()
 pub live winners = ranking.winners(@outcomes, @weights)
 
-pub fn set_weight(measure: Measure, weight: Weight) { @study.weights.set(measure, weight) }
+pub live is_unreadable = @saved.is_unreadable
+pub live can_undo = @history.can_undo()
+pub live can_redo = @history.can_redo()
+
+pub fn change(make_change: fn(edit Study)) {
+  var next = newest()
+  @history.change(edit next, make_change)
+  save(next)
+}
+
+pub fn step_back() {
+  var next = newest()
+  if @history.undo(edit next) { save(next) }
+}
+
+pub fn step_forward() {
+  var next = newest()
+  if @history.redo(edit next) { save(next) }
+}
+
+pub fn slide_weight(measure: Measure, weight: Weight) {
+  var next = newest()
+  if @sliding != measure { @history.record(next) }
+  next.weights.set(measure, weight)
+  save(next)
+  @sliding = measure
+}
+
+pub fn release_slider() { @sliding = none }
+
+// Another tab may have saved since this one last heard.
+fn newest() -> Study {
+  @saved.read_again()
+  @saved.value
+}
+
+fn save(next: Study) {
+  @saved.set(next)
+  @sliding = none
+}
+
+// Otherwise Undo would erase another tab's work.
+fn forget_history() {
+  @history.clear()
+  @sliding = none
+}

@@ -2,6 +2,9 @@
 import json { Json }
 import ./calendar { Day }
 
+pub const max_libraries = 12
+pub const max_events = 120
+
 pub type Name = Text
   where not it.is_blank() and it.char_count() <= 40, "Give it a name of up to 40 letters."
 
@@ -57,6 +60,28 @@ pub Scenario is Json
 
 pub fn Scenario.library(self, id: Int) -> Library {
   @libraries.first_where(library => library.id == id) else panic("no library has this id")
+}
+
+// The page's own changes keep this true, but saved text may have been written by anyone.
+pub fn Scenario.is_sound(self) -> Bool {
+  known = @libraries.map(library => library.id)
+  1 <= known.size <= max_libraries
+    and @events.size <= max_events
+    and are_ids(known)
+    and are_ids(@events.map(event => event.id))
+    and @events.all(event => event.what.libraries().all(id => known.has(id)))
+}
+
+fn are_ids(ids: [Int]) -> Bool {
+  Set.of(ids).size == ids.size and ids.all(id => u32.of(id) is not none)
+}
+
+fn Happening.libraries(self) -> List<Int> {
+  match self {
+    :fix(library) => [library]
+    :upgrade(upgrade) => upgrade.changed
+    :release | :away(_) => []
+  }
 }
 
 fn Scenario.is_away(self, day: Int) -> Bool {

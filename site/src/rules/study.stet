@@ -16,6 +16,12 @@ pub data Study {
 
 pub Study is Json
 
+pub fn parse(text: Str) -> Study? {
+  found = try json.try_decode<Study>(text)
+  letters = Set.of(found.options.map(option => option.letter))
+  if found.scenario.is_sound() and letters.size == found.options.size { found } else { none }
+}
+
 pub fn Study.assess(self, option: Option) -> Outcome {
   scoring.assess(@scenario, @requirements, @budgets, option)
 }

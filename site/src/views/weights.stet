@@ -34,7 +34,9 @@ view WeightSlider(measure: Measure) {
         min="0"
         max={max_weight}
         value={@weight}
-        on.input={bench.set_weight(measure, value)}
+        on.input={bench.slide_weight(measure, value)}
+        on.change={bench.release_slider()}
+        on.blur={bench.release_slider()}
       />
     </div>
     <ul>

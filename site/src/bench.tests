@@ -1,0 +1,64 @@
+import json
+import test_tabs { browser_only, open_tab }
+
+with test_tabs
+
+test "changes outlast a reload" {
+  tab = open_tab("/")
+  tab.type("Waiting weight", "90")
+  tab.reload()
+  expect tab.value("Waiting weight") == "90"
+  expect tab.is_visible("Bundle everything wins")
+}
+
+test "one drag of a slider is one step to undo" {
+  browser_only()
+  tab = open_tab("/")
+  tab.resize(1440, 900)
+  track = tab.bounding_box("Labor weight")
+  tab.point_at("Labor weight", track.width * 0.5, 10.0)
+  tab.pointer_down()
+  for part in [0.6, 0.8, 0.995] { tab.point_at("Labor weight", track.width * part, 10.0) }
+  tab.pointer_up()
+  tab.type("Labor weight", "70")
+
+  tab.click("Undo")
+  expect tab.value("Labor weight") == "100"
+  tab.press("ctrl+z")
+  expect tab.value("Labor weight") == "40" and tab.is_disabled("Undo")
+  tab.click("Redo")
+  expect tab.value("Labor weight") == "100"
+}
+
+test "two tabs share the study, and neither can undo the other's work" {
+  (first, second) = (open_tab("/"), open_tab("/"))
+  first.type("Labor weight", "1")
+  second.type("Waiting weight", "2")
+  expect first.value("Waiting weight") == "2" and second.value("Labor weight") == "1"
+  expect first.is_disabled("Undo")
+}
+
+test "a change builds on a save that this tab hasn't heard of" {
+  tab = open_tab("/")
+  var theirs = example.first_study()
+  theirs.weights.labor = 3
+  tab.store(:local, "study", json.encode(theirs), is_heard: false)
+  tab.type("Waiting weight", "2")
+  expect tab.value("Labor weight") == "3" and tab.value("Waiting weight") == "2"
+}
+
+test "a damaged save gives the example, and says so" {
+  tab = open_tab("/")
+  tab.store(:local, "study", "[1, 2")
+  tab.reload()
+  expect tab.is_visible("Your saved study couldn't be read, so this is the example.")
+  expect tab.is_visible("Shared runtime wins")
+}
+
+test "the page goes on working when nothing can be saved" {
+  tab = open_tab("/")
+  tab.set_storage_full(true)
+  tab.type("Labor weight", "1")
+  tab.type("Waiting weight", "2")
+  expect tab.value("Labor weight") == "1" and tab.value("Waiting weight") == "2"
+}
