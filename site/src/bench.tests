@@ -1,5 +1,5 @@
 import json
-import test_tabs { browser_only, open_tab }
+import test_tabs { open_tab }
 
 with test_tabs
 
@@ -12,7 +12,6 @@ test "changes outlast a reload" {
 }
 
 test "one drag of a slider is one step to undo" {
-  browser_only()
   tab = open_tab("/")
   tab.resize(1440, 900)
   track = tab.bounding_box("Labor weight")

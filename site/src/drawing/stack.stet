@@ -19,11 +19,11 @@ pub data Zone { key source: Source, top: Int, bottom: Int, housing_y: Int, is_us
 
 pub data Stack { parts: List<Part>, zones: List<Zone>, height: Int }
 
-// The room that a housing needs above and below the middle of its rim.
+// The room that a housing needs above and below its middle.
 table housing_room(source: Source) -> (Int, Int) {
-  :bundled => (29, 61)
-  :runtime => (29, 41)
-  :system  => (35, 53)
+  :bundled => (39, 51)
+  :runtime => (35, 35)
+  :system  => (45, 43)
 }
 
 pub fn explode(option: Option, libraries: [Library]) -> Stack {
@@ -53,3 +53,7 @@ pub fn explode(option: Option, libraries: [Library]) -> Stack {
 
 // A larger library is a thicker part, up to what there's room for.
 pub fn Part.thickness(self) -> F64 { min(2.0 + 1.5 * F64(@library.size).sqrt(), 12.0) }
+
+pub fn Stack.source_at(self, y: F64) -> Source? {
+  @zones.first_where(zone => F64(zone.top) <= y < F64(zone.bottom))?.source
+}

@@ -1,7 +1,7 @@
 // Everything that the maintainer has entered.
 import json { Json }
 import ./measures { Each }
-import ./packaging { Option }
+import ./packaging { Letter, Option }
 import ./requirements { Requirements }
 import ./scenario { Scenario }
 import ./scoring { Budget, Outcome, Weights }
@@ -20,6 +20,12 @@ pub fn parse(text: Str) -> Study? {
   found = try json.try_decode<Study>(text)
   letters = Set.of(found.options.map(option => option.letter))
   if found.scenario.is_sound() and letters.size == found.options.size { found } else { none }
+}
+
+pub fn Study.option(self, letter: Letter) -> edit Option {
+  @options[
+    @options.find_where(option => option.letter == letter) else panic("no option has this letter")
+  ]
 }
 
 pub fn Study.assess(self, option: Option) -> Outcome {

@@ -4,6 +4,10 @@ svg { display: block; width: 100%; }
 .zone { fill: transparent; transition: y 0.35s, height 0.35s, fill 0.15s; }
 .zone.bundled { fill: color-mix(in srgb, var(--option) 8%, transparent); }
 .zone.system { fill: color-mix(in srgb, var(--ink) 5%, transparent); }
+.zone.target { fill: color-mix(in srgb, var(--option) 24%, transparent); stroke: var(--option); stroke-dasharray: 6 4; }
+
+.grip { fill: transparent; cursor: grab; }
+.library:hover .solid .top { stroke-width: 2; }
 
 .axis { stroke: var(--ink); stroke-width: 0.7; stroke-dasharray: 12 3 2 3; }
 .leader { stroke: var(--ink); stroke-width: 0.7; }
@@ -39,6 +43,9 @@ svg { display: block; width: 100%; }
 .callout.part { padding-left: 0; }
 .callout small { display: block; font-size: 0.85em; color: var(--muted-foreground); }
 .callout b { font-family: var(--font-label); letter-spacing: 0.05em; text-transform: uppercase; }
+
+/* A part that's held keeps up with the pointer. */
+.dragging :is(.piece, .callout) { transition: none; }
 
 @media (prefers-reduced-motion: reduce) {
   .zone, .piece, .callout { transition: none; }

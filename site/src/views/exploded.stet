@@ -1,36 +1,67 @@
-// An option's exploded drawing.
+// An option's exploded drawing, in which a library can be dragged from one source to another.
+import page
+import extra/sortable/dragging
 import ../bench
 import ../drawing/solids { Shape }
-import ../drawing/stack { Part, Stack, Zone }
+import ../drawing/stack { Stack, Zone }
 import ../rules/packaging { Option, Source }
+import ./part_menu { PartMenu }
 
 // Where the leader lines end and the callouts begin.
 const callout_x = 200
 
-pub view Exploded(option: Option) {
-  live drawn = stack.explode(option, bench.scenario.libraries)
+// A library that's being dragged. It has no target while the pointer is outside the drawing.
+data Held { library: Int, y: Int, target: Source? }
 
-  <div class="exploded">
+pub view Exploded(option: Option) {
+  var held: Held? = none
+  live drawn = stack.explode(option, bench.scenario.libraries)
+  live drag = dragging.drag<Int>(
+    on.lift: hold(value),
+    on.follow: if @held?.library is some(library) { hold(library) },
+    on.drop: put_down(),
+    on.cancel: @held = none,
+  )
+
+  task cancel_at_escape {
+    run while @drag.is_lifted
+
+    await Window.wait_for_key("Escape")
+    @held = none
+    @drag.stop()
+  }
+
+  fn hold(library: Int) {
+    box = page.rect("#drawing-{option.letter.name}") else return
+    y = (@drag.pointer.y - box.y) * F64(stack.width) / box.width
+    target = if box.x <= @drag.pointer.x <= box.x + box.width { @drawn.source_at(y) } else { none }
+    @held = Held { library, y: y.to_int_clamped(0, @drawn.height), target }
+  }
+
+  fn put_down() {
+    dropped = @held.take() else return
+    part_menu.move(option.letter, dropped.library, dropped.target else return)
+  }
+
+  <div
+    class="exploded"
+    class.dragging={@held is not none}
+    id="drawing-{option.letter.name}"
+    on.touchmove={if @drag.is_lifted { event.prevent_default() }}
+  >
     <svg viewBox="0 0 {stack.width} {@drawn.height}" aria-hidden="true">
-      for zone in @drawn.zones {
-        <rect
-          class="zone {zone.source.name}"
-          y={zone.top}
-          width={stack.width}
-          height={zone.bottom - zone.top}
-        />
-      }
-      <line class="axis" x1={stack.axis} x2={stack.axis} y1="2" y2={@drawn.height - 2}/>
-      for zone in @drawn.zones { <Housing zone={zone}/> }
+      <Frame drawn={@drawn} target={@held?.target}/>
       for part in @drawn.parts key part.library.id {
-        <Piece y={part.y} reach={48} class="library {part.source.name}">
+        <Piece
+          y={height_of(part, @held)}
+          reach={48}
+          class="library part-{part.number} {part.source.name}"
+          on.pointerdown={@drag.begin(part.library.id, event.handle)}
+        >
           <Solid shape={solids.shape_of_library(part.library.id)} thickness={part.thickness()}/>
+          <rect class="grip" x="-48" y="-21" width="96" height="42"/>
         </Piece>
       }
-      <Piece y={stack.application_y} reach={47} class="application">
-        <Solid shape={:block} thickness={18.0}/>
-      </Piece>
-      <Piece y={stack.lid_y}><Solid shape={:lid} thickness={4.0}/></Piece>
     </svg>
     <div class="callout" style.top="{percent_down(stack.application_y, @drawn)}%">
       <span>
@@ -38,17 +69,41 @@ pub view Exploded(option: Option) {
       </span>
     </div>
     for part in @drawn.parts key part.library.id {
-      <div class="callout part" style.top="{percent_down(part.y, @drawn)}%">
-        <span class="balloon">"{part.number}"</span>
-        <span>{part.library.name} <small>"{part.library.size.with_commas()} MB"</small></span>
+      <div class="callout part" style.top="{percent_down(height_of(part, @held), @drawn)}%">
+        <PartMenu option={option} part={part}/>
       </div>
     }
     for zone in @drawn.zones {
-      <div class="callout housing" style.top="{percent_down(zone.housing_y + 10, @drawn)}%">
+      <div class="callout housing" style.top="{percent_down(zone.housing_y, @drawn)}%">
         <HousingName option={option} zone={zone}/>
       </div>
     }
   </div>
+}
+
+// Everything in the drawing but the libraries.
+view Frame(drawn: Stack, target: Source?) {
+  <g>
+    for zone in drawn.zones {
+      <rect
+        class="zone {zone.source.name}"
+        class.target={target == zone.source}
+        y={zone.top}
+        width={stack.width}
+        height={zone.bottom - zone.top}
+      />
+    }
+    <line class="axis" x1={stack.axis} x2={stack.axis} y1="2" y2={drawn.height - 2}/>
+    for zone in drawn.zones { <Housing zone={zone}/> }
+    <Piece y={stack.application_y} reach={47} class="application">
+      <Solid shape={:block} thickness={18.0}/>
+    </Piece>
+    <Piece y={stack.lid_y}><Solid shape={:lid} thickness={4.0}/></Piece>
+  </g>
+}
+
+fn height_of(part: stack.Part, held: Held?) -> Int {
+  if held is some(it) and it.library == part.library.id { it.y } else { part.y }
 }
 
 fn percent_down(y: Int, drawn: Stack) -> F64 { F64(y) * 100.0 / F64(drawn.height) }
@@ -76,7 +131,7 @@ table housing_for(source: Source) -> (Shape?, Shape, F64, Int) {
 view Housing(zone: Zone) {
   (floor, walls, depth, reach) = housing_for(zone.source)
 
-  <Piece y={zone.housing_y + 10} reach={reach} class.phantom={not zone.is_used}>
+  <Piece y={zone.housing_y} reach={reach} class.phantom={not zone.is_used}>
     if floor is some(shape) {
       <g transform="translate(0 {depth / 2.0})" class="floor">
         <Solid shape={shape} thickness={0.0}/>

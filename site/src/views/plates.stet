@@ -31,7 +31,7 @@ view Plate(outcome: Outcome) {
     <div class="costs">
       for measure in Measure.all { <Cost outcome={outcome} measure={measure}/> }
     </div>
-    <Exploded option={option}/>
+    <Exploded key={option.letter} option={option}/>
   </article>
 }
 

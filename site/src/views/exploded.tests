@@ -1,0 +1,62 @@
+import test_tabs { BrowserTab, css, open_tab }
+
+with test_tabs
+
+fn costs_of_b(tab: BrowserTab) -> List<Text> { tab.texts(css(".option-b .cost b")) }
+
+// Picks up TLS in B's drawing, and holds it over the target.
+fn carry_tls_to(target: Str) -> BrowserTab {
+  tab = open_tab("/")
+  tab.resize(1440, 1100)
+  tab.point_at(css(".option-b .part-4 .grip"), 40.0, 20.0)
+  tab.pointer_down()
+  tab.point_at(css(".option-b .zone.runtime"), 20.0, 20.0)
+  tab.point_at(target, 20.0, 20.0)
+  tab
+}
+
+test "the menu forecasts each move, and makes the one that's picked" {
+  tab = open_tab("/")
+  tab.click("Move TLS in option B")
+  expect tab.texts(css(".forecast")) == ["57.9 points", "63.8 points", "54.5 points"]
+  tab.click(css(".to-system"))
+
+  // Two fixes leave her hands, and April's upgrade now needs a port.
+  expect costs_of_b(tab) == ["11", "37.5", "1,077", "24"]
+  expect tab.texts(css(".score b")) == ["55.0", "54.5", "52.5"]
+  expect tab.count(css(".option-b .part-4.system")) == 1
+  expect tab.is_visible("97 MB, fixed by you")
+}
+
+test "the menu warns of a place that doesn't have the library" {
+  tab = open_tab("/")
+  tab.click("Move PDF renderer in option C")
+  expect tab.texts(css(".to-runtime .forecast")) == ["ruled out"]
+}
+
+test "picking the place where a library is already changes nothing" {
+  tab = open_tab("/")
+  tab.click("Move TLS in option B")
+  tab.click(css(".to-bundled"))
+  expect tab.is_disabled("Undo")
+}
+
+test "a library can be dragged out of the package" {
+  tab = carry_tls_to(css(".option-b .zone.system"))
+  expect tab.count(css(".option-b .zone.system.target")) == 1
+  tab.pointer_up()
+  expect costs_of_b(tab) == ["11", "37.5", "1,077", "24"]
+}
+
+test "Escape ends a drag, and nothing moves" {
+  tab = carry_tls_to(css(".option-b .zone.system"))
+  tab.press("escape")
+  tab.pointer_up()
+  expect tab.count(css(".zone.target")) == 0 and tab.is_disabled("Undo")
+}
+
+test "a library that's dropped on another option goes back" {
+  tab = carry_tls_to(css(".option-c .zone.system"))
+  tab.pointer_up()
+  expect tab.count(css(".dragging")) == 0 and tab.is_disabled("Undo")
+}
