@@ -1,9 +1,10 @@
 import widgets/shortcuts { Command }
 import ./bench
-import ./views/toolbar { Toolbar }
-import ./views/standings { Standings }
-import ./views/weights { WeightSliders }
+import ./views/demands { Demands }
 import ./views/plates { Plates }
+import ./views/standings { Standings }
+import ./views/toolbar { Toolbar }
+import ./views/weights { WeightSliders }
 
 type Step = back | forward
 
@@ -44,6 +45,7 @@ view Page() {
         <WeightSliders/>
       </div>
       <div>
+        <Demands/>
         <Plates/>
       </div>
     </main>

@@ -1,8 +1,8 @@
 // How numbers and results are put into words.
 import ./rules/measures { Measure }
 import ./rules/packaging { Letter, Option }
-import ./rules/scoring { Outcome, Weight, Weights }
 import ./rules/ranking
+import ./rules/scoring { Outcome, Weight, Weights }
 
 pub fn tenths(amount: Int) -> Text {
   whole = (amount / 10).with_commas()

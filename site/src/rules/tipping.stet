@@ -1,8 +1,8 @@
 // How far one weight can move, while the others stay put, before the winner changes.
 import ./measures { Measure }
 import ./packaging { Letter }
-import ./scoring { Outcome, Weight, Weights, max_weight }
 import ./ranking
+import ./scoring { Outcome, Weight, Weights, max_weight }
 
 pub fn winners_at(
   outcomes: [Outcome],

@@ -1,6 +1,7 @@
-.plates { display: grid; grid-template-columns: repeat(3, minmax(0, 1fr)); gap: 0.75rem; }
+.plates { display: grid; grid-template-columns: repeat(3, minmax(0, 1fr)); column-gap: 0.75rem; }
 
-.plate { background: var(--sheet); border: 1px solid var(--ink); }
+/* The plates share their rows, so that the drawings line up whatever is written above them. */
+.plate { display: grid; grid-row: span 5; grid-template: subgrid / minmax(0, 1fr); row-gap: 0; background: var(--sheet); border: 1px solid var(--ink); }
 .plate > header { display: flex; align-items: center; gap: 0.5rem; padding: 0.5rem 0.3rem 0.2rem 0.7rem; }
 h3 { flex: 1; margin: 0; min-width: 0; font-size: 1.1rem; line-height: 1.15; overflow-wrap: anywhere; }
 
@@ -19,3 +20,5 @@ h3 { flex: 1; margin: 0; min-width: 0; font-size: 1.1rem; line-height: 1.15; ove
 .cost .caption { font-size: 0.68rem; }
 .cost b { font-size: 1.05rem; }
 .cost small { color: var(--muted-foreground); font-size: 0.72rem; }
+
+.remarks:not(:empty) { background: color-mix(in srgb, var(--destructive) 8%, transparent); }

@@ -1,9 +1,10 @@
 // The options, side by side like the plates of a workshop manual.
+import ../bench
 import ../rules/measures { Measure }
 import ../rules/ranking
-import ../wording
-import ../bench
 import ../rules/scoring { Outcome }
+import ../wording
+import ./demands { Reasons }
 import ./exploded { Exploded }
 
 pub view Plates() {
@@ -31,6 +32,7 @@ view Plate(outcome: Outcome) {
     <div class="costs">
       for measure in Measure.all { <Cost outcome={outcome} measure={measure}/> }
     </div>
+    <div class="remarks"><Reasons outcome={outcome}/></div>
     <Exploded key={option.letter} option={option}/>
   </article>
 }

@@ -1,0 +1,80 @@
+// The hard requirements, and the reasons that an option fails them.
+import ../bench
+import ../explaining
+import ../rules/requirements { Limit }
+import ../rules/scoring { Outcome }
+import ./fields { NumberField }
+
+pub view Demands() {
+  wanted = bench.study.requirements
+
+  <section class="demands" aria-labelledby="demands">
+    <h2 id="demands" class="caption">"Must have"</h2>
+    <label>
+      <input
+        type="checkbox"
+        checked={wanted.installs_offline}
+        on.change={bench.change(it => it.requirements.installs_offline = checked)}
+      />
+      "Offline install"
+    </label>
+    <label>
+      <input
+        type="checkbox"
+        checked={wanted.is_sandboxed}
+        on.change={bench.change(it => it.requirements.is_sandboxed = checked)}
+      />
+      "Sandbox"
+    </label>
+    <LimitField
+      label="No wait over"
+      unit="days"
+      limit={wanted.wait_days}
+      on.change={bench.change(it => it.requirements.wait_days = value)}
+    />
+    <LimitField
+      label="Package up to"
+      unit="MB"
+      limit={wanted.package_megabytes}
+      on.change={bench.change(it => it.requirements.package_megabytes = value)}
+    />
+    <LimitField
+      label="Labor up to"
+      unit="hours"
+      limit={wanted.labor_hours}
+      on.change={bench.change(it => it.requirements.labor_hours = value)}
+    />
+  </section>
+}
+
+view LimitField(label: Str, unit: Str, limit: Limit, on.change: Limit) {
+  <div class="limit">
+    <label>
+      <input
+        type="checkbox"
+        checked={limit.is_on}
+        on.change={on.change(Limit { ..limit, is_on: checked })}
+      />
+      {label}
+    </label>
+    <NumberField
+      label={label}
+      value={limit.most}
+      unit={unit}
+      on.change={on.change(Limit { ..limit, most: value })}
+    />
+  </div>
+}
+
+pub view Reasons(outcome: Outcome) {
+  if outcome.is_eligible() { return }
+
+  <div class="reasons">
+    <b>"Can't win under any weighting"</b>
+    <ul>
+      for index, reason in explaining.reasons(outcome.breaches, bench.scenario) key index {
+        <li>{reason}</li>
+      }
+    </ul>
+  </div>
+}

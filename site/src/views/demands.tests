@@ -1,0 +1,61 @@
+import test_tabs { css, open_tab }
+
+with test_tabs
+
+test "offline installation rules out two options, and each says why" {
+  tab = open_tab("/")
+  tab.click("Offline install")
+  expect tab.texts(css(".place")) == ["Ruled out", "Winner", "Ruled out"]
+  expect tab.texts(css(".standing .letter")) == ["B", "C", "A"]
+  expect tab.texts(css(".reasons li")) == [
+    "No offline install: the system has to fetch Media codecs and PDF renderer.",
+    "No offline install: the shared runtime has to be fetched for UI toolkit, Media codecs, TLS, Image decoder and Database.",
+  ]
+
+  // Not even when all the weight is on what the winner does worst.
+  for weight in ["Rebuilds", "Labor", "Waiting"] { tab.type("{weight} weight", "0") }
+  expect tab.is_visible("Bundle everything wins")
+  expect tab.texts(css(".band")) == ["B", "B", "B", "B"]
+}
+
+test "bundling what's missing brings an option back" {
+  tab = open_tab("/")
+  tab.click("Offline install")
+  for library in ["Media codecs", "PDF renderer"] {
+    expect tab.is_visible(css(".option-a .reasons"))
+    tab.click("Move {library} in option A")
+    tab.click(css(".to-bundled"))
+  }
+
+  expect not tab.is_visible(css(".option-a .reasons"))
+}
+
+test "a limit counts only while it's ticked, and names the event that passes it" {
+  tab = open_tab("/")
+  tab.type("No wait over, in days", "8")
+  tab.press("enter")
+  expect tab.count(css(".reasons")) == 0
+  tab.click("No wait over")
+  expect tab.texts(css(".reasons li"))
+    == ["Fix to TLS, Aug 2: users wait 9 days, and the limit is 8."]
+}
+
+test "requirements can rule out everything" {
+  tab = open_tab("/")
+  for demand in ["Sandbox", "No wait over", "Package up to", "Labor up to"] { tab.click(demand) }
+  expect tab.is_visible("No option wins")
+  expect tab.texts(css(".option-b .reasons li"))[..3] == [
+    "It has no sandbox.",
+    "Its package is 102 MB, and the limit is 80.",
+    "Its year takes 40 hours, and the limit is 30.",
+  ]
+}
+
+test "a limit that isn't a number in range is refused" {
+  tab = open_tab("/")
+  for typed in ["0", "-3", "lots", "", "2.5"] {
+    tab.type("Labor up to, in hours", typed)
+    tab.press("tab")
+    expect tab.value("Labor up to, in hours") == "30" and tab.is_disabled("Undo")
+  }
+}
