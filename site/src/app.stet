@@ -1,6 +1,8 @@
 import widgets/shortcuts { Command }
+import widgets/tooltips
 import ./bench
 import ./views/demands { Demands }
+import ./views/job_card { JobCard }
 import ./views/plates { Plates }
 import ./views/standings { Standings }
 import ./views/toolbar { Toolbar }
@@ -49,5 +51,7 @@ view Page() {
         <Plates/>
       </div>
     </main>
+    <JobCard/>
+    <tooltips.Tooltips/>
   </div>
 }

@@ -1,9 +1,10 @@
 // The sentences that say why something costs what it does, or is ruled out.
 import ./rules/calendar
+import ./rules/ledger { Charge, Line }
 import ./rules/measures { Measure }
 import ./rules/packaging { Source }
 import ./rules/requirements { Breach }
-import ./rules/scenario { Event, Scenario }
+import ./rules/scenario { Event, Hours, Scenario }
 import ./wording { listed, quantity }
 
 pub fn event_name(event: Event, scenario: Scenario) -> Text {
@@ -59,4 +60,38 @@ fn other_reason(breach: Breach, scenario: Scenario) -> Text? {
 
 fn excess(tenths: Int, most: Int, measure: Measure) -> Text {
   "{quantity(tenths, measure)}, and the limit is {most.with_commas()}"
+}
+
+// The sum behind one cost of one event. It's empty if there's nothing to pay.
+pub fn working(line: Line, measure: Measure) -> Text {
+  line.charges
+    .filter(charge => charge.amount(measure) > 0)
+    .map(charge => describe(charge))
+    .join(" + ")
+}
+
+fn describe(charge: Charge) -> Text {
+  (measure, tenths) = charge.cost()
+  amount = quantity(tenths, measure)
+  match charge {
+    :builds(_) => "{amount} to ship an update"
+    :building(count, each) => "{repeated(count, each)} to build"
+    :refreshing(count, each) => "{repeated(count, each)} to refresh a bundled library"
+    :patching(_) => "{amount} to take in the fix"
+    :checking(_) => "{amount} to try the new system"
+    :porting(library, _) => "{amount} to port to the new {library}"
+    :migrating(_) => "{amount} to move to the new runtime"
+    :package_update(size, percent) => "{percent}% of the {size.with_commas()} MB package"
+    :library_update(_) => "{amount} for the library alone"
+    :runtime_update(_) => "{amount} for the new runtime"
+    :absence(_) => "{amount} while you're away"
+    :response(_) => "{amount} for you to rebuild"
+    :publishing(_) => "{amount} to publish"
+    :supplier(source, _) => "{amount} for {supplier(source)} to ship the fix"
+  }
+}
+
+fn repeated(count: Int, each: Hours) -> Text {
+  hours = quantity(each.units, :labor)
+  if count == 1 { hours } else { "{count} × {hours}" }
 }

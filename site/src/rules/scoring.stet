@@ -34,15 +34,17 @@ pub fn assess(
 ) -> Outcome {
   lines = ledger.run_year(scenario, option)
   costs = ledger.totals(lines)
-  points = Each {
+  breaches = requirements.breaches(wanted, scenario, option, lines)
+  Outcome { option, lines, costs, points: points_of(costs, budgets), breaches }
+}
+
+fn points_of(costs: Each<Int>, budgets: Each<Budget>) -> Each<Int> {
+  Each {
     rebuilds: points_for(costs.rebuilds, budgets.rebuilds),
     labor: points_for(costs.labor, budgets.labor),
     download: points_for(costs.download, budgets.download),
     waiting: points_for(costs.waiting, budgets.waiting),
   }
-
-  breaches = requirements.breaches(wanted, scenario, option, lines)
-  Outcome { option, lines, costs, points, breaches }
 }
 
 fn points_for(tenths: Int, budget: Budget) -> Int { tenths * 10 * parts_in_point / budget }
@@ -56,11 +58,13 @@ pub proof fn more_cost_is_more_points(less: Int, more: Int, budget: Budget) {
 pub fn Outcome.is_eligible(self) -> Bool { @breaches.is_empty() }
 
 // The weighted sum of the points. Options are compared by this, and the lowest is the best.
-pub fn Outcome.burden(self, weights: Weights) -> Int {
-  @points.rebuilds * weights.rebuilds
-    + @points.labor * weights.labor
-    + @points.download * weights.download
-    + @points.waiting * weights.waiting
+pub fn Outcome.burden(self, weights: Weights) -> Int { weigh(@points, weights) }
+
+fn weigh(points: Each<Int>, weights: Weights) -> Int {
+  points.rebuilds * weights.rebuilds
+    + points.labor * weights.labor
+    + points.download * weights.download
+    + points.waiting * weights.waiting
 }
 
 pub proof fn more_points_is_more_burden(low: Outcome, high: Outcome, weights: Weights) {
@@ -78,6 +82,10 @@ pub fn Outcome.share(self, weights: Weights, measure: Measure) -> F64 {
 
 // The burden as people see it, which is the weighted average of the points.
 pub fn Outcome.score(self, weights: Weights) -> F64 { as_points(@burden(weights), weights) }
+
+pub fn score_of(costs: Each<Int>, budgets: Each<Budget>, weights: Weights) -> F64 {
+  as_points(weigh(points_of(costs, budgets), weights), weights)
+}
 
 fn as_points(weighted: Int, weights: Weights) -> F64 {
   total = total_weight(weights)

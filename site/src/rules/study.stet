@@ -1,5 +1,6 @@
 // Everything that the maintainer has entered.
 import json { Json }
+import ./ledger { Line }
 import ./measures { Each }
 import ./packaging { Letter, Option }
 import ./requirements { Requirements }
@@ -30,6 +31,11 @@ pub fn Study.option(self, letter: Letter) -> edit Option {
 
 pub fn Study.assess(self, option: Option) -> Outcome {
   scoring.assess(@scenario, @requirements, @budgets, option)
+}
+
+// How many points one event adds to an option's score.
+pub fn Study.points_of(self, line: Line) -> F64 {
+  scoring.score_of(ledger.totals([line]), @budgets, @weights)
 }
 
 pub fn Study.outcomes(self) -> List<Outcome> {

@@ -19,6 +19,8 @@ h3 { flex: 1; margin: 0; min-width: 0; font-size: 1.1rem; line-height: 1.15; ove
 .cost + .cost { border-inline-start: 1px solid var(--rule); }
 .cost .caption { font-size: 0.68rem; }
 .cost b { font-size: 1.05rem; }
+.cost b, .score span { text-decoration: underline dotted var(--muted-foreground) 1px; text-underline-offset: 3px; }
+.cost:hover, .score:hover { background: var(--accent); }
 .cost small { color: var(--muted-foreground); font-size: 0.72rem; }
 
 .remarks:not(:empty) { background: color-mix(in srgb, var(--destructive) 8%, transparent); }

@@ -6,6 +6,7 @@ import ../rules/scoring { Outcome }
 import ../wording
 import ./demands { Reasons }
 import ./exploded { Exploded }
+import ./job_card
 
 pub view Plates() {
   <div class="plates">
@@ -26,7 +27,13 @@ view Plate(outcome: Outcome) {
       <h3>{option.name}</h3>
     </header>
     <div class="result">
-      <div class="score"><b>{wording.points(outcome.score(bench.weights))}</b> "points"</div>
+      <button
+        class="plain score"
+        data-tip="See the events behind this score"
+        on.click={job_card.open(option.letter)}
+      >
+        <b>{wording.points(outcome.score(bench.weights))}</b> <span>"points"</span>
+      </button>
       <Place outcome={outcome}/>
     </div>
     <div class="costs">
@@ -54,9 +61,20 @@ view Place(outcome: Outcome) {
 view Cost(outcome: Outcome, measure: Measure) {
   amount = outcome.costs.get(measure)
 
-  <div class="cost">
+  <button
+    class="plain cost {measure.name}"
+    data-tip={meaning(measure)}
+    on.click={job_card.open(outcome.option.letter, measure: measure)}
+  >
     <span class="caption">{measure.label}</span>
     <b>{wording.tenths(amount)}</b>
     <small>{wording.unit(amount, measure)}</small>
-  </div>
+  </button>
+}
+
+table meaning(measure: Measure) -> Literal {
+  :rebuilds => "Packages that you build in the year. Click for the events."
+  :labor    => "Hours of your own work in the year. Click for the events."
+  :download => "What each user downloads in updates. Click for the events."
+  :waiting  => "Days that users wait, added up over every fix. Click for the events."
 }

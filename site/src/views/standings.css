@@ -14,6 +14,7 @@ li { margin: 0; }
   width: 100%;
   padding: 0.2rem 0.3rem;
 }
+.standing:hover { background: var(--accent); }
 .letter { grid-row: span 2; }
 .name { overflow: hidden; text-align: start; text-overflow: ellipsis; white-space: nowrap; }
 .points { grid-column: 4; font-variant-numeric: tabular-nums; }

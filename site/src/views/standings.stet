@@ -4,6 +4,7 @@ import ../rules/measures { Measure }
 import ../rules/ranking
 import ../rules/scoring { Outcome }
 import ../wording
+import ./job_card
 
 pub view Standings() {
   (headline, reason) = wording.verdict(bench.outcomes, bench.weights)
@@ -27,7 +28,7 @@ view Standing(outcome: Outcome, highest: F64) {
   option = outcome.option
 
   <li class="option-{option.letter.name}" class.out={not outcome.is_eligible()}>
-    <div class="standing">
+    <button class="plain standing" on.click={job_card.open(option.letter)}>
       <span class="letter">{option.letter.label}</span>
       <span class="name">{option.name}</span>
       if not outcome.is_eligible() { <span class="caption danger">"Ruled out"</span> }
@@ -40,6 +41,6 @@ view Standing(outcome: Outcome, highest: F64) {
           ></span>
         }
       </span>
-    </div>
+    </button>
   </li>
 }

@@ -1,0 +1,10 @@
+.job-card { width: min(60rem, 100vw - 1rem); max-width: none; margin-top: 3dvh; max-height: 94dvh; }
+header { display: flex; align-items: center; gap: 0.6rem; }
+h2 { flex: 1; min-width: 0; margin: 0; font-size: 1.4rem; overflow-wrap: anywhere; }
+
+.sums { margin: 0 0 0.75rem; padding: 0; list-style: none; }
+.sums li { display: grid; grid-template-columns: 5rem 1fr auto; align-items: baseline; gap: 0.75rem; margin: 0; padding: 0.15rem 0; }
+.sums .total { margin-top: 0.2rem; border-top: 1px solid var(--ink); }
+.share { color: var(--option); font-variant-numeric: tabular-nums; }
+
+.events :global(td) { height: auto; padding-block: 0.3rem; }

@@ -1,0 +1,173 @@
+// The dialog that a score opens, which has the events behind it.
+import fields
+import icons { Icon }
+import extra/data_table
+import widgets/dialog
+import widgets/tabs
+import ../bench
+import ../explaining
+import ../rules/calendar { Day }
+import ../rules/ledger { Line }
+import ../rules/measures { Measure }
+import ../rules/packaging { Letter }
+import ../rules/scoring { Outcome }
+import ../rules/study { Study }
+import ../wording
+import ./demands { Reasons }
+
+data Row {
+  id: Int,
+  day: Day,
+  event: Text,
+  working: Text,
+  rebuilds: Int,
+  labor: Int,
+  download: Int,
+  waiting: Int,
+  points: F64,
+}
+
+pub Row is fields.Fields
+
+var opened: Letter? = none
+
+// The cost that's being looked at, or none for the whole score.
+var topic: Measure? = none
+
+live shown = bench.outcomes.first_where(outcome => @opened == outcome.option.letter)
+
+pub fn open(letter: Letter, measure: Measure? = none) {
+  @opened = letter
+  @topic = measure
+}
+
+// Another tab may remove the option, and later give its letter to a new one.
+task close_if_removed {
+  run while @opened is not none and @shown is none
+
+  @opened = none
+}
+
+pub view JobCard() {
+  outcome = @shown else return
+  option = outcome.option
+  topics: List<Measure?> = [none, :rebuilds, :labor, :download, :waiting]
+
+  <dialog.Dialog
+    class="job-card option-{option.letter.name}"
+    aria-label="The year for {option.name}"
+    on.close={@opened = none}
+  >
+    <header>
+      <span class="letter">{option.letter.label}</span>
+      <h2>"The year for {option.name}"</h2>
+      <button class="ghost icon" aria-label="Close" on.click={@opened = none}>
+        <Icon name={icons.x}/>
+      </button>
+    </header>
+    <Reasons outcome={outcome}/>
+    <tabs.Tabs
+      id="topics"
+      aria-label="Costs"
+      items={topics}
+      selected={@topic}
+      on.select={@topic = value}
+    >
+      view label(choice) { {choice?.label else "Score"} }
+    </tabs.Tabs>
+    <tabs.Panel id="topics">
+      <Sums outcome={outcome} only={@topic}/>
+      <Events key={@topic} outcome={outcome} only={@topic}/>
+    </tabs.Panel>
+  </dialog.Dialog>
+}
+
+// Shows the steps from a cost to its points.
+view Sums(outcome: Outcome, only: Measure?) {
+  weights = bench.weights
+
+  <ul class="sums">
+    for measure in Measure.all {
+      if only is some(chosen) and chosen != measure { continue }
+      cost = wording.quantity(outcome.costs.get(measure), measure)
+      budget = bench.study.budgets.get(measure).with_commas()
+      <li>
+        <span class="caption">{measure.label}</span>
+        <span class="steps">
+          <b>{cost}</b>
+          " of a budget of {budget}, with {weights.get(measure)}/{scoring.total_weight(weights)} of the weight"
+        </span>
+        <b class="share">"{wording.points(outcome.share(weights, measure))} points"</b>
+      </li>
+    }
+    if only is none {
+      <li class="total">
+        <span class="caption">"In all"</span>
+        <span class="muted">"Using up every budget would score 100. Each figure is rounded."</span>
+        <b class="share">"{wording.points(outcome.score(weights))} points"</b>
+      </li>
+    }
+  </ul>
+}
+
+view Events(outcome: Outcome, only: Measure?) {
+  live rows = outcome.lines.map(line => row_for(line, only, bench.study))
+  live table = data_table.table(@rows, row => "{row.id}", columns_for(only), default_sort: "day")
+
+  <data_table.Table
+    table={@table}
+    label="Events"
+    empty="Nothing happens in this year."
+    class="events"
+  >
+    view cell(row, field) { {cell_text(row, field)} }
+  </data_table.Table>
+  if @rows.size > 20 { <data_table.Footer table={@table}/> }
+}
+
+fn row_for(line: Line, only: Measure?, given: Study) -> Row {
+  Row {
+    id: line.event.id,
+    day: line.event.day,
+    event: explaining.event_name(line.event, given.scenario),
+    working: only.map(measure => explaining.working(line, measure)) else "",
+    rebuilds: line.amount(:rebuilds),
+    labor: line.amount(:labor),
+    download: line.amount(:download),
+    waiting: line.amount(:waiting),
+    points: given.points_of(line),
+  }
+}
+
+fn columns_for(only: Measure?) -> List<data_table.Column> {
+  var columns: List<data_table.Column> = [
+    data_table.column("day", "Date", width: 90),
+    data_table.column("event", "Event", width: 200),
+  ]
+  if only is some(measure) {
+    columns.push(data_table.column("working", "Working", sortable: false, cell_class: "wrap"))
+    columns.push(data_table.column(measure.name, measure.label, width: 120))
+  } else {
+    for measure in Measure.all { columns.push(data_table.column(measure.name, measure.label)) }
+    columns.push(data_table.column("points", "Points"))
+  }
+
+  columns
+}
+
+fn cell_text(row: Row, field: Str) -> Text {
+  match field {
+    "day" => calendar.label(row.day)
+    "event" => row.event
+    "working" => row.working
+    "rebuilds" => cost_text(row.rebuilds, :rebuilds)
+    "labor" => cost_text(row.labor, :labor)
+    "download" => cost_text(row.download, :download)
+    "waiting" => cost_text(row.waiting, :waiting)
+    else => row.points.to_fixed(2)
+  }
+}
+
+fn cost_text(tenths: Int, measure: Measure) -> Text {
+  if tenths == 0 { "–" } else { wording.quantity(tenths, measure) }
+}
