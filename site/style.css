@@ -15,7 +15,7 @@
   --popover: var(--sheet);
   --muted: var(--paper);
   --secondary: var(--paper);
-  --accent: light-dark(#e8dfc9, #1f3d5f);
+  --accent: light-dark(#ece4d0, #1f3d5f);
   --border: var(--rule);
   --foreground: var(--ink);
   --muted-foreground: light-dark(#625a4b, #a6bbd2);

@@ -1,7 +1,7 @@
 import widgets/shortcuts { Command }
+import widgets/toasts
 import widgets/tooltips
 import ./bench
-import ./views/demands { Demands }
 import ./views/job_card { JobCard }
 import ./views/plates { Plates }
 import ./views/standings { Standings }
@@ -47,11 +47,11 @@ view Page() {
         <WeightSliders/>
       </div>
       <div>
-        <Demands/>
         <Plates/>
       </div>
     </main>
     <JobCard/>
+    <toasts.ToastList/>
     <tooltips.Tooltips/>
   </div>
 }

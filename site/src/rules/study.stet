@@ -4,7 +4,7 @@ import ./ledger { Line }
 import ./measures { Each }
 import ./packaging { Letter, Option }
 import ./requirements { Requirements }
-import ./scenario { Scenario }
+import ./scenario { Name, Scenario }
 import ./scoring { Budget, Outcome, Weights }
 
 pub data Study {
@@ -27,6 +27,28 @@ pub fn Study.option(self, letter: Letter) -> edit Option {
   @options[
     @options.find_where(option => option.letter == letter) else panic("no option has this letter")
   ]
+}
+
+pub fn Study.free_letter(self) -> Letter? {
+  Letter.all.first_where(letter => not @options.any(option => option.letter == letter))
+}
+
+// Does nothing if every letter is taken.
+pub fn Study.add_option(edit self, model: Option) {
+  claim identical(self, Study { ..old self, options: @options })
+  claim every i, option in old @options { identical(@options[i], option) }
+
+  letter = @free_letter() else return
+  is_name_taken = @options.any(option => option.name == model.name)
+  name: Name = if is_name_taken { "{model.name.first_bytes(36)} ({letter.label})" } else { model.name }
+  @options.push(Option { ..model, letter, name })
+}
+
+pub fn Study.remove_option(edit self, letter: Letter) {
+  claim identical(self, Study { ..old self, options: @options })
+  claim identical(@options, (old @options).filter(option => option.letter != letter))
+
+  @options.retain(option => option.letter != letter)
 }
 
 pub fn Study.assess(self, option: Option) -> Outcome {

@@ -1,7 +1,7 @@
 // The dialog that a score opens, which has the events behind it.
+import extra/data_table
 import fields
 import icons { Icon }
-import extra/data_table
 import widgets/dialog
 import widgets/tabs
 import ../bench
@@ -122,7 +122,7 @@ view Events(outcome: Outcome, only: Measure?) {
   >
     view cell(row, field) { {cell_text(row, field)} }
   </data_table.Table>
-  if @rows.size > 20 { <data_table.Footer table={@table}/> }
+  if @table.page_count > 1 { <data_table.Footer table={@table}/> }
 }
 
 fn row_for(line: Line, only: Measure?, given: Study) -> Row {

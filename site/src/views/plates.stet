@@ -4,20 +4,28 @@ import ../rules/measures { Measure }
 import ../rules/ranking
 import ../rules/scoring { Outcome }
 import ../wording
-import ./demands { Reasons }
+import ./chapter { Chapter }
+import ./demands { Demands, Reasons }
 import ./exploded { Exploded }
 import ./job_card
+import ./option_menus { AddOption, OptionMenu }
 
 pub view Plates() {
-  <div class="plates">
-    for outcome in bench.outcomes key outcome.option.letter { <Plate outcome={outcome}/> }
-  </div>
+  <Chapter number={1} title="The options" hint="Drag a library into or out of a package, or click its name. Click any figure for the events behind it.">
+    view buttons() { <AddOption/> }
+    <Demands/>
+    if bench.outcomes.is_empty() { <p class="empty">"There's nothing on the bench. Add an option."</p> }
+    <div class="plates" class.four={bench.outcomes.size == 4}>
+      for outcome in bench.outcomes key outcome.option.letter { <Plate outcome={outcome}/> }
+    </div>
+  </Chapter>
 }
 
 view Plate(outcome: Outcome) {
   option = outcome.option
 
   <article
+    id="plate-{option.letter.name}"
     class="plate option-{option.letter.name}"
     class.winner={bench.winners == [option.letter]}
     aria-label="Option {option.letter.label}"
@@ -25,6 +33,7 @@ view Plate(outcome: Outcome) {
     <header>
       <span class="letter">{option.letter.label}</span>
       <h3>{option.name}</h3>
+      <OptionMenu option={option}/>
     </header>
     <div class="result">
       <button
@@ -39,7 +48,12 @@ view Plate(outcome: Outcome) {
     <div class="costs">
       for measure in Measure.all { <Cost outcome={outcome} measure={measure}/> }
     </div>
-    <div class="remarks"><Reasons outcome={outcome}/></div>
+    <div class="remarks" class.failed={not outcome.is_eligible()}>
+      <Reasons outcome={outcome}/>
+      if outcome.is_eligible() and not bench.outcomes.all(it => it.is_eligible()) {
+        <p>"Meets every requirement"</p>
+      }
+    </div>
     <Exploded key={option.letter} option={option}/>
   </article>
 }
