@@ -7,6 +7,7 @@ import ./views/plates { Plates }
 import ./views/standings { Standings }
 import ./views/toolbar { Toolbar }
 import ./views/weights { WeightSliders }
+import ./views/year { Year }
 
 type Step = back | forward
 
@@ -48,6 +49,7 @@ view Page() {
       </div>
       <div>
         <Plates/>
+        <Year/>
       </div>
     </main>
     <JobCard/>

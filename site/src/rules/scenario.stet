@@ -36,6 +36,22 @@ pub data Upgrade { changed: List<Int>, renews_runtime: Bool }
 
 pub type Happening = release | fix(library: Int) | upgrade(Upgrade) | away(days: Stretch)
 
+pub table Kind | label: Str | plural: Str {
+  release | "Release" | "Releases"
+  fix | "Urgent fix" | "Urgent fixes"
+  upgrade | "System upgrade" | "System upgrades"
+  away | "Time away" | "Time away"
+}
+
+pub fn Happening.kind(self) -> Kind {
+  match self {
+    :release => :release
+    :fix(_) => :fix
+    :upgrade(_) => :upgrade
+    :away(_) => :away
+  }
+}
+
 pub data Event { key id: Int, day: Day, what: Happening }
 
 pub data Estimates {
@@ -58,8 +74,13 @@ pub data Estimates {
 pub data Scenario { libraries: List<Library>, events: List<Event>, estimates: Estimates }
 pub Scenario is Json
 
-pub fn Scenario.library(self, id: Int) -> Library {
-  @libraries.first_where(library => library.id == id) else panic("no library has this id")
+pub fn Scenario.library(self, id: Int) -> edit Library { @libraries[@position_of(id)] }
+
+// The number in a library's balloon.
+pub fn Scenario.part_number(self, id: Int) -> Int { @position_of(id) + 1 }
+
+fn Scenario.position_of(self, id: Int) -> Size {
+  @libraries.find_where(library => library.id == id) else panic("no library has this id")
 }
 
 // The page's own changes keep this true, but saved text may have been written by anyone.

@@ -1,0 +1,44 @@
+.scroller { overflow-x: auto; border: 1px solid var(--ink); background: var(--sheet); }
+.timeline { --heading: 10.5rem; --edge: 1rem; position: relative; min-width: 48rem; padding-top: 1.7rem; user-select: none; }
+
+.months { position: absolute; inset: 0 var(--edge) 0 var(--heading); display: flex; }
+.months span { flex-basis: 0; min-width: 0; padding-top: 0.4rem; text-align: center; }
+.months span:nth-child(odd) { background: color-mix(in srgb, var(--ink) 4%, transparent); }
+
+.lane { display: grid; grid-template-columns: var(--heading) 1fr; padding-right: var(--edge); border-top: 1px solid var(--rule); }
+.heading { display: flex; align-items: center; gap: 0.4rem; padding-inline: 0.6rem 0.9rem; font-size: 0.82rem; }
+.heading small { margin-inline-start: auto; color: var(--muted-foreground); }
+.name { overflow: hidden; text-overflow: ellipsis; white-space: nowrap; }
+.track { position: relative; }
+
+.marker {
+  position: absolute;
+  display: grid;
+  place-items: center;
+  min-width: 24px;
+  height: 24px;
+  min-height: 0;
+  padding: 0;
+  border: 1px solid var(--ink);
+  background: var(--sheet);
+  font: 700 0.9rem/1 var(--font-label);
+  translate: -50%;
+  cursor: grab;
+}
+.marker.release { background: var(--ink); color: var(--sheet); }
+.marker.fix { border-radius: 50%; }
+.marker.upgrade { border-width: 2px; border-radius: 12px 12px 2px 2px; }
+.marker.away { min-width: 10px; translate: none; background: repeating-linear-gradient(45deg, var(--ink) 0 1px, var(--sheet) 1px 5px); }
+.marker:hover { box-shadow: 0 0 0 3px var(--rule); }
+
+.effects { border-top: 1px solid var(--ink); }
+.effects .track { height: 2.9rem; }
+.rebuild { width: 9px; height: 8px; background: var(--ink); clip-path: polygon(0 0, 100% 0, 50% 100%); }
+.wait { height: 11px; background: var(--option, var(--muted-foreground)); font-style: normal; }
+.track .rebuild { position: absolute; top: 6px; translate: -50%; }
+.track .wait { position: absolute; top: 16px; }
+.wait small { position: absolute; top: 13px; left: 50%; translate: -50%; color: var(--option); font-size: 0.7rem; font-weight: 700; line-height: 1; }
+
+.legend { display: flex; flex-wrap: wrap; gap: 0.2rem 1.25rem; margin-top: 0.4rem; }
+.legend span { display: flex; align-items: center; gap: 0.35rem; }
+.legend .wait { width: 18px; }

@@ -1,0 +1,96 @@
+// The year as a chart. Its events are on top, and what they do to each option is underneath.
+import icons { Icon }
+import ../bench
+import ../drawing/lanes
+import ../explaining
+import ../rules/calendar { Month, days_in_year }
+import ../rules/scenario { Event, Kind }
+import ../rules/scoring { Outcome }
+
+pub view Timeline() {
+  <div class="scroller">
+    <div class="timeline">
+      <Months/>
+      for kind in Kind.all { <Lane kind={kind}/> }
+      <div class="effects">
+        for outcome in bench.outcomes key outcome.option.letter { <Effects outcome={outcome}/> }
+      </div>
+    </div>
+  </div>
+  <p class="note legend">
+    <span><i class="rebuild"></i>"You rebuild"</span>
+    <span><i class="wait"></i>"Users wait this many days"</span>
+    <span><i class="balloon">"1"</i>"A library's number in the drawings"</span>
+  </p>
+}
+
+fn percent_of_year(days: Int) -> F64 { (F64(days) * 100.0 / F64(days_in_year)).round_to(2) }
+
+// A span that runs into next year is drawn up to the edge.
+fn span_width(start: Int, days: Int) -> F64 { percent_of_year(min(days, days_in_year - start)) }
+
+view Months() {
+  <div class="months" id="months" aria-hidden="true">
+    for month in Month.all {
+      <span class="caption" style.flex-grow={month.length}>{month.label}</span>
+    }
+  </div>
+}
+
+view Lane(kind: Kind) {
+  markers = lanes.stacked(bench.scenario.events.filter(it => it.what.kind() == kind))
+  rows = (markers.map(marker => marker.row).max() else 0) + 1
+
+  <div class="lane lane-{kind.name}">
+    <span class="heading">{kind.plural} <small>"{markers.size}"</small></span>
+    <div class="track" style.height="{rows * 28 + 8}px">
+      for marker in markers key marker.event.id { <Marker entry={marker.event} row={marker.row}/> }
+    </div>
+  </div>
+}
+
+view Marker(entry: Event, row: Int) {
+  title = explaining.event_title(entry, bench.scenario)
+
+  <button
+    class="plain marker {entry.what.kind().name}"
+    aria-label={title}
+    style.left="{percent_of_year(entry.day)}%"
+    style.top="{row * 28 + 6}px"
+    style.width="{span_width(entry.day, lanes.length(entry))}%"
+  >
+    match entry.what {
+      :release => <Icon name={icons.package}/>
+      :fix(library) => "{bench.scenario.part_number(library)}"
+      :upgrade(_) => <Icon name={icons.chevrons_up}/>
+      :away(_) => {}
+    }
+  </button>
+}
+
+view Effects(outcome: Outcome) {
+  option = outcome.option
+
+  <div class="lane option-{option.letter.name}">
+    <span class="heading">
+      <span class="letter">{option.letter.label}</span><span class="name">{option.name}</span>
+    </span>
+    <div class="track" aria-hidden="true">
+      for line in outcome.lines key line.event.id {
+        (start, days) = (line.event.day, line.amount(:waiting) / 10)
+        if line.amount(:rebuilds) > 0 {
+          <i class="rebuild" style.left="{percent_of_year(start)}%"></i>
+        }
+        if days > 0 {
+          <i
+            class="wait"
+            style.left="{percent_of_year(start)}%"
+            style.width="{span_width(start, days)}%"
+          >
+            <small>"{days}"</small>
+          </i>
+        }
+      }
+    </div>
+  </div>
+}
