@@ -1,12 +1,15 @@
 // The study that's on the workbench, and what follows from it. It's saved in the browser, and
 // every change to it goes through this file, so that it can be undone.
-import extra/undo
 import storage
+import extra/undo
+import widgets/toasts
 import ./example
 import ./rules/measures { Measure }
 import ./rules/ranking
 import ./rules/scoring { Weight }
 import ./rules/study as studies { Study }
+
+const refusal = "Nothing was changed. The year is full, or a library has been removed."
 
 live saved = storage.slot(
   "study",
@@ -30,9 +33,14 @@ pub live is_unreadable = @saved.is_unreadable
 pub live can_undo = @history.can_undo()
 pub live can_redo = @history.can_redo()
 
+// A form can be out of date, as when another tab has removed a library that it names.
 pub fn change(make_change: fn(edit Study)) {
-  var next = newest()
-  @history.change(edit next, make_change)
+  before = newest()
+  var next = copy before
+  make_change(edit next)
+  if next == before { return }
+  if not next.scenario.is_sound() { return toasts.show(refusal, kind: :error) }
+  @history.record(before)
   save(next)
 }
 

@@ -83,7 +83,23 @@ fn Scenario.position_of(self, id: Int) -> Size {
   @libraries.find_where(library => library.id == id) else panic("no library has this id")
 }
 
-// The page's own changes keep this true, but saved text may have been written by anyone.
+pub fn Scenario.add_event(edit self, day: Day, what: Happening) {
+  @events.push(Event { id: unused_id(@events.map(event => event.id)), day, what })
+}
+
+pub fn Scenario.replace_event(edit self, event: Event) {
+  if @events.find_where(it => it.id == event.id) is some(position) {
+    @events[position] = event
+  } else {
+    @events.push(event)
+  }
+}
+
+pub fn Scenario.remove_event(edit self, id: Int) { @events.retain(event => event.id != id) }
+
+fn unused_id(ids: [Int]) -> Int { (ids.max() else 0) + 1 }
+
+// The page checks this of whatever it loads, and after every change.
 pub fn Scenario.is_sound(self) -> Bool {
   known = @libraries.map(library => library.id)
   1 <= known.size <= max_libraries

@@ -6,6 +6,7 @@ import ../explaining
 import ../rules/calendar { Month, days_in_year }
 import ../rules/scenario { Event, Kind }
 import ../rules/scoring { Outcome }
+import ./event_form
 
 pub view Timeline() {
   <div class="scroller">
@@ -54,7 +55,7 @@ view Marker(entry: Event, row: Int) {
 
   <button
     class="plain marker {entry.what.kind().name}"
-    aria-label={title}
+    aria-label={title} title={title} on.click={event_form.open(entry)}
     style.left="{percent_of_year(entry.day)}%"
     style.top="{row * 28 + 6}px"
     style.width="{span_width(entry.day, lanes.length(entry))}%"

@@ -1,0 +1,146 @@
+// The dialog that adds an event to the year, or changes one.
+import widgets/dialog
+import ../bench
+import ../rules/calendar { Day, Month }
+import ../rules/scenario { Event, Happening, Kind, Stretch, Upgrade }
+
+// A new event has no id. Only the fields for its kind are used.
+data Entry {
+  id: Int? = none,
+  kind: Kind,
+  day: Day,
+  library: Int = 0,
+  upgrade: Upgrade = Upgrade { changed: [], renews_runtime: false },
+  days_away: Stretch = 7,
+}
+
+var opened: Entry? = none
+
+pub fn add(kind: Kind) {
+  @opened = Entry { kind, day: Month.july.day(1), library: bench.scenario.libraries[0].id }
+}
+
+pub fn open(event: Event) {
+  var entry = Entry { id: event.id, kind: event.what.kind(), day: event.day }
+  match event.what {
+    :release => {}
+    :fix(library) => entry.library = library
+    :upgrade(upgrade) => entry.upgrade = upgrade
+    :away(days) => entry.days_away = days
+  }
+
+  @opened = entry
+}
+
+fn Entry.happening(self) -> Happening {
+  match @kind {
+    :release => :release
+    :fix => :fix(@library)
+    :upgrade => :upgrade(@upgrade)
+    :away => :away(@days_away)
+  }
+}
+
+fn save(entry: Entry) {
+  @opened = none
+  (day, what) = (entry.day, entry.happening())
+  if entry.id is some(id) {
+    bench.change(it => it.scenario.replace_event(Event { id, day, what }))
+  } else {
+    bench.change(it => it.scenario.add_event(day, what))
+  }
+}
+
+fn remove(id: Int) {
+  @opened = none
+  bench.change(it => it.scenario.remove_event(id))
+}
+
+pub view EventDialog() {
+  if @opened is some(entry) {
+    <dialog.Dialog aria-label={entry.kind.label} on.close={@opened = none}>
+      <EventForm key={entry.id} initial={entry}/>
+    </dialog.Dialog>
+  }
+}
+
+view EventForm(initial: Entry) {
+  var entry = initial
+
+  <form on.submit={save(@entry)}>
+    <h2>{@entry.kind.label}</h2>
+    <DateFields day={edit @entry.day}/>
+    match @entry.kind {
+      :release => <p class="muted">
+        "Every option is rebuilt, and its bundled libraries are refreshed."
+      </p>
+      :fix => <LibraryField library={edit @entry.library}/>
+      :upgrade => <UpgradeFields upgrade={edit @entry.upgrade}/>
+      :away => <label>
+        "Days away" <input inputmode="numeric" required value={edit @entry.days_away}/>
+        <small>"Any fix that you'd have to ship waits until you're back."</small>
+      </label>
+    }
+    <footer>
+      if @entry.id is some(id) {
+        <button type="button" class="ghost danger" on.click={remove(id)}>"Remove"</button>
+      }
+      <button type="button" on.click={@opened = none}>"Cancel"</button>
+      <button class="primary">"Save"</button>
+    </footer>
+  </form>
+}
+
+view DateFields(edit day: Day) {
+  live month = calendar.month_of(@day)
+  live date = calendar.date_of(@day)
+
+  <div class="row">
+    <label>
+      "Month"
+      <select value={@month} on.change={@day = value.day(@date)}>
+        for choice in Month.all { <option value={choice.name}>{choice.label}</option> }
+      </select>
+    </label>
+    <label>
+      "Day"
+      <select value={@date} on.change={@day = @month.day(value)}>
+        for choice in 1..=@month.length { <option value={choice}>"{choice}"</option> }
+      </select>
+    </label>
+  </div>
+}
+
+view LibraryField(edit library: Int) {
+  <label>
+    "Library to fix"
+    <select value={edit @library}>
+      for choice in bench.scenario.libraries { <option value={choice.id}>{choice.name}</option> }
+    </select>
+  </label>
+}
+
+view UpgradeFields(edit upgrade: Upgrade) {
+  fn set_changed(id: Int, is_changed: Bool) {
+    @upgrade.changed.retain(other => other != id)
+    if is_changed { @upgrade.changed.push(id) }
+  }
+
+  <fieldset>
+    <legend>"System libraries that change enough to break your application"</legend>
+    for library in bench.scenario.libraries {
+      <label>
+        <input
+          type="checkbox"
+          checked={@upgrade.changed.has(library.id)}
+          on.change={set_changed(library.id, checked)}
+        />
+        {library.name}
+      </label>
+    }
+  </fieldset>
+  <label>
+    <input type="checkbox" checked={edit @upgrade.renews_runtime}/>
+    "The shared runtime gets a new version too"
+  </label>
+}

@@ -1,0 +1,65 @@
+import test_tabs { BrowserTab, css, open_tab, role }
+
+with test_tabs
+
+fn begin(tab: BrowserTab, kind: Str) {
+  tab.click("Add an event")
+  tab.click(role(:menuitem, kind))
+}
+
+fn cost(tab: BrowserTab, measure: Str) -> List<Text> { tab.texts(css(".cost.{measure} b")) }
+
+test "a new fix reaches every option" {
+  tab = open_tab("/")
+  begin(tab, "Urgent fix")
+  tab.type("Library to fix", "PDF renderer")
+  tab.click("Save")
+  expect tab.is_visible("Fix to PDF renderer, Jul 1")
+  expect cost(tab, "rebuilds") == ["18", "13", "7"]
+  expect cost(tab, "waiting") == ["53", "25", "62"]
+}
+
+test "an upgrade costs what it's said to change" {
+  tab = open_tab("/")
+  tab.click("System upgrade, Apr 22")
+  for box in ["UI toolkit", "Database", "The shared runtime gets a new version too"] {
+    tab.click(role(:checkbox, box))
+  }
+
+  tab.click("Save")
+  expect cost(tab, "labor") == ["20.5", "40", "24"]
+}
+
+test "time away can be lengthened, but not to nonsense, and can be removed" {
+  tab = open_tab("/")
+  tab.click("Away for 14 days, Jul 26")
+  for typed in ["", "400", "20"] {
+    expect cost(tab, "waiting") == ["48", "23", "59"]
+    tab.type(css("dialog input"), typed)
+    tab.click("Save")
+  }
+
+  expect cost(tab, "waiting") == ["48", "29", "59"]
+  tab.click("Away for 20 days, Jul 26")
+  tab.click("Remove")
+  expect cost(tab, "waiting") == ["48", "16", "59"]
+}
+
+test "the 31st becomes the last day of a shorter month" {
+  tab = open_tab("/")
+  begin(tab, "Release")
+  tab.type("Day", "31")
+  tab.type("Month", "Feb")
+  tab.click("Save")
+  expect tab.is_visible("Release, Feb 28")
+}
+
+test "a form that's abandoned leaves nothing behind" {
+  tab = open_tab("/")
+  tab.click("Release, Feb 9")
+  tab.type("Month", "Dec")
+  tab.press("escape")
+  expect tab.is_disabled("Undo")
+  tab.click("Release, Feb 9")
+  expect tab.value("Month") == "february"
+}
