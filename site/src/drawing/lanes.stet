@@ -15,7 +15,8 @@ pub fn stacked(events: [Event]) -> List<Marker> {
     markers.push(Marker { event, row })
   }
 
-  markers
+  // A marker has to keep its place in the markup while it's dragged past another.
+  markers.sorted_by(marker => marker.event.id)
 }
 
 pub fn length(event: Event) -> Int {
@@ -25,7 +26,7 @@ pub fn length(event: Event) -> Int {
 test "every event gets a marker, and those in a row keep clear of each other" (
   events: List<Event>,
 ) {
-  markers = stacked(events)
+  markers = stacked(events).sorted_by(marker => marker.event.day)
   expect markers.size == events.size
   for index, later in markers {
     for earlier in markers[..index].filter(it => it.row == later.row) {

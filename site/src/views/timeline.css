@@ -29,6 +29,7 @@
 .marker.fix { border-radius: 50%; }
 .marker.upgrade { border-width: 2px; border-radius: 12px 12px 2px 2px; }
 .marker.away { min-width: 10px; translate: none; background: repeating-linear-gradient(45deg, var(--ink) 0 1px, var(--sheet) 1px 5px); }
+.date { position: absolute; bottom: 115%; padding: 0.2rem 0.3rem; background: var(--ink); color: var(--sheet); white-space: nowrap; }
 .marker:hover { box-shadow: 0 0 0 3px var(--rule); }
 
 .effects { border-top: 1px solid var(--ink); }

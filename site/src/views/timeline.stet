@@ -6,15 +6,18 @@ import ../explaining
 import ../rules/calendar { Month, days_in_year }
 import ../rules/scenario { Event, Kind }
 import ../rules/scoring { Outcome }
+import ./event_drag
 import ./event_form
 
 pub view Timeline() {
   <div class="scroller">
-    <div class="timeline">
+    <div class="timeline" on.touchmove={if event_drag.held is not none { event.prevent_default() }}>
       <Months/>
       for kind in Kind.all { <Lane kind={kind}/> }
       <div class="effects">
-        for outcome in bench.outcomes key outcome.option.letter { <Effects outcome={outcome}/> }
+        for outcome in event_drag.preview.outcomes() key outcome.option.letter {
+          <Effects outcome={outcome}/>
+        }
       </div>
     </div>
   </div>
@@ -39,7 +42,7 @@ view Months() {
 }
 
 view Lane(kind: Kind) {
-  markers = lanes.stacked(bench.scenario.events.filter(it => it.what.kind() == kind))
+  markers = lanes.stacked(event_drag.preview.scenario.events.filter(it => it.what.kind() == kind))
   rows = (markers.map(marker => marker.row).max() else 0) + 1
 
   <div class="lane lane-{kind.name}">
@@ -55,7 +58,10 @@ view Marker(entry: Event, row: Int) {
 
   <button
     class="plain marker {entry.what.kind().name}"
-    aria-label={title} title={title} on.click={event_form.open(entry)}
+    aria-label={title}
+    title={title}
+    on.pointerdown={event_drag.press(entry, event)}
+    on.click={if not event_drag.is_end_of_drag(event) { event_form.open(entry) }}
     style.left="{percent_of_year(entry.day)}%"
     style.top="{row * 28 + 6}px"
     style.width="{span_width(entry.day, lanes.length(entry))}%"
@@ -66,6 +72,7 @@ view Marker(entry: Event, row: Int) {
       :upgrade(_) => <Icon name={icons.chevrons_up}/>
       :away(_) => {}
     }
+    if event_drag.held?.id == entry.id { <span class="date">{calendar.label(entry.day)}</span> }
   </button>
 }
 

@@ -1,4 +1,4 @@
-import test_tabs { css, open_tab }
+import test_tabs { BrowserTab, css, open_tab }
 
 with test_tabs
 
@@ -21,4 +21,35 @@ test "a marker and its wait are drawn at their date, and to scale" {
   bar = tab.bounding_box(css(".option-b .wait", text: "9"))
   expect (marker.x + marker.width / 2.0 - august_2).abs() < 0.5
   expect (bar.x - august_2).abs() < 0.5 and (bar.width - 9.0 * day_width).abs() < 0.5
+}
+
+// Picks up the fix that comes while she's away, and holds it that many days later.
+fn carry_august_fix(days: F64) -> BrowserTab {
+  tab = open_tab("/")
+  tab.resize(1440, 1600)
+  day_width = tab.bounding_box(css("#months")).width / 365.0
+  tab.point_at(css(".lane-fix .track"), 213.0 * day_width, 18.0)
+  tab.pointer_down()
+  tab.point_at(css(".lane-fix .track"), (213.0 + days) * day_width, 18.0)
+  tab
+}
+
+test "dragging a fix clear of the time away shortens the wait" {
+  tab = carry_august_fix(14.0)
+  expect tab.texts(css(".marker .date")) == ["Aug 16"]
+  expect tab.texts(css(".option-b .wait")).join(" ") == "2 2 2 2 2 2 2 2"
+  tab.pointer_up()
+  expect tab.texts(css(".cost.waiting b")) == ["48", "16", "59"]
+
+  // The drop isn't a click, but the next click is.
+  expect tab.count(css("dialog")) == 0
+  tab.click("Fix to TLS, Aug 16")
+  expect tab.count(css("dialog")) == 1
+}
+
+test "Escape puts a dragged event back" {
+  tab = carry_august_fix(14.0)
+  tab.press("escape")
+  tab.pointer_up()
+  expect tab.is_visible("Fix to TLS, Aug 2") and tab.is_disabled("Undo")
 }

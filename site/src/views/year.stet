@@ -8,7 +8,7 @@ import ./event_form { EventDialog }
 import ./timeline { Timeline }
 
 pub view Year() {
-  <Chapter number={2} title="The year" hint="Every option faces these same events. Click one to change it.">
+  <Chapter number={2} title="The year" hint="Every option faces these same events. Drag one to another day, or click it to change it.">
     view buttons() { <AddEvent/> }
     <Timeline/>
     <EventDialog/>

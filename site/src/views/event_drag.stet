@@ -1,0 +1,58 @@
+// Dragging an event along the timeline. The chart previews the move, and the study changes only
+// at the drop.
+import extra/sortable/dragging
+import page
+import ../bench
+import ../rules/calendar { days_in_year }
+import ../rules/scenario { Event }
+import ../rules/study { Study }
+
+// The event as it was pressed, and where the pointer was then.
+data Grip { entry: Event, x: F64 }
+
+// This outlasts the drop, until the next press, so that the click that ends a drag can be ignored.
+var grip: Grip? = none
+
+// The event, on the day that it's over.
+pub var held: Event? = none
+
+live drag = dragging.drag<Grip>(on.lift: lift(value), on.follow: follow(), on.drop: put_down(), on.cancel: @held = none)
+
+pub live preview = with_event(bench.study, @held)
+
+task cancel_at_escape {
+  run while @held is not none
+
+  await Window.wait_for_key("Escape")
+  @drag.stop()
+  @held = none
+}
+
+pub fn press(entry: Event, pointer: PointerEvent) {
+  if @drag.begin(Grip { entry, x: pointer.client_x }, pointer.handle) { @grip = none }
+}
+
+// A click that comes from the keyboard has no count.
+pub fn is_end_of_drag(click: PointerEvent) -> Bool { @grip is not none and click.click_count > 0 }
+
+fn lift(taken: Grip) {
+  @grip = taken
+  follow()
+}
+
+fn follow() {
+  start = @grip else return
+  year = page.rect("#months") else return
+  day = F64(start.entry.day) + (@drag.pointer.x - start.x) * F64(days_in_year) / year.width
+  @held = Event { ..start.entry, day: day.round().to_int_clamped(0, days_in_year - 1) }
+}
+
+fn put_down() {
+  moved = @held.take() else return
+  bench.change(it => it.scenario.replace_event(moved))
+}
+
+fn with_event(take given: Study, moved: Event?) -> Study {
+  if moved is some(entry) { given.scenario.replace_event(entry) }
+  given
+}
