@@ -3,13 +3,24 @@ import icons { Icon }
 import widgets/menus
 import ../bench
 import ../rules/scenario { Kind, max_events }
+import ../rules/sketching { Count }
 import ./chapter { Chapter }
 import ./event_form { EventDialog }
 import ./timeline { Timeline }
 
 pub view Year() {
-  <Chapter number={2} title="The year" hint="Every option faces these same events. Drag one to another day, or click it to change it.">
-    view buttons() { <AddEvent/> }
+  <Chapter
+    number={2}
+    title="The year"
+    hint="Every option faces these same events. Drag one to another day, or click it to change it."
+  >
+    view buttons() {
+      <menus.Popover class="small" popup_label="Sketch a year">
+        view label() { <Icon name={icons.pencil_ruler}/> "Sketch a year" }
+        <SketchForm/>
+      </menus.Popover>
+      <AddEvent/>
+    }
     <Timeline/>
     <EventDialog/>
   </Chapter>
@@ -26,4 +37,35 @@ view AddEvent() {
       <menus.MenuItem on.click={event_form.add(kind)}>{kind.label}</menus.MenuItem>
     }
   </menus.Menu>
+}
+
+view SketchForm() {
+  var releases = count_of(:release)
+  var fixes = count_of(:fix)
+  var upgrades = count_of(:upgrade)
+
+  fn replace_year() {
+    (some(release_count), some(fix_count), some(upgrade_count)) =
+      (@releases, @fixes, @upgrades) else return
+    bench.change(it => sketching.sketch(edit it.scenario, release_count, fix_count, upgrade_count))
+    menus.close_popover()
+  }
+
+  <form on.submit={replace_year()}>
+    <label>"How many releases?" <input inputmode="numeric" required value={edit @releases}/></label>
+    <label>
+      "How many urgent fixes?" <input inputmode="numeric" required value={edit @fixes}/>
+    </label>
+    <label>
+      "How many system upgrades?" <input inputmode="numeric" required value={edit @upgrades}/>
+    </label>
+    <p class="note">
+      "They're spread evenly, and the libraries take turns. Every second upgrade renews the runtime. Your time away is kept."
+    </p>
+    <button class="primary">"Replace the year"</button>
+  </form>
+}
+
+fn count_of(kind: Kind) -> Count? {
+  Count.of(bench.scenario.events.count(it => it.what.kind() == kind))
 }
