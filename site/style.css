@@ -107,3 +107,11 @@ h2, h3 { font-family: var(--font-heading); }
 .number-field input { flex: none; width: 5.3ch; min-height: 0; padding: 0.2rem 0; text-align: end; font-variant-numeric: tabular-nums; }
 .number-field span { font-size: 0.78rem; }
 .number-field:has(:invalid) { border-color: var(--destructive); }
+
+.panel { margin-bottom: 0.75rem; padding: 0.7rem 1rem; border: 1px solid var(--ink); background: var(--sheet); }
+.panel > header { display: flex; flex-wrap: wrap; align-items: center; gap: 0.1rem 0.75rem; margin-bottom: 0.3rem; }
+.panel > header .note { flex: 1 1 14rem; }
+.panel h3 { margin: 0; font-size: 1.1rem; }
+.panel td { padding-block: 0.25rem; }
+.named { display: flex; align-items: center; gap: 0.5rem; }
+.named input { width: 100%; min-width: 9rem; }

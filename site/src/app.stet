@@ -2,6 +2,7 @@ import widgets/shortcuts { Command }
 import widgets/toasts
 import widgets/tooltips
 import ./bench
+import ./views/estimates { EstimatesChapter }
 import ./views/job_card { JobCard }
 import ./views/plates { Plates }
 import ./views/standings { Standings }
@@ -50,6 +51,7 @@ view Page() {
       <div>
         <Plates/>
         <Year/>
+        <EstimatesChapter/>
       </div>
     </main>
     <JobCard/>

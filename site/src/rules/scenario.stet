@@ -1,4 +1,5 @@
 // What every option has to face: the application, its libraries and the year.
+import fields
 import json { Json }
 import ./calendar { Day }
 
@@ -30,6 +31,7 @@ pub data Library {
   stock: Stock,
   is_in_runtime: Bool,
 }
+pub Library is fields.Fields
 
 // `changed` has the ids of the libraries whose system copies stop working with the application.
 pub data Upgrade { changed: List<Int>, renews_runtime: Bool }
@@ -96,6 +98,20 @@ pub fn Scenario.replace_event(edit self, event: Event) {
 }
 
 pub fn Scenario.remove_event(edit self, id: Int) { @events.retain(event => event.id != id) }
+
+pub fn Scenario.add_library(edit self) {
+  id = unused_id(@libraries.map(library => library.id))
+  @libraries.push(Library { id, name: "Library {id}", size: 5, porting: 2.0, stock: :fetched, is_in_runtime: false })
+}
+
+// Its fixes go with it, and no upgrade changes it any more.
+pub fn Scenario.remove_library(edit self, id: Int) {
+  @libraries.retain(library => library.id != id)
+  @events.retain(event => event.what != :fix(id))
+  for edit event in @events {
+    if edit event.what is :upgrade(upgrade) { upgrade.changed.retain(other => other != id) }
+  }
+}
 
 fn unused_id(ids: [Int]) -> Int { (ids.max() else 0) + 1 }
 

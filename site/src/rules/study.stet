@@ -40,7 +40,12 @@ pub fn Study.add_option(edit self, model: Option) {
 
   letter = @free_letter() else return
   is_name_taken = @options.any(option => option.name == model.name)
-  name: Name = if is_name_taken { "{model.name.first_bytes(36)} ({letter.label})" } else { model.name }
+  name: Name = if is_name_taken {
+    "{model.name.first_bytes(36)} ({letter.label})"
+  } else {
+    model.name
+  }
+
   @options.push(Option { ..model, letter, name })
 }
 
@@ -49,6 +54,12 @@ pub fn Study.remove_option(edit self, letter: Letter) {
   claim identical(@options, (old @options).filter(option => option.letter != letter))
 
   @options.retain(option => option.letter != letter)
+}
+
+// The options forget it too, since a later library may get the same id.
+pub fn Study.remove_library(edit self, id: Int) {
+  @scenario.remove_library(id)
+  for edit option in @options { option.sources.retain((library, _) => library != id) }
 }
 
 pub fn Study.assess(self, option: Option) -> Outcome {

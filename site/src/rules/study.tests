@@ -1,4 +1,6 @@
+import ./calendar { Day }
 import ./fixtures { one_fix }
+import ./packaging { Source }
 
 test "a study reads back as it was written" { expect parse(json.encode(one_fix())) == one_fix() }
 
@@ -9,4 +11,44 @@ test "text that isn't a sound study is refused" {
   expect parse(text.replace(`"id":2`, `"id":1`)) is none
   expect parse(text.replace(`"letter":"b"`, `"letter":"a"`)) is none
   expect parse(text.replace(`"download":100`, `"download":0`)) is none
+}
+
+type Edit =
+  | add_library
+  | remove_library
+  | add_fix(Day)
+  | add_upgrade(Day)
+  | move(Source)
+  | copy_option
+  | remove_option
+
+// Each edit is made to the library and the option that its number picks.
+test "any run of edits leaves a study that can be saved and scored" (edits: List<(Edit, u8)>) {
+  var given = one_fix()
+  for (step, pick) in edits {
+    ids = given.scenario.libraries.map(library => library.id)
+    id = ids[Int(pick) % ids.size]
+    option = copy given.options[Int(pick) % given.options.size]
+    has_room = given.scenario.events.size < scenario.max_events
+    match step {
+      :add_library => if ids.size < scenario.max_libraries { given.scenario.add_library() }
+      :remove_library => if ids.size > 1 { given.remove_library(id) }
+      :add_fix(day) => if has_room { given.scenario.add_event(day, :fix(id)) }
+      :add_upgrade(day) => if has_room {
+        given.scenario.add_event(day, :upgrade(scenario.Upgrade {
+          changed: ids,
+          renews_runtime: true,
+        }))
+      }
+      :move(source) => given.option(option.letter).move(id, source)
+      :copy_option => given.add_option(option)
+      :remove_option => if given.options.size > 1 { given.remove_option(option.letter) }
+    }
+  }
+
+  expect parse(json.encode(given)) == given
+  for outcome in given.outcomes() {
+    by_event = outcome.lines.map(line => given.points_of(line)).sum()
+    expect (by_event - outcome.score(given.weights)).abs() <= 0.0001 * F64(outcome.lines.size)
+  }
 }
