@@ -1,4 +1,5 @@
 // One way to package the application.
+import fields
 import json { Json }
 import ./scenario { Days, Hours, Library, Name, Scenario }
 
@@ -34,7 +35,7 @@ pub data Option {
   key letter: Letter,
   name: Name,
   // By library id. A library that isn't listed is bundled.
-  sources: Map<Int, Source>,
+  sources: Map<Int, Source> = Map(),
   // How many builds one update takes, as when each distribution needs its own.
   targets: Targets,
   building: Hours,
@@ -45,6 +46,7 @@ pub data Option {
 }
 
 pub Option is Json
+pub Option is fields.Fields { skip sources }
 
 pub fn Option.source(self, library: Int) -> Source { @sources.get(library) else :bundled }
 

@@ -1,0 +1,51 @@
+import test_tabs { css, open_tab }
+
+with test_tabs
+
+// A field, what's typed in it, the figures that it should change, and their new values for A, B and
+// C.
+const trials: List<(Text, Text, Text, Text)> = [
+  ("Refreshing a bundled library, in hours", "1", ".cost.labor", "28 52 19"),
+  ("Taking in an urgent fix, in hours", "2.5", ".cost.labor", "28 52 18.5"),
+  ("Trying an upgraded system, in hours", "0", ".cost.labor", "26 38 15"),
+  ("Moving to a new runtime, in hours", "10", ".cost.labor", "28 40 21"),
+  ("Getting an urgent rebuild out, in days", "3", ".cost.waiting", "50 31 60"),
+  ("The application alone, in MB", "28", ".cost.download", "246 1,344 630"),
+  ("The whole shared runtime, in MB", "120", ".cost.download", "186 1,224 294"),
+  ("The system ships a fix after, in days", "1", ".cost.waiting", "16 23 59"),
+  ("The runtime ships a fix after, in days", "1", ".cost.waiting", "48 23 10"),
+  ("Each update of B, in builds", "2", ".cost.rebuilds", "18 24 6"),
+  ("Each build of A, in hours", "1", ".cost.labor", "37 40 17"),
+  ("Publishing C, in days", "5", ".cost.waiting", "48 23 63"),
+  ("Download of B, in % of it", "25", ".cost.download", "186 306 594"),
+  ("Waiting budget, in days", "30", ".score", "80.6 70.2 83.9"),
+]
+
+test "each estimate changes what it should" {
+  tab = open_tab("/")
+  for (field, typed, figures, expected) in trials {
+    tab.type(field, typed)
+    tab.press("enter")
+    expect (field, tab.texts(css("{figures} b")).join(" ")) == (field, expected)
+    tab.click("Undo")
+  }
+}
+
+test "an estimate that's out of range is refused" {
+  tab = open_tab("/")
+  for (field, _, _, _) in trials {
+    tab.type(field, "-1")
+    tab.press("tab")
+    expect tab.is_disabled("Undo") and tab.value(field) != "-1"
+  }
+}
+
+test "an option can be renamed, and given a sandbox" {
+  tab = open_tab("/")
+  tab.click("Sandbox")
+  tab.click("C is sandboxed")
+  tab.click("B is sandboxed")
+  tab.type("Name of option B", "One big file")
+  tab.press("enter")
+  expect tab.is_visible("One big file wins")
+}

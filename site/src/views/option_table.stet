@@ -1,0 +1,46 @@
+// The table in which each option's own estimates are edited.
+import extra/data_table { column }
+import ../bench
+import ../rules/packaging { Letter, Option }
+import ./fields { NumberField }
+
+pub view OptionTable() {
+  live columns = [
+    column("name", "Option", sortable: false),
+    column("targets", "Each update", sortable: false),
+    column("building", "Each build", sortable: false),
+    column("publishing", "Publishing", sortable: false),
+    column("update_share", "Users download", sortable: false),
+    column("is_sandboxed", "Sandboxed", sortable: false),
+  ]
+  live table = data_table.table(bench.study.options, option => option.letter.name, @columns)
+
+  <div class="panel">
+    <header>
+      <h3>"Shipping an update"</h3>
+      <p class="note">"An update takes one build for each system that needs its own package."</p>
+    </header>
+    <data_table.Table table={@table} label="Options" empty="There are no options." class="in-pane">
+      view cell(option, field) { <Cell key={option.letter} option={option} field={field}/> }
+    </data_table.Table>
+  </div>
+}
+
+fn revise(letter: Letter, make_change: fn(edit Option)) {
+  bench.change(it => make_change(edit it.option(letter)))
+}
+
+view Cell(option: Option, field: Str) {
+  letter = option.letter
+  match field {
+    "name" => <span class="named option-{letter.name}">
+      <span class="letter">{letter.label}</span>
+      <input aria-label="Name of option {letter.label}" value={option.name} on.change={revise(letter, it => it.name = value)}/>
+    </span>
+    "targets" => <NumberField label="Each update of {letter.label}" unit="builds" value={option.targets} on.change={revise(letter, it => it.targets = value)}/>
+    "building" => <NumberField label="Each build of {letter.label}" unit="hours" value={option.building} on.change={revise(letter, it => it.building = value)}/>
+    "publishing" => <NumberField label="Publishing {letter.label}" unit="days" value={option.publishing} on.change={revise(letter, it => it.publishing = value)}/>
+    "update_share" => <NumberField label="Download of {letter.label}" unit="% of it" value={option.update_share} on.change={revise(letter, it => it.update_share = value)}/>
+    else => <input type="checkbox" aria-label="{letter.label} is sandboxed" checked={option.is_sandboxed} on.change={revise(letter, it => it.is_sandboxed = checked)}/>
+  }
+}
