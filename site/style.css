@@ -14,11 +14,15 @@
   --card: var(--sheet);
   --popover: var(--sheet);
   --muted: var(--paper);
-  --secondary: var(--paper);
-  --accent: light-dark(#ece4d0, #1f3d5f);
+  --secondary: light-dark(#e6dcc3, #1f3d5f);
+  --accent: light-dark(#e0d5b9, #27486d);
+  --primary-text: light-dark(#8f3514, #ffb596);
+  --success: light-dark(#175c38, #8fe0b4);
+  --warning: light-dark(#6b4a00, #f2d27a);
+  --destructive: light-dark(#a31621, #ffaaa5);
   --border: var(--rule);
   --foreground: var(--ink);
-  --muted-foreground: light-dark(#625a4b, #a6bbd2);
+  --muted-foreground: light-dark(#5b5344, #b0c4da);
 
   --radius: 3px;
   --font-heading: "Iowan Old Style", "Palatino Linotype", Georgia, "Liberation Serif", serif;
@@ -50,6 +54,7 @@ h2, h3 { font-family: var(--font-heading); }
 }
 .masthead h1 { font-size: clamp(1.6rem, 3vw, 2.2rem); line-height: 1.1; }
 .masthead p { color: var(--muted-foreground); }
+.contents { display: flex; justify-content: end; gap: 1.25rem; padding: 0.4rem 0.7rem 0.1rem; font-size: 0.9rem; }
 
 /* An option's letter, in its color. */
 .letter {
@@ -115,3 +120,18 @@ h2, h3 { font-family: var(--font-heading); }
 .panel td { padding-block: 0.25rem; }
 .named { display: flex; align-items: center; gap: 0.5rem; }
 .named input { width: 100%; min-width: 9rem; }
+
+/* In one column, the standings come first and the weights follow the drawings. */
+@media (max-width: 70rem), print {
+  .spread { display: flex; flex-direction: column; align-items: stretch; gap: 0; }
+  .margin, .chapters { display: contents; }
+  .margin > section { margin-bottom: 1.5rem; border: 1px solid var(--ink); background: var(--sheet); }
+  .margin > :first-child { order: -2; }
+  .chapters > :first-child { order: -1; margin-bottom: 0.5rem; }
+}
+
+@media (max-width: 46rem) {
+  .controls { width: 100%; }
+  .controls > * { justify-content: space-between; }
+  .controls button { gap: 0.2rem; padding-inline: 0.2rem; font-size: 0.8rem; }
+}

@@ -4,6 +4,7 @@ import widgets/tooltips
 import ./bench
 import ./views/estimates { EstimatesChapter }
 import ./views/job_card { JobCard }
+import ./views/method { Method }
 import ./views/plates { Plates }
 import ./views/standings { Standings }
 import ./views/toolbar { Toolbar }
@@ -29,15 +30,7 @@ view Page() {
   }
 
   <div class="manual" on.keydown={press(event)}>
-    <header class="masthead">
-      <hgroup>
-        <h1>"A Year of Packaging Upkeep"</h1>
-        <p>
-          "Put each way of shipping your application through the same year, and see what it costs you."
-        </p>
-      </hgroup>
-      <Toolbar/>
-    </header>
+    <Masthead/>
     if bench.is_unreadable {
       <p class="alert warning" role="alert">
         "Your saved study couldn't be read, so this is the example."
@@ -48,14 +41,34 @@ view Page() {
         <Standings/>
         <WeightSliders/>
       </div>
-      <div>
+      <div class="chapters">
         <Plates/>
         <Year/>
         <EstimatesChapter/>
+        <Method/>
       </div>
     </main>
     <JobCard/>
     <toasts.ToastList/>
     <tooltips.Tooltips/>
   </div>
+}
+
+view Masthead() {
+  <header class="masthead">
+    <hgroup>
+      <h1>"A Year of Packaging Upkeep"</h1>
+      <p>
+        "Put each way of shipping your application through the same year, and see what it costs."
+      </p>
+    </hgroup>
+    <div class="controls">
+      <Toolbar/>
+      <nav class="contents caption" aria-label="Contents">
+        for index, title in ["Options", "Year", "Estimates", "Method"] key index {
+          <a href="#chapter-{index + 1}">"{index + 1} {title}"</a>
+        }
+      </nav>
+    </div>
+  </header>
 }

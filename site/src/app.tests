@@ -1,4 +1,4 @@
-import test_tabs { css, open_tab }
+import test_tabs { css, open_tab, wait }
 
 with test_tabs
 
@@ -9,4 +9,20 @@ test "the first visit draws the three usual options" {
   expect tab.count(css(".option-a .library.system")) == 6
   expect tab.count(css(".option-c .library.runtime")) == 5
   expect tab.texts(css(".option-b .housing small"))[..2] == ["102 MB, fixed by you", "Not fitted"]
+}
+
+test "the page fits a phone, a tablet and a laptop" {
+  tab = open_tab("/")
+  for width in [360, 800, 1200] {
+    tab.resize(width, 800)
+    expect not tab.overflows_horizontally(css("html"))
+    expect Set.of(tab.bounding_boxes(css(".plate")).map(box => box.y.to_fixed(0))).size == 1
+  }
+}
+
+test "the contents lead to a chapter" {
+  tab = open_tab("/")
+  tab.click("2 Year")
+  wait(1s)
+  expect 0.0 <= tab.bounding_box(css("#chapter-2")).y < 100.0
 }

@@ -31,6 +31,7 @@ pub data Library {
   stock: Stock,
   is_in_runtime: Bool,
 }
+
 pub Library is fields.Fields
 
 // `changed` has the ids of the libraries whose system copies stop working with the application.
@@ -38,11 +39,11 @@ pub data Upgrade { changed: List<Int>, renews_runtime: Bool }
 
 pub type Happening = release | fix(library: Int) | upgrade(Upgrade) | away(days: Stretch)
 
-pub table Kind | label: Str | plural: Str {
-  release | "Release" | "Releases"
-  fix | "Urgent fix" | "Urgent fixes"
-  upgrade | "System upgrade" | "System upgrades"
-  away | "Time away" | "Time away"
+pub table Kind | label: Str       | plural: Str {
+  release      | "Release"        | "Releases"
+  fix          | "Urgent fix"     | "Urgent fixes"
+  upgrade      | "System upgrade" | "System upgrades"
+  away         | "Time away"      | "Time away"
 }
 
 pub fn Happening.kind(self) -> Kind {
@@ -101,7 +102,14 @@ pub fn Scenario.remove_event(edit self, id: Int) { @events.retain(event => event
 
 pub fn Scenario.add_library(edit self) {
   id = unused_id(@libraries.map(library => library.id))
-  @libraries.push(Library { id, name: "Library {id}", size: 5, porting: 2.0, stock: :fetched, is_in_runtime: false })
+  @libraries.push(Library {
+    id,
+    name: "Library {id}",
+    size: 5,
+    porting: 2.0,
+    stock: :fetched,
+    is_in_runtime: false,
+  })
 }
 
 // Its fixes go with it, and no upgrade changes it any more.

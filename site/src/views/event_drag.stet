@@ -1,7 +1,7 @@
 // Dragging an event along the timeline. The chart previews the move, and the study changes only
 // at the drop.
-import extra/sortable/dragging
 import page
+import extra/sortable/dragging
 import ../bench
 import ../rules/calendar { days_in_year }
 import ../rules/scenario { Event }
@@ -16,7 +16,12 @@ var grip: Grip? = none
 // The event, on the day that it's over.
 pub var held: Event? = none
 
-live drag = dragging.drag<Grip>(on.lift: lift(value), on.follow: follow(), on.drop: put_down(), on.cancel: @held = none)
+live drag = dragging.drag<Grip>(
+  on.lift: lift(value),
+  on.follow: follow(),
+  on.drop: put_down(),
+  on.cancel: @held = none,
+)
 
 pub live preview = with_event(bench.study, @held)
 

@@ -8,3 +8,8 @@ h2 { flex: 1; min-width: 0; margin: 0; font-size: 1.4rem; overflow-wrap: anywher
 .share { color: var(--option); font-variant-numeric: tabular-nums; }
 
 .events :global(td) { height: auto; padding-block: 0.3rem; }
+
+@media (max-width: 46rem) {
+  .sums li { grid-template-columns: 1fr auto; gap: 0; }
+  .sums li > :nth-child(2) { grid-area: 2 / 1 / 3 / 3; font-size: 0.8rem; }
+}

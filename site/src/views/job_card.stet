@@ -1,7 +1,7 @@
 // The dialog that a score opens, which has the events behind it.
-import extra/data_table
 import fields
 import icons { Icon }
+import extra/data_table
 import widgets/dialog
 import widgets/tabs
 import ../bench
@@ -142,11 +142,11 @@ fn row_for(line: Line, only: Measure?, given: Study) -> Row {
 fn columns_for(only: Measure?) -> List<data_table.Column> {
   var columns: List<data_table.Column> = [
     data_table.column("day", "Date", width: 90),
-    data_table.column("event", "Event", width: 200),
+    data_table.column("event", "Event", width: 200, cell_class: "card-top"),
   ]
   if only is some(measure) {
     columns.push(data_table.column("working", "Working", sortable: false, cell_class: "wrap"))
-    columns.push(data_table.column(measure.name, measure.label, width: 120))
+    columns.push(data_table.column(measure.name, measure.label, width: 120, cell_class: "card-top"))
   } else {
     for measure in Measure.all { columns.push(data_table.column(measure.name, measure.label)) }
     columns.push(data_table.column("points", "Points"))

@@ -21,7 +21,9 @@ pub view OptionTable() {
       <p class="note">"An update takes one build for each system that needs its own package."</p>
     </header>
     <data_table.Table table={@table} label="Options" empty="There are no options." class="in-pane">
-      view cell(option, field) { <Cell key={option.letter} option={option} field={field}/> }
+      view cell(option, field) {
+        <Cell key={option.letter} option={option} field={field}/>
+      }
     </data_table.Table>
   </div>
 }
@@ -32,15 +34,45 @@ fn revise(letter: Letter, make_change: fn(edit Option)) {
 
 view Cell(option: Option, field: Str) {
   letter = option.letter
+
   match field {
     "name" => <span class="named option-{letter.name}">
       <span class="letter">{letter.label}</span>
-      <input aria-label="Name of option {letter.label}" value={option.name} on.change={revise(letter, it => it.name = value)}/>
+      <input
+        aria-label="Name of option {letter.label}"
+        value={option.name}
+        on.change={revise(letter, it => it.name = value)}
+      />
     </span>
-    "targets" => <NumberField label="Each update of {letter.label}" unit="builds" value={option.targets} on.change={revise(letter, it => it.targets = value)}/>
-    "building" => <NumberField label="Each build of {letter.label}" unit="hours" value={option.building} on.change={revise(letter, it => it.building = value)}/>
-    "publishing" => <NumberField label="Publishing {letter.label}" unit="days" value={option.publishing} on.change={revise(letter, it => it.publishing = value)}/>
-    "update_share" => <NumberField label="Download of {letter.label}" unit="% of it" value={option.update_share} on.change={revise(letter, it => it.update_share = value)}/>
-    else => <input type="checkbox" aria-label="{letter.label} is sandboxed" checked={option.is_sandboxed} on.change={revise(letter, it => it.is_sandboxed = checked)}/>
+    "targets" => <NumberField
+      label="Each update of {letter.label}"
+      unit="builds"
+      value={option.targets}
+      on.change={revise(letter, it => it.targets = value)}
+    />
+    "building" => <NumberField
+      label="Each build of {letter.label}"
+      unit="hours"
+      value={option.building}
+      on.change={revise(letter, it => it.building = value)}
+    />
+    "publishing" => <NumberField
+      label="Publishing {letter.label}"
+      unit="days"
+      value={option.publishing}
+      on.change={revise(letter, it => it.publishing = value)}
+    />
+    "update_share" => <NumberField
+      label="Download of {letter.label}"
+      unit="% of it"
+      value={option.update_share}
+      on.change={revise(letter, it => it.update_share = value)}
+    />
+    else => <input
+      type="checkbox"
+      aria-label="{letter.label} is sandboxed"
+      checked={option.is_sandboxed}
+      on.change={revise(letter, it => it.is_sandboxed = checked)}
+    />
   }
 }

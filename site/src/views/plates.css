@@ -26,3 +26,17 @@ h3 { flex: 1; margin: 0; min-width: 0; font-size: 1.1rem; line-height: 1.15; ove
 
 .remarks p { margin: 0.5rem 0.7rem; font-size: 0.8rem; font-weight: 700; }
 .remarks.failed { background: color-mix(in srgb, var(--destructive) 8%, transparent); }
+
+/* On a phone the plates stay side by side, and slide. */
+@media screen and (max-width: 46rem) {
+  .plates, .plates.four {
+    grid-template-columns: none;
+    grid-template-rows: repeat(5, auto);
+    grid-auto-columns: min(84%, 20rem);
+    grid-auto-flow: column;
+    overflow-x: auto;
+    padding: 2px;
+    scroll-snap-type: x mandatory;
+  }
+  .plate { scroll-snap-align: center; }
+}

@@ -11,10 +11,16 @@ import ./job_card
 import ./option_menus { AddOption, OptionMenu }
 
 pub view Plates() {
-  <Chapter number={1} title="The options" hint="Drag a library into or out of a package, or click its name. Click any figure for the events behind it.">
+  <Chapter
+    number={1}
+    title="The options"
+    hint="Drag a library into or out of a package, or click its name. Click any figure for the events behind it."
+  >
     view buttons() { <AddOption/> }
     <Demands/>
-    if bench.outcomes.is_empty() { <p class="empty">"There's nothing on the bench. Add an option."</p> }
+    if bench.outcomes.is_empty() {
+      <p class="empty">"There's nothing on the bench. Add an option."</p>
+    }
     <div class="plates" class.four={bench.outcomes.size == 4}>
       for outcome in bench.outcomes key outcome.option.letter { <Plate outcome={outcome}/> }
     </div>

@@ -1,5 +1,4 @@
-/* The verdict keeps its height, so that the sliders below don't jump while one is held. */
-.verdict { display: grid; align-content: start; height: 4.3rem; overflow: auto; }
+.verdict { display: grid; align-content: start; min-height: 3.6rem; padding-bottom: 0.3rem; overflow-wrap: anywhere; }
 .verdict h2 { margin: 0; font-size: 1.45rem; line-height: 1.2; }
 .verdict p { margin: 0; line-height: 1.3; }
 

@@ -43,3 +43,9 @@
 .legend { display: flex; flex-wrap: wrap; gap: 0.2rem 1.25rem; margin-top: 0.4rem; }
 .legend span { display: flex; align-items: center; gap: 0.35rem; }
 .legend .wait { width: 18px; }
+
+/* On a phone the year slides under its headings. */
+@media (max-width: 46rem) {
+  .timeline { --heading: 8rem; }
+  .heading { position: sticky; left: 0; z-index: 1; margin-right: 13px; padding-right: 0.3rem; background: var(--sheet); line-height: 1.1; }
+}

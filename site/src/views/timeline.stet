@@ -24,7 +24,9 @@ pub view Timeline() {
   <p class="note legend">
     <span><i class="rebuild"></i>"You rebuild"</span>
     <span><i class="wait"></i>"Users wait this many days"</span>
-    <span><i class="balloon">"1"</i>"A library's number in the drawings"</span>
+    for index, library in bench.scenario.libraries {
+      <span><i class="balloon">"{index + 1}"</i>{library.name}</span>
+    }
   </p>
 }
 

@@ -1,6 +1,6 @@
 h2 { margin: 0; font-size: 1.15rem; }
 
-.weight { margin-top: 0.5rem; }
+.weight { margin-top: 0.7rem; }
 .title { display: flex; align-items: center; gap: 0.4rem; }
 .swatch { --option: var(--ink); width: 1.1rem; height: 0.75rem; border: 1px solid var(--ink); }
 output { margin-inline-start: auto; font-weight: 700; font-variant-numeric: tabular-nums; }
