@@ -27,8 +27,23 @@ table supplier(source: Source) -> Str {
 }
 
 pub fn reasons(breaches: [Breach], scenario: Scenario) -> List<Text> {
-  Source.all.filter_map(source => offline_reason(breaches, source))
-    + breaches.filter_map(breach => other_reason(breach, scenario))
+  var found = Source.all.filter_map(source => offline_reason(breaches, source))
+  found += breaches.filter_map(breach => other_reason(breach))
+  if wait_reason(breaches, scenario) is some(reason) { found.push(reason) }
+  found
+}
+
+// Names the longest wait, and counts the others that are too long.
+fn wait_reason(breaches: [Breach], scenario: Scenario) -> Text? {
+  var waits = List<(Event, Int, Int)>()
+  for breach in breaches {
+    if breach is :too_slow(event, wait, most) { waits.push((event, wait, most)) }
+  }
+
+  waits.sort_by(((event, wait, _)) => (-wait, event.day))
+  (event, wait, most) = try waits.first()
+  worst = "{event_title(event, scenario)}: users wait {excess(wait, most, :waiting)}."
+  if waits.size == 1 { worst } else { "{worst} In all, {waits.size} waits are too long." }
 }
 
 // One sentence covers all that has to be fetched for a source.
@@ -46,15 +61,13 @@ fn offline_reason(breaches: [Breach], source: Source) -> Text? {
   }
 }
 
-fn other_reason(breach: Breach, scenario: Scenario) -> Text? {
+fn other_reason(breach: Breach) -> Text? {
   match breach {
-    :needs_network(_, _) => none
+    :needs_network(_, _) | :too_slow(_, _, _) => none
     :not_supplied(name, source) => "It won't run: {supplier(source)} doesn't have {name}."
     :not_sandboxed => "It has no sandbox."
     :too_large(size, most) => "Its package is {excess(size * 10, most, :download)}."
     :too_much_work(labor, most) => "Its year takes {excess(labor, most, :labor)}."
-    :too_slow(event, wait, most) =>
-      "{event_title(event, scenario)}: users wait {excess(wait, most, :waiting)}."
   }
 }
 

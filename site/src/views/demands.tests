@@ -44,6 +44,8 @@ test "requirements can rule out everything" {
   tab = open_tab("/")
   for demand in ["Sandbox", "No wait over", "Package up to", "Labor up to"] { tab.click(demand) }
   expect tab.is_visible("No option wins")
+  expect tab.texts(css(".option-c .reasons li"))
+    == ["Fix to TLS, Jan 19: users wait 8 days, and the limit is 7. In all, 7 waits are too long."]
   expect tab.texts(css(".option-b .reasons li"))[..3] == [
     "It has no sandbox.",
     "Its package is 102 MB, and the limit is 80.",
