@@ -21,6 +21,7 @@
   --warning: light-dark(#6b4a00, #f2d27a);
   --destructive: light-dark(#a31621, #ffaaa5);
   --border: var(--rule);
+  --input: light-dark(#7a705d, #7f9bba);
   --foreground: var(--ink);
   --muted-foreground: light-dark(#5b5344, #b0c4da);
 

@@ -1,4 +1,9 @@
+import json
 import test_tabs { css, open_tab, wait }
+import ./example
+import ./rules/measures { Measure }
+import ./rules/scenario { Upgrade, max_events, max_libraries }
+import ./rules/study { Study }
 
 with test_tabs
 
@@ -25,4 +30,40 @@ test "the contents lead to a chapter" {
   tab.click("2 Year")
   wait(1s)
   expect 0.0 <= tab.bounding_box(css("#chapter-2")).y < 100.0
+}
+
+// Every list is full, the estimates are huge, and the maintainer is away all year.
+fn largest_study() -> Study {
+  var given = example.first_study()
+  while given.free_letter() is not none { given.add_option(copy given.options[0]) }
+  for edit option in given.options { (option.targets, option.building) = (20, 999.0) }
+  for measure in Measure.all {
+    given.budgets.set(measure, 1)
+    given.weights.set(measure, 100)
+  }
+
+  edit year = given.scenario
+  year.estimates.response = 90
+  while year.libraries.size < max_libraries { year.add_library() }
+  for edit library in year.libraries { (library.size, library.porting) = (9999, 999.0) }
+  for quarter in 0..=4 { year.add_event(quarter * 90, :away(90)) }
+  everything = Upgrade { changed: year.libraries.map(library => library.id), renews_runtime: true }
+  while year.events.size < max_events { year.add_event(year.events.size * 3, :upgrade(everything)) }
+  given
+}
+
+test "the largest study can be shown and changed" {
+  tab = open_tab("/")
+  tab.store(:local, "study", json.encode(largest_study()))
+  expect tab.is_disabled("The year is full") and tab.is_disabled("The list is full")
+  tab.type("Download weight", "0")
+  expect tab.is_visible("Bundle everything wins")
+}
+
+test "clicking and typing at random breaks nothing" {
+  set_time_limit(120s)
+  tab = open_tab("/")
+  tab.run_random_steps(150)
+  tab.reload()
+  expect not tab.is_visible("Your saved study couldn't be read, so this is the example.")
 }

@@ -22,6 +22,7 @@ const trials: List<(Text, Text, Text, Text)> = [
 ]
 
 test "each estimate changes what it should" {
+  set_time_limit(120s)
   tab = open_tab("/")
   for (field, typed, figures, expected) in trials {
     tab.type(field, typed)

@@ -1,4 +1,4 @@
-import test_tabs { BrowserTab, css, open_tab }
+import test_tabs { BrowserTab, css, open_blank_tab, open_tab, wait }
 
 with test_tabs
 
@@ -59,4 +59,19 @@ test "a library that's dropped on another option goes back" {
   tab = carry_tls_to(css(".option-c .zone.system"))
   tab.pointer_up()
   expect tab.count(css(".dragging")) == 0 and tab.is_disabled("Undo")
+}
+
+test "a finger lifts a library by resting on it, and an interrupted touch moves nothing" {
+  tab = open_blank_tab()
+  tab.add_touch_screen()
+  tab.resize(1440, 1100)
+  tab.visit("/")
+  for is_interrupted in [true, false] {
+    tab.finger_down(css(".option-b .part-4 .grip"), 40.0, 20.0)
+    wait(1s)
+    tab.finger_move(css(".option-b .zone.system"), 20.0, 20.0)
+    if is_interrupted { tab.cancel_touch() } else { tab.finger_up() }
+    wait(1s)
+    expect tab.count(css(".option-b .part-4.system")) == if is_interrupted { 0 } else { 1 }
+  }
 }
