@@ -66,5 +66,9 @@ pub fn wins(outcome: Outcome, outcomes: [Outcome], weights: Weights) -> Bool {
 
 // There are several in a tie, and none if every option is ruled out.
 pub fn winners(outcomes: [Outcome], weights: Weights) -> List<Letter> {
+  claim every it in outcomes {
+    if wins(it, outcomes, weights) { result.has(it.option.letter) }
+  }
+
   outcomes.filter_map(it => if wins(it, outcomes, weights) { some(it.option.letter) } else { none })
 }
