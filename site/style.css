@@ -14,14 +14,11 @@
   --card: var(--sheet);
   --popover: var(--sheet);
   --muted: var(--paper);
-  --secondary: light-dark(#e6dcc3, #1f3d5f);
-  --accent: light-dark(#e0d5b9, #27486d);
+  --secondary: light-dark(#f1ead9, #1b3757);
+  --accent: light-dark(#ece4d0, #1f3d5f);
   --primary-text: light-dark(#8f3514, #ffb596);
-  --success: light-dark(#175c38, #8fe0b4);
-  --warning: light-dark(#6b4a00, #f2d27a);
   --destructive: light-dark(#a31621, #ffaaa5);
   --border: var(--rule);
-  --input: light-dark(#7a705d, #7f9bba);
   --foreground: var(--ink);
   --muted-foreground: light-dark(#5b5344, #b0c4da);
 
@@ -106,6 +103,7 @@ h2, h3 { font-family: var(--font-heading); }
 .hatch.download { background: radial-gradient(var(--option) 1px, transparent 1.3px) 0 0 / 4px 4px; }
 .hatch.waiting { background: color-mix(in srgb, var(--option) 30%, transparent); }
 
+button.small:not(.ghost) { border: 1px solid var(--ink); }
 .tools { --gap: 0.3rem; }
 .manual > .alert { margin-bottom: 1rem; }
 
