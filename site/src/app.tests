@@ -14,6 +14,8 @@ test "the first visit draws the three usual options" {
   expect tab.count(css(".option-a .library.system")) == 6
   expect tab.count(css(".option-c .library.runtime")) == 5
   expect tab.texts(css(".option-b .housing small"))[..2] == ["102 MB, fixed by you", "Not fitted"]
+  expect tab.texts(css(".option-c .housing small"))[1] == "420 MB, fixed upstream"
+  expect tab.texts(css(".option-c .callout small"))[..3] == ["18 MB", "38 MB", "24 MB"]
 }
 
 test "the page fits a phone, a tablet and a laptop" {

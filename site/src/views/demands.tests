@@ -61,3 +61,11 @@ test "a limit that isn't a number in range is refused" {
     expect tab.value("Labor up to, in hours") == "30" and tab.is_disabled("Undo")
   }
 }
+
+test "of several waits that are too long, the longest is named" {
+  tab = open_tab("/")
+  tab.type("No wait over, in days", "1")
+  tab.click("No wait over")
+  expect tab.texts(css(".option-b .reasons li"))
+    == ["Fix to TLS, Aug 2: users wait 9 days, and the limit is 1. In all, 8 waits are too long."]
+}

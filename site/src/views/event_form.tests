@@ -63,3 +63,18 @@ test "a form that's abandoned leaves nothing behind" {
   tab.click("Release, Feb 9")
   expect tab.value("Month") == "february"
 }
+
+test "saving an event untouched changes nothing" {
+  tab = open_tab("/")
+  for marker in [
+    "Release, Feb 9",
+    "Fix to TLS, Aug 2",
+    "System upgrade, Oct 14",
+    "Away for 14 days, Jul 26",
+  ] {
+    tab.click(marker)
+    tab.click("Save")
+  }
+
+  expect tab.is_disabled("Undo")
+}

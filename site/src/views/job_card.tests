@@ -49,3 +49,15 @@ test "every option's card lists the same year" {
 
   expect years.size == 1
 }
+
+test "the working says what's downloaded, and who is being waited for" {
+  tab = open_tab("/")
+  tab.click(css(".option-c .cost.download"))
+  expect column(tab, 3)[0] == "5 MB for the library alone"
+  expect tab.is_visible("420 MB for the new runtime + 60% of the 30 MB package")
+  tab.click(role(:tab, "Waiting"))
+  expect column(tab, 3)[2..4] == [
+    "8 days for the shared runtime to ship the fix",
+    "2 days for you to rebuild + 1 day to publish",
+  ]
+}

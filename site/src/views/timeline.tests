@@ -53,3 +53,14 @@ test "Escape puts a dragged event back" {
   tab.pointer_up()
   expect tab.is_visible("Fix to TLS, Aug 2") and tab.is_disabled("Undo")
 }
+
+test "an event stops at the end of the year, and its wait is counted in full but drawn to the edge" {
+  tab = carry_august_fix(154.0)
+  tab.pointer_up()
+  expect tab.is_visible("Fix to TLS, Dec 31")
+  expect tab.texts(css(".cost.waiting b")) == ["48", "16", "59"]
+  year = tab.bounding_box(css("#months"))
+  for bar in tab.bounding_boxes(css(".track .wait")) {
+    expect bar.x + bar.width < year.x + year.width + 0.5
+  }
+}
