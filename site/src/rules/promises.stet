@@ -44,6 +44,7 @@ pub proof fn a_pair_keeps_its_order(
   spec led_before = place(one, before, weights) < place(other, before, weights)
   claim led_before == (place(one, after, weights) < place(other, after, weights))
 
+  // In each list, the order comes down to the same comparison of the two.
   proof ranking.places_follow_the_pair(one, other, before, weights)
   proof ranking.places_follow_the_pair(one, other, after, weights)
 }
@@ -70,13 +71,5 @@ pub proof fn a_winner_is_never_worse_at_everything(given: Study, worse: Outcome,
   require every measure: Measure { better.costs.get(measure) < worse.costs.get(measure) }
   claim not ranking.wins(worse, given.outcomes(), given.weights)
 
-  prove every measure: Measure { better.points.get(measure) < worse.points.get(measure) } by {
-    scoring.more_cost_is_more_points(
-      better.costs.get(measure),
-      worse.costs.get(measure),
-      given.budgets.get(measure),
-    )
-  }
-
-  proof scoring.more_points_is_more_burden(better, worse, given.weights)
+  prove every measure: Measure { better.points.get(measure) < worse.points.get(measure) }
 }

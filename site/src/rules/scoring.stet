@@ -67,12 +67,6 @@ fn weigh(points: Each<Int>, weights: Weights) -> Int {
     + points.waiting * weights.waiting
 }
 
-pub proof fn more_points_is_more_burden(low: Outcome, high: Outcome, weights: Weights) {
-  require every measure: Measure { low.points.get(measure) < high.points.get(measure) }
-  require any measure: Measure { weights.get(measure) > 0 }
-  claim low.burden(weights) < high.burden(weights)
-}
-
 pub fn total_weight(weights: Weights) -> Int { Measure.all.sum(measure => weights.get(measure)) }
 
 // How many points one cost adds to the score.
