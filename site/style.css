@@ -19,6 +19,7 @@
   --primary-text: light-dark(#8f3514, #ffb596);
   --destructive: light-dark(#a31621, #ffaaa5);
   --border: var(--rule);
+  --input: light-dark(#7a705d, #718dac);
   --foreground: var(--ink);
   --muted-foreground: light-dark(#5b5344, #b0c4da);
 

@@ -1,7 +1,7 @@
 // The study that's on the workbench, and what follows from it. It's saved in the browser, and
 // every change to it goes through this file, so that it can be undone.
-import extra/undo
 import storage
+import extra/undo
 import widgets/toasts
 import ./example
 import ./rules/measures { Measure }

@@ -1,7 +1,7 @@
 // Dragging an event along the timeline. The chart previews the move, and the study changes only
 // at the drop.
-import extra/sortable/dragging
 import page
+import extra/sortable/dragging
 import ../bench
 import ../rules/calendar { days_in_year }
 import ../rules/scenario { Event }

@@ -1,6 +1,6 @@
 // An option's exploded drawing, in which a library can be dragged from one source to another.
-import extra/sortable/dragging
 import page
+import extra/sortable/dragging
 import ../bench
 import ../drawing/solids { Shape }
 import ../drawing/stack { Stack, Zone }

@@ -1,7 +1,7 @@
 // The dialog that a score opens, which has the events behind it.
-import extra/data_table
 import fields
 import icons { Icon }
+import extra/data_table
 import widgets/dialog
 import widgets/tabs
 import ../bench

@@ -1,6 +1,6 @@
 // The parts list, in which the libraries are edited.
-import extra/data_table { column }
 import icons { Icon }
+import extra/data_table { column }
 import widgets/toasts
 import ../bench
 import ../rules/scenario { Library, Stock, max_libraries }
