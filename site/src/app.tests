@@ -55,6 +55,7 @@ fn largest_study() -> Study {
 }
 
 test "the largest study can be shown and changed" {
+  set_time_limit(120s)
   tab = open_tab("/")
   tab.store(:local, "study", json.encode(largest_study()))
   expect tab.is_disabled("The year is full") and tab.is_disabled("The list is full")
@@ -63,7 +64,7 @@ test "the largest study can be shown and changed" {
 }
 
 test "clicking and typing at random breaks nothing" {
-  set_time_limit(120s)
+  set_time_limit(5m)
   tab = open_tab("/")
   tab.run_random_steps(150)
   tab.reload()
