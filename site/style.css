@@ -14,8 +14,8 @@
   --card: var(--sheet);
   --popover: var(--sheet);
   --muted: var(--paper);
-  --secondary: light-dark(#f1ead9, #1b3757);
-  --accent: light-dark(#ece4d0, #1f3d5f);
+  --secondary: var(--paper);
+  --accent: light-dark(#f1e8d0, #091829);
   --primary-text: light-dark(#8f3514, #ffb596);
   --destructive: light-dark(#a31621, #ffaaa5);
   --border: var(--rule);
