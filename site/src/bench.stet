@@ -39,7 +39,7 @@ pub fn change(make_change: fn(edit Study)) {
   var next = copy before
   make_change(edit next)
   if next == before { return }
-  if not next.scenario.is_sound() { return toasts.show(refusal, kind: :error) }
+  if not next.is_sound() { return toasts.show(refusal, kind: :error) }
   @history.record(before)
   save(next)
 }

@@ -79,6 +79,8 @@ pub Scenario is Json
 
 pub fn Scenario.library(self, id: Int) -> edit Library { @libraries[@position_of(id)] }
 
+pub fn Scenario.has_library(self, id: Int) -> Bool { @libraries.any(library => library.id == id) }
+
 // The number in a library's balloon.
 pub fn Scenario.part_number(self, id: Int) -> Int { @position_of(id) + 1 }
 
@@ -123,7 +125,6 @@ pub fn Scenario.remove_library(edit self, id: Int) {
 
 fn unused_id(ids: [Int]) -> Int { (ids.max() else 0) + 1 }
 
-// The page checks this of whatever it loads, and after every change.
 pub fn Scenario.is_sound(self) -> Bool {
   known = @libraries.map(library => library.id)
   1 <= known.size <= max_libraries

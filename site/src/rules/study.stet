@@ -17,10 +17,23 @@ pub data Study {
 
 pub Study is Json
 
+// A source for a library that isn't there means nothing, so it's dropped, and the study is kept.
 pub fn parse(text: Str) -> Study? {
-  found = try json.try_decode<Study>(text)
-  letters = Set.of(found.options.map(option => option.letter))
-  if found.scenario.is_sound() and letters.size == found.options.size { found } else { none }
+  claim if result is some(parsed) { parsed.is_sound() }
+
+  var found = try json.try_decode<Study>(text)
+  for edit option in found.options {
+    option.sources.retain((id, _) => found.scenario.has_library(id))
+  }
+
+  if found.is_sound() { found } else { none }
+}
+
+// The page checks this of whatever it loads, and after every change.
+pub fn Study.is_sound(self) -> Bool {
+  @scenario.is_sound()
+    and Set.of(@options.map(option => option.letter)).size == @options.size
+    and @options.all(option => option.sources.all((id, _) => @scenario.has_library(id)))
 }
 
 pub fn Study.option(self, letter: Letter) -> edit Option {
@@ -56,8 +69,21 @@ pub fn Study.remove_option(edit self, letter: Letter) {
   @options.retain(option => option.letter != letter)
 }
 
+pub fn Study.add_library(edit self) {
+  // It starts inside every package.
+  claim if (old self).is_sound() {
+    @scenario.libraries.last() is some(added)
+      and every option in @options { option.source(added.id) == :bundled }
+  }
+
+  @scenario.add_library()
+}
+
 // The options forget it too, since a later library may get the same id.
 pub fn Study.remove_library(edit self, id: Int) {
+  claim not @scenario.has_library(id)
+  claim every option in @options { not option.sources.has(id) }
+
   @scenario.remove_library(id)
   for edit option in @options { option.sources.retain((library, _) => library != id) }
 }

@@ -13,6 +13,13 @@ test "text that isn't a sound study is refused" {
   expect parse(text.replace(`"download":100`, `"download":0`)) is none
 }
 
+test "a source for a library that doesn't exist is dropped, and the rest is kept" {
+  var given = one_fix()
+  given.option(:b).move(3, :runtime)
+  expect not given.is_sound()
+  expect parse(json.encode(given)) == one_fix()
+}
+
 type Edit =
   | add_library
   | remove_library
@@ -31,7 +38,7 @@ test "any run of edits leaves a study that can be saved and scored" (edits: List
     option = copy given.options[Int(pick) % given.options.size]
     has_room = given.scenario.events.size < scenario.max_events
     match step {
-      :add_library => if ids.size < scenario.max_libraries { given.scenario.add_library() }
+      :add_library => if ids.size < scenario.max_libraries { given.add_library() }
       :remove_library => if ids.size > 1 { given.remove_library(id) }
       :add_fix(day) => if has_room { given.scenario.add_event(day, :fix(id)) }
       :add_upgrade(day) => if has_room {
@@ -44,6 +51,8 @@ test "any run of edits leaves a study that can be saved and scored" (edits: List
       :copy_option => given.add_option(option)
       :remove_option => if given.options.size > 1 { given.remove_option(option.letter) }
     }
+
+    expect given.is_sound()
   }
 
   expect parse(json.encode(given)) == given

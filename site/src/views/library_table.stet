@@ -36,7 +36,7 @@ pub view LibraryTable() {
 }
 
 fn add() {
-  bench.change(it => it.scenario.add_library())
+  bench.change(it => it.add_library())
   if bench.scenario.libraries.last() is some(added) { Window.focus("library-{added.id}") }
 }
 

@@ -1,4 +1,6 @@
+import json
 import test_tabs { css, open_tab, role }
+import ../example
 
 with test_tabs
 
@@ -48,4 +50,17 @@ test "a fix can't be saved once another tab has removed its library" {
   first.click(role(:button, "Save"))
   expect first.screen().contains("Nothing was changed.")
   expect first.count(css(".marker.fix")) == 6
+}
+
+test "a library can't be moved once another tab has removed it" {
+  tab = open_tab("/")
+  var theirs = example.first_study()
+  theirs.remove_library(6)
+  tab.click("Move Database in option B")
+  tab.store(:local, "study", json.encode(theirs), is_heard: false)
+  tab.click(css(".to-runtime"))
+  expect tab.screen().contains("Nothing was changed.")
+
+  tab.click("Add a library")
+  expect tab.count(css(".part-6.bundled")) == 3
 }

@@ -29,3 +29,16 @@ test "Reset brings back the example, and one Undo reverses it even if it's press
   tab.click("Undo")
   expect tab.is_checked("Offline install")
 }
+
+test "a file's source for a library that doesn't exist isn't handed to the next library" {
+  var given = example.first_study()
+  given.option(:a).move(7, :runtime)
+  tab = open_tab("/")
+  tab.add_file("study.json", "application/json", json.encode(given).bytes)
+  tab.type(css("input[type=file]"), "study.json")
+  expect tab.screen().contains("The file is open.")
+
+  tab.click("Add a library")
+  expect tab.count(css(".part-7.bundled")) == 3
+  expect tab.count(css(".reasons")) == 0
+}
