@@ -3,7 +3,7 @@ import ./measures { Measure }
 import ./packaging { Letter, Option }
 import ./ranking { is_among, place }
 import ./requirements
-import ./scoring { Outcome, Weights }
+import ./scoring { Outcome, Weights, exact_score }
 import ./study { Study }
 
 pub proof fn all_face_the_same_year(given: Study) {
@@ -63,6 +63,27 @@ pub proof fn a_winner_meets_every_requirement(given: Study, weights: Weights) {
   }
 }
 
+// So options that tie share the win, and no others do.
+pub proof fn the_lowest_exact_score_wins(given: Study, letter: Letter) {
+  claim ranking.winners(given.outcomes(), given.weights).has(letter)
+    == any outcome in given.outcomes() {
+      outcome.option.letter == letter
+        and outcome.is_eligible()
+        and every rival in given.outcomes() {
+          if rival.is_eligible() {
+            exact_score(outcome.costs, given.budgets, given.weights)
+              <= exact_score(rival.costs, given.budgets, given.weights)
+          }
+        }
+    }
+
+  prove every outcome in given.outcomes() {
+    outcome.burden(given.weights) == exact_score(outcome.costs, given.budgets, given.weights)
+  } by {
+    scoring.a_burden_is_the_exact_score(outcome, given.budgets, given.weights)
+  }
+}
+
 // She's never told to choose an option when another that's allowed is cheaper in every way.
 pub proof fn a_winner_is_never_worse_at_everything(given: Study, worse: Outcome, better: Outcome) {
   require is_among(worse, given.outcomes()) and is_among(better, given.outcomes())
@@ -71,5 +92,5 @@ pub proof fn a_winner_is_never_worse_at_everything(given: Study, worse: Outcome,
   require every measure: Measure { better.costs.get(measure) < worse.costs.get(measure) }
   claim not ranking.wins(worse, given.outcomes(), given.weights)
 
-  prove every measure: Measure { better.points.get(measure) < worse.points.get(measure) }
+  proof scoring.more_cost_is_more_points(better, worse, given.budgets)
 }

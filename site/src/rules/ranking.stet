@@ -55,11 +55,14 @@ pub spec fn is_listed_before(one: Outcome, other: Outcome, weights: Weights) -> 
     or (not is_ahead(other, one, weights) and Int(one.option.letter) < Int(other.option.letter))
 }
 
+spec fn is_best(outcome: Outcome, outcomes: [Outcome], weights: Weights) -> Bool {
+  outcome.is_eligible() and every rival in outcomes {
+    if rival.is_eligible() { outcome.burden(weights) <= rival.burden(weights) }
+  }
+}
+
 pub fn wins(outcome: Outcome, outcomes: [Outcome], weights: Weights) -> Bool {
-  claim result
-    == (outcome.is_eligible() and every rival in outcomes {
-      if rival.is_eligible() { outcome.burden(weights) <= rival.burden(weights) }
-    })
+  claim result == is_best(outcome, outcomes, weights)
 
   outcome.is_eligible() and not outcomes.any(rival => is_ahead(rival, outcome, weights))
 }
@@ -70,5 +73,27 @@ pub fn winners(outcomes: [Outcome], weights: Weights) -> List<Letter> {
     if wins(it, outcomes, weights) { result.has(it.option.letter) }
   }
 
+  claim every letter in result {
+    any it in outcomes { it.option.letter == letter and wins(it, outcomes, weights) }
+  }
+
   outcomes.filter_map(it => if wins(it, outcomes, weights) { some(it.option.letter) } else { none })
+}
+
+// She's never told that nothing wins while an option meets her requirements.
+pub proof fn something_wins_if_anything_can(outcomes: [Outcome], weights: Weights) {
+  claim (any it in outcomes { it.is_eligible() })
+    == (any it in outcomes { is_best(it, outcomes, weights) })
+
+  // The last one either beats the winner among the rest, or leaves it the winner.
+  if outcomes.size > 0 {
+    spec rest = outcomes[..outcomes.size - 1]
+    spec last = outcomes[outcomes.size - 1]
+    something_wins_if_anything_can(rest, weights)
+    if rest.first_where(it => is_best(it, rest, weights)) is some(best) {
+      prove is_best(best, outcomes, weights) or is_best(last, outcomes, weights)
+    } else {
+      prove last.is_eligible() == is_best(last, outcomes, weights)
+    }
+  }
 }

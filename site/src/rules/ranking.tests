@@ -1,4 +1,5 @@
 import ./fixtures { one_fix, option_with, weights_of }
+import ./measures
 
 const even = weights_of(10, 10, 10, 10)
 
@@ -44,4 +45,17 @@ test "with no weight on anything, everything ties" {
   nothing = weights_of(0, 0, 0, 0)
   expect winners(one_fix().outcomes(), nothing) == [:a, :b, :c]
   expect one_fix().outcomes().all(it => it.score(nothing) == 0.0)
+}
+
+// A downloads 15 MB less than B, and needs 3 more builds. With these weights, equal budgets tie.
+test "a lead of a few hundred-millionths of a point still wins" {
+  var given = one_fix()
+  given.options.truncate(2)
+  weights = weights_of(5, 0, 1, 0)
+  for (rebuilds, download, expected) in [
+    (99_999, 99_998, "A"), (99_998, 99_999, "B"), (99_999, 99_999, "AB"),
+  ] {
+    given.budgets = measures.Each { rebuilds, labor: 99_999, download, waiting: 99_999 }
+    expect winners(given.outcomes(), weights).map(it => it.label).join("") == expected
+  }
 }

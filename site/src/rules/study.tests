@@ -58,6 +58,6 @@ test "any run of edits leaves a study that can be saved and scored" (edits: List
   expect parse(json.encode(given)) == given
   for outcome in given.outcomes() {
     by_event = outcome.lines.map(line => given.points_of(line)).sum()
-    expect (by_event - outcome.score(given.weights)).abs() <= 0.0001 * F64(outcome.lines.size)
+    expect (by_event - outcome.score(given.weights)).abs() <= 0.000_001
   }
 }

@@ -50,3 +50,15 @@ test "with every weight at zero, the page asks for one" {
   expect tab.texts(css(".verdict > *")) == ["It's a tie", "Every weight is zero. Raise one."]
   expect tab.texts(css(".place")) == ["Tied first", "Tied first", "Tied first"]
 }
+
+// B's points are 50, 66⅔, 81.6 and 38⅓, and C's are 25, 28⅓, 39.6 and 98⅓. Both come to 56.375.
+test "options whose exact scores are equal tie, though their points have endless decimals" {
+  tab = open_tab("/")
+  tab.type("Labor weight", "30")
+  tab.type("Waiting weight", "45")
+  expect tab.texts(css(".verdict > *"))
+    == ["It's a tie", "Bundle everything and Shared runtime score the same."]
+  expect tab.texts(css(".place")) == ["3rd", "Tied first", "Tied first"]
+  expect tab.texts(css(".weight-waiting li"))
+    == ["Down 1, at 44: Shared runtime wins", "Up 1, at 46: Bundle everything wins"]
+}
