@@ -1,25 +1,30 @@
 // Runs one option through the year. Nothing here can see the weights, or any other option.
 import ./measures { Each, Measure }
 import ./packaging { Option, Source }
+import ./prices { price }
 import ./scenario { Event, Hours, Library, Scenario, Upgrade }
+
+// No charge is negative. The fields' limits keep each far below this, which keeps it from
+// overflowing.
+pub type Figure = Int where 0 <= it <= 1_000_000_000
 
 // One reason that an event costs something. Both its amount and its explanation come from the
 // values that it holds.
 pub type Charge =
-  | builds(count: Int)
-  | building(count: Int, each: Hours)
-  | refreshing(count: Int, each: Hours)
+  | builds(count: Figure)
+  | building(count: Figure, each: Hours)
+  | refreshing(count: Figure, each: Hours)
   | patching(Hours)
   | checking(Hours)
   | porting(library: Text, hours: Hours)
   | migrating(Hours)
-  | package_update(megabytes: Int, percent: Int)
-  | library_update(megabytes: Int)
-  | runtime_update(megabytes: Int)
-  | absence(days: Int)
-  | response(days: Int)
-  | publishing(days: Int)
-  | supplier(source: Source, days: Int)
+  | package_update(megabytes: Figure, percent: Figure)
+  | library_update(megabytes: Figure)
+  | runtime_update(megabytes: Figure)
+  | absence(days: Figure)
+  | response(days: Figure)
+  | publishing(days: Figure)
+  | supplier(source: Source, days: Figure)
 
 // Returns which cost this adds to, and how many tenths.
 pub fn Charge.cost(self) -> (Measure, Int) {
@@ -36,6 +41,9 @@ pub fn Charge.cost(self) -> (Measure, Int) {
 }
 
 pub fn Charge.amount(self, measure: Measure) -> Int {
+  claim never panics
+  claim result >= 0
+
   (charged, tenths) = @cost()
   if charged == measure { tenths } else { 0 }
 }
@@ -49,6 +57,11 @@ pub fn run_year(scenario: Scenario, option: Option) -> List<Line> {
   // No event is skipped, repeated or altered, whatever the option.
   claim result.size == scenario.events.size
   claim every i in 0..result.size { result[i].event == scenario.events[i] }
+  claim every line in result {
+    every measure: Measure {
+      line.amount(measure) == price(scenario, option, line.event, measure)
+    }
+  }
 
   scenario.events.map(event => Line { event, charges: charges_for(scenario, option, event) })
 }
@@ -66,7 +79,19 @@ pub fn totals(lines: [Line]) -> Each<Int> {
   }
 }
 
+spec fn total(charges: [Charge], measure: Measure) -> Int {
+  charges.sum(charge => charge.amount(measure))
+}
+
+spec fn is_the_price(charges: [Charge], scenario: Scenario, option: Option, event: Event) -> Bool {
+  every measure: Measure {
+    total(charges, measure) == price(scenario, option, event, measure)
+  }
+}
+
 fn charges_for(scenario: Scenario, option: Option, event: Event) -> List<Charge> {
+  claim is_the_price(result, scenario, option, event)
+
   match event.what {
     :release => release(scenario, option)
     :fix(id) => fix(scenario, option, event, scenario.library(id))
@@ -76,12 +101,20 @@ fn charges_for(scenario: Scenario, option: Option, event: Event) -> List<Charge>
 }
 
 fn release(scenario: Scenario, option: Option) -> List<Charge> {
+  claim every event: Event {
+    if event.what is :release { is_the_price(result, scenario, option, event) }
+  }
+
   bundled = option.libraries_from(:bundled, scenario).size
   rebuild(scenario, option) + [Charge.refreshing(bundled, scenario.estimates.refreshing)]
 }
 
 // Whoever supplies a library has to ship its fix.
 fn fix(scenario: Scenario, option: Option, event: Event, library: Library) -> List<Charge> {
+  proved require event.what == :fix(library.id)
+  proved require scenario.libraries.first_where(it => it.id == library.id) == library
+  claim is_the_price(result, scenario, option, event)
+
   estimates = scenario.estimates
   match option.source(library.id) {
     :bundled => rebuild(scenario, option)
@@ -95,11 +128,33 @@ fn fix(scenario: Scenario, option: Option, event: Event, library: Library) -> Li
 // A changed system library breaks the application until it's ported. A renewed runtime needs a
 // rebuild too, but nobody waits for that, since the old runtime goes on working.
 fn upgrade(scenario: Scenario, option: Option, event: Event, changes: Upgrade) -> List<Charge> {
-  broken = option.libraries_from(:system, scenario).filter(it => changes.changed.has(it.id))
+  proved require event.what == :upgrade(changes)
+  claim is_the_price(result, scenario, option, event)
+
+  broken =
+    scenario.libraries.filter(it => option.source(it.id) == :system and changes.changed.has(it.id))
   migrates = changes.renews_runtime and not option.libraries_from(:runtime, scenario).is_empty()
+  prove migrates == prices.is_stranded(scenario, option, changes)
+  prove broken == scenario.libraries.filter(it => prices.is_broken(it, option, changes))
+  prove broken.is_empty() != prices.is_urgent(scenario, option, event)
+  prove broken.sum(it => it.porting.units)
+    == scenario.libraries.sum(it => if prices.is_broken(it, option, changes) {
+      it.porting.units
+    } else {
+      0
+    })
 
   var charges: List<Charge> = [:checking(scenario.estimates.checking)]
-  for library in broken { charges.push(:porting(library.name, library.porting)) }
+  for at, library in broken {
+    invariant total(charges, :labor)
+      == scenario.estimates.checking.units + broken[..at].sum(it => it.porting.units)
+    invariant total(charges, :rebuilds) == 0
+      and total(charges, :download) == 0
+      and total(charges, :waiting) == 0
+
+    charges.push(:porting(library.name, library.porting))
+  }
+
   if migrates {
     charges.push(:migrating(scenario.estimates.migrating))
     charges.push(:runtime_update(scenario.estimates.runtime_size))
@@ -107,10 +162,19 @@ fn upgrade(scenario: Scenario, option: Option, event: Event, changes: Upgrade) -
 
   if migrates or not broken.is_empty() { charges += rebuild(scenario, option) }
   if not broken.is_empty() { charges += wait_for_maintainer(scenario, option, event) }
+  prove total(charges, :rebuilds) == price(scenario, option, event, :rebuilds)
+  prove total(charges, :labor) == price(scenario, option, event, :labor)
+  prove total(charges, :download) == price(scenario, option, event, :download)
+  prove total(charges, :waiting) == price(scenario, option, event, :waiting)
   charges
 }
 
 fn rebuild(scenario: Scenario, option: Option) -> List<Charge> {
+  claim total(result, :rebuilds) == option.targets * 10
+  claim total(result, :labor) == option.targets * option.building.units
+  claim total(result, :download) == prices.update_size(scenario, option)
+  claim total(result, :waiting) == 0
+
   [
     :builds(option.targets),
     :building(option.targets, option.building),
@@ -119,6 +183,11 @@ fn rebuild(scenario: Scenario, option: Option) -> List<Charge> {
 }
 
 fn wait_for_maintainer(scenario: Scenario, option: Option, event: Event) -> List<Charge> {
+  claim every measure: Measure {
+    total(result, measure)
+      == if measure == :waiting { prices.days_to_ship(scenario, option, event) * 10 } else { 0 }
+  }
+
   [
     :absence(scenario.days_held_up(event.day)),
     :response(scenario.estimates.response),

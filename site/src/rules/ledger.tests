@@ -50,3 +50,15 @@ test "one rebuild covers everything that an upgrade changes" {
   expect costs(option_with(:system, :system), [(5, both)]) == [30, 137, 50, 30]
   expect costs(option_with(:runtime, :system), [(5, both)]) == [30, 117, 3050, 30]
 }
+
+test "each update's download is rounded up to a tenth of a megabyte" {
+  // The package is 25 MB, so these come to 0.25, 0.5, 8.25 and 24.75 MB.
+  for (update_share, tenths) in [(1, 3), (2, 5), (33, 83), (99, 248)] {
+    option = Option { ..option_with(:system, :bundled), update_share }
+    expect costs(option, [(5, :release)])[2] == tenths
+    expect costs(option, [(5, :release), (5, :fix(codec))])[2] == 2 * tenths
+  }
+
+  // Rounding 0.01 MB to the nearest tenth would make it free.
+  expect Charge.package_update(1, 1).amount(:download) == 1
+}

@@ -66,5 +66,9 @@ pub fn Option.libraries_from(self, source: Source, scenario: Scenario) -> List<L
 }
 
 pub fn Option.package_size(self, scenario: Scenario) -> Int {
+  claim result
+    == scenario.estimates.app_size
+      + scenario.libraries.sum(it => if @source(it.id) == :bundled { it.size } else { 0 })
+
   scenario.estimates.app_size + @libraries_from(:bundled, scenario).sum(library => library.size)
 }

@@ -1,8 +1,10 @@
 // The brief's rules, stated about a whole study and proved for every study.
 import ./measures { Measure }
 import ./packaging { Letter, Option }
+import ./prices { price }
 import ./ranking { is_among, place }
 import ./requirements
+import ./scenario { Event, Scenario }
 import ./scoring { Outcome, Weights, exact_score }
 import ./study { Study }
 
@@ -11,6 +13,20 @@ pub proof fn all_face_the_same_year(given: Study) {
     outcome.lines.size == given.scenario.events.size
       and every i in 0..outcome.lines.size { outcome.lines[i].event == given.scenario.events[i] }
   }
+}
+
+pub proof fn every_event_costs_its_price(given: Study, measure: Measure) {
+  claim every outcome in given.outcomes() {
+    every line in outcome.lines {
+      line.amount(measure) == price(given.scenario, outcome.option, line.event, measure)
+    }
+  }
+}
+
+// She's never shown an event that makes an option cheaper, or an update that's free to download.
+pub proof fn nothing_comes_free(year: Scenario, option: Option, event: Event) {
+  claim every measure: Measure { price(year, option, event, measure) >= 0 }
+  claim if price(year, option, event, :rebuilds) > 0 { price(year, option, event, :download) > 0 }
 }
 
 pub proof fn every_cost_is_the_sum_of_its_events(given: Study, measure: Measure) {

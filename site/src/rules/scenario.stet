@@ -150,10 +150,23 @@ fn Scenario.is_away(self, day: Int) -> Bool {
   @events.any(event => event.what is :away(days) and event.day <= day < event.day + days)
 }
 
+spec fn Scenario.is_day_off(self, day: Int) -> Bool {
+  any event in @events { event.what is :away(days) and 0 <= day - event.day < days }
+}
+
 // Counts the days off that hold up urgent work which arrives on `start`.
 pub fn Scenario.days_held_up(self, start: Day) -> Int {
+  // The work ends on a day at her desk, and the days off before then are all counted, once each.
+  spec end = start + @estimates.response + result
+  claim result == range_list(start, end).count(day => @is_day_off(day))
+  claim not @is_day_off(end - 1)
+
   var worked = 0, away = 0
   while worked < @estimates.response {
+    invariant worked <= @estimates.response
+    invariant away == range_list(start, start + worked + away).count(day => @is_day_off(day))
+    invariant worked < @estimates.response or not @is_day_off(start + worked + away - 1)
+
     if @is_away(start + worked + away) { away += 1 } else { worked += 1 }
   }
 

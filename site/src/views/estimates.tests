@@ -18,6 +18,8 @@ const trials: List<(Text, Text, Text, Text)> = [
   ("Each build of A, in hours", "1", ".cost.labor", "37 40 17"),
   ("Publishing C, in days", "5", ".cost.waiting", "48 23 63"),
   ("Download of B, in % of it", "25", ".cost.download", "186 306 594"),
+  // Each of B's 12 updates is 1.02 MB, which is rounded up to 1.1.
+  ("Download of B, in % of it", "1", ".cost.download", "186 13.2 594"),
   ("Waiting budget, in days", "30", ".score", "80.6 70.2 83.9"),
 ]
 

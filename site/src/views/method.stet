@@ -1,4 +1,4 @@
-// The chapter that says how the costs are worked out. It has to agree with rules/ledger.stet.
+// The chapter that says how the costs are worked out. It has to agree with rules/prices.stet.
 import ./chapter { Chapter }
 
 pub view Method() {
@@ -27,7 +27,7 @@ pub view Method() {
         "Every library has to be in the package or preinstalled. The shared runtime always has to be fetched."
       </Rule>
       <Rule title="What's counted">
-        "Download is one user's updates, without the first install. "
+        "Download is one user's updates, each rounded up to a tenth of a megabyte, without the first install. "
         "Each event is costed by itself, so two waits that overlap both count in full."
       </Rule>
     </dl>
