@@ -55,10 +55,9 @@ pub fn step_forward() {
 }
 
 pub fn slide_weight(measure: Measure, weight: Weight) {
-  var next = newest()
-  if @sliding != measure { @history.record(next) }
-  next.weights.set(measure, weight)
-  save(next)
+  before = newest()
+  if @sliding != measure { @history.record(before) }
+  save(before.with_weight(measure, weight))
   @sliding = measure
 }
 

@@ -19,6 +19,12 @@ pub fn Each.get(self, measure: Measure) -> read T {
   }
 }
 
+// Most claims read a cost or a weight through `get`, so they'd all share a slip in it.
+pub proof fn each_measure_has_its_own_field(values: Each<Int>) {
+  claim values.get(:rebuilds) == values.rebuilds and values.get(:labor) == values.labor
+  claim values.get(:download) == values.download and values.get(:waiting) == values.waiting
+}
+
 pub fn Each.set(edit self, measure: Measure, take value: T) {
   match measure {
     :rebuilds => @rebuilds = value

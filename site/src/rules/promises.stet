@@ -5,8 +5,9 @@ import ./prices { price }
 import ./ranking { is_among, place }
 import ./requirements
 import ./scenario { Event, Scenario }
-import ./scoring { Outcome, Weights, exact_score }
+import ./scoring { Outcome, Weight, Weights, exact_score }
 import ./study { Study }
+import ./tipping { Sweep }
 
 pub proof fn all_face_the_same_year(given: Study) {
   claim every outcome in given.outcomes() {
@@ -109,4 +110,22 @@ pub proof fn a_winner_is_never_worse_at_everything(given: Study, worse: Outcome,
   claim not ranking.wins(worse, given.outcomes(), given.weights)
 
   proof scoring.more_cost_is_more_points(better, worse, given.budgets)
+}
+
+// A slider's track never promises a winner that she doesn't get when she slides there.
+pub proof fn a_track_foretells_the_winners(
+  outcomes: [Outcome],
+  before: Weights,
+  after: Weights,
+  measure: Measure,
+  weight: Weight,
+) {
+  require scoring.is_slid(before, after, measure, weight)
+
+  spec sweep = Sweep(outcomes, before, measure)
+  claim sweep.at(weight) == ranking.winners(outcomes, after)
+  claim tipping.fill_the_track(sweep.bands(), 101)
+  claim every band in sweep.bands() {
+    if band.from <= weight <= band.to { band.winners == ranking.winners(outcomes, after) }
+  }
 }

@@ -11,6 +11,13 @@ pub const max_weight = 100
 pub type Weight = Int where 0 <= it <= max_weight
 pub type Weights = Each<Weight>
 
+// One weight is at its new setting, and the others are as they were.
+pub spec fn is_slid(before: Weights, after: Weights, measure: Measure, weight: Weight) -> Bool {
+  every it: Measure {
+    after.get(it) == if it == measure { weight } else { before.get(it) }
+  }
+}
+
 // The yearly amount of a cost that counts as 100 points.
 pub type Budget = Int where 1 <= it <= 99_999, "Enter 1 to 99,999."
 

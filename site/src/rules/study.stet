@@ -1,11 +1,11 @@
 // Everything that the maintainer has entered.
 import json { Json }
 import ./ledger { Line }
-import ./measures { Each }
+import ./measures { Each, Measure }
 import ./packaging { Letter, Option }
 import ./requirements { Requirements }
 import ./scenario { Name, Scenario }
-import ./scoring { Budget, Outcome, Weights }
+import ./scoring { Budget, Outcome, Weight, Weights }
 
 pub data Study {
   scenario: Scenario,
@@ -86,6 +86,16 @@ pub fn Study.remove_library(edit self, id: Int) {
 
   @scenario.remove_library(id)
   for edit option in @options { option.sources.retain((library, _) => library != id) }
+}
+
+// What moving a slider does.
+pub fn Study.with_weight(self, measure: Measure, weight: Weight) -> Study {
+  claim identical(result, Study { ..self, weights: result.weights })
+  claim scoring.is_slid(@weights, result.weights, measure, weight)
+
+  var slid = copy self
+  slid.weights.set(measure, weight)
+  slid
 }
 
 pub fn Study.assess(self, option: Option) -> Outcome {

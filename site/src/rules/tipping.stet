@@ -61,9 +61,32 @@ pub fn Sweep.change_below(self, now: Weight) -> Weight? {
 // A run of settings that have the same winners. Both of its ends are included.
 pub data Band { key from: Weight, to: Weight, winners: List<Letter> }
 
+// The bands lie end to end over the first `count` settings, with no gap or overlap.
+pub spec fn fill_the_track(bands: [Band], count: Int) -> Bool {
+  count == start_of(bands, bands.size) and every i in 0..bands.size {
+    bands[i].from == start_of(bands, i) and bands[i].from <= bands[i].to
+  }
+}
+
+spec fn start_of(bands: [Band], index: Int) -> Int {
+  if index == 0 { 0 } else { bands[index - 1].to + 1 }
+}
+
+spec fn Sweep.is_drawn_by(self, bands: [Band], count: Int) -> Bool {
+  fill_the_track(bands, count) and every band in bands {
+    every weight: Weight {
+      if band.from <= weight <= band.to { band.winners == @at(weight) }
+    }
+  }
+}
+
 pub fn Sweep.bands(self) -> List<Band> {
+  claim @is_drawn_by(result, max_weight + 1)
+
   var bands = List<Band>()
   for weight, winners in @winners {
+    invariant @is_drawn_by(bands, weight)
+
     if bands.last()?.winners == winners {
       bands[bands.size - 1].to = weight
     } else {

@@ -1,4 +1,6 @@
-import test_tabs { css, open_tab }
+import json
+import test_tabs { BrowserTab, css, open_tab }
+import ../example
 
 with test_tabs
 
@@ -61,4 +63,78 @@ test "options whose exact scores are equal tie, though their points have endless
   expect tab.texts(css(".place")) == ["3rd", "Tied first", "Tied first"]
   expect tab.texts(css(".weight-waiting li"))
     == ["Down 1, at 44: Shared runtime wins", "Up 1, at 46: Bundle everything wins"]
+}
+
+// The example's costs, each multiplied by 3,000 over its budget, which leaves whole numbers.
+const example_points = [
+  [18 * 125, 28 * 50, 186 * 2, 48 * 50],
+  [12 * 125, 40 * 50, 1224 * 2, 23 * 50],
+  [6 * 125, 17 * 50, 594 * 2, 59 * 50],
+]
+
+// The class that colors a setting of these weights. It's worked out without the page's rules.
+fn expected_color(weights: [Int]) -> Text {
+  scores = example_points.map(points => [0, 1, 2, 3].sum(at => points[at] * weights[at]))
+  best = [0, 1, 2].filter(at => scores[at] == scores.min())
+  if best is [only] { "option-{["a", "b", "c"][only]}" } else { "undecided" }
+}
+
+// The class of the band that's drawn at each of a slider's 101 settings.
+fn colors_along(tab: BrowserTab, measure: Measure) -> List<Text> {
+  track = tab.bounding_box(css(".weight-{measure.name} .bands"))
+  var colors = List.filled(101, Text(""))
+  for color in ["option-a", "option-b", "option-c", "undecided"] {
+    bands = css(".weight-{measure.name} .band.{color}")
+    if tab.count(bands) == 0 { continue }
+    for band in tab.bounding_boxes(bands) {
+      for setting in 0..=100 {
+        middle = track.x + track.width * (F64(setting) + 0.5) / 101.0
+        if band.x <= middle < band.x + band.width { colors[setting] += color }
+      }
+    }
+  }
+
+  colors
+}
+
+test "every setting of every track has its winner's color" {
+  set_time_limit(120s)
+  tab = open_tab("/")
+
+  // The second has ties inside the tracks, and the third has one at an end.
+  for weights in [[20, 40, 25, 40], [20, 30, 25, 45], [0, 0, 100, 0]] {
+    for at, measure in Measure.all { tab.type("{measure.label} weight", "{weights[at]}") }
+    for at, measure in Measure.all {
+      var slid = copy weights
+      for setting, color in colors_along(tab, measure) {
+        slid[at] = setting
+        expect (slid, color) == (slid, expected_color(slid))
+      }
+    }
+  }
+}
+
+test "a slider saves its own weight, and nothing else" {
+  set_time_limit(120s)
+  tab = open_tab("/")
+  tab.click("Labor up to")
+  var expected = example.first_study()
+  expected.requirements.labor_hours.is_on = true
+
+  for (label, setting) in [
+    ("Rebuilds", 100), ("Labor", 0), ("Download", 100), ("Waiting", 0),
+    ("Rebuilds", 0), ("Labor", 100), ("Download", 0), ("Waiting", 100),
+    ("Rebuilds", 7), ("Labor", 33), ("Download", 61), ("Waiting", 89),
+  ] {
+    tab.type("{label} weight", "{setting}")
+    match label {
+      "Rebuilds" => expected.weights.rebuilds = setting
+      "Labor" => expected.weights.labor = setting
+      "Download" => expected.weights.download = setting
+      else => expected.weights.waiting = setting
+    }
+
+    expect tab.stored(:local, "study") == json.encode(expected)
+    expect tab.texts(css(".cost b")) == example_costs
+  }
 }
