@@ -7,6 +7,8 @@ import ./rules/requirements { Breach }
 import ./rules/scenario { Event, Hours, Scenario }
 import ./wording { listed, quantity }
 
+part proofs/explaining
+
 pub fn event_name(event: Event, scenario: Scenario) -> Text {
   match event.what {
     :release => "Release"
@@ -27,6 +29,12 @@ table supplier(source: Source) -> Str {
 }
 
 pub fn reasons(breaches: [Breach], scenario: Scenario) -> List<Text> {
+  claim every breach in breaches {
+    any reason in result { tells_of(reason, breach, breaches, scenario) }
+  }
+
+  claim result.is_empty() == breaches.is_empty()
+
   var found = Source.all.filter_map(source => offline_reason(breaches, source))
   found += breaches.filter_map(breach => other_reason(breach))
   if wait_reason(breaches, scenario) is some(reason) { found.push(reason) }
@@ -35,36 +43,90 @@ pub fn reasons(breaches: [Breach], scenario: Scenario) -> List<Text> {
 
 // Names the longest wait, and counts the others that are too long.
 fn wait_reason(breaches: [Breach], scenario: Scenario) -> Text? {
+  claim if breaches.is_empty() { result is none }
+  claim every breach in breaches {
+    if breach is :too_slow(_, wait, _) {
+      result is some(reason) and tells_of_wait(reason, wait, breaches, scenario)
+    }
+  }
+
   var waits = List<(Event, Int, Int)>()
-  for breach in breaches {
+  for at, breach in breaches {
+    invariant waits.size == breaches[..at].count(it => it is :too_slow(_, _, _))
+    invariant every it in waits {
+      any seen in breaches { seen == :too_slow(it.0, it.1, it.2) }
+    }
+
+    invariant every seen in breaches[..at] {
+      if seen is :too_slow(_, wait, _) {
+        any it in waits { it.1 == wait }
+      }
+    }
+
     if breach is :too_slow(event, wait, most) { waits.push((event, wait, most)) }
   }
 
-  waits.sort_by(((event, wait, _)) => (-wait, event.day))
-  (event, wait, most) = try waits.first()
-  worst = "{event_title(event, scenario)}: users wait {excess(wait, most, :waiting)}."
-  if waits.size == 1 { worst } else { "{worst} In all, {waits.size} waits are too long." }
+  (event, longest, most) = try waits.min_by(it => (-it.1, it.0.day))
+  prove every it in waits { it.1 <= longest }
+  prove any seen in breaches { seen == :too_slow(event, longest, most) }
+  wait_sentence(event_title(event, scenario), excess(longest, most, :waiting), waits.size)
+}
+
+fn wait_sentence(title: Str, longest: Str, count: Size) -> Text {
+  claim result.contains(title)
+  claim result.contains(longest)
+  claim count == 1 or result.contains(" {count} waits")
+
+  worst = "{title}: users wait {longest}."
+  if count == 1 { worst } else { "{worst} In all, {count} waits are too long." }
 }
 
 // One sentence covers all that has to be fetched for a source.
 fn offline_reason(breaches: [Breach], source: Source) -> Text? {
+  claim if breaches.is_empty() { result is none }
+  claim every breach in breaches {
+    if breach is :needs_network(name, from) and from == source {
+      result is some(reason) and tells_of_fetch(reason, name, source)
+    }
+  }
+
   var names = List<Text>()
-  for breach in breaches {
+  for at, breach in breaches {
+    invariant every seen in breaches[..at] {
+      if seen is :needs_network(name, from) and from == source { names.has(name) }
+    }
+
     if breach is :needs_network(name, from) and from == source { names.push(name) }
   }
 
-  if names.is_empty() { return none }
-  if source == :runtime {
-    "No offline install: the shared runtime has to be fetched for {listed(names)}."
-  } else {
-    "No offline install: the system has to fetch {listed(names)}."
+  if names.is_empty() { none } else { fetch_sentence(names, source) }
+}
+
+fn fetch_sentence(names: [Text], source: Source) -> Text {
+  claim every name in names { tells_of_fetch(result, name, source) }
+
+  need = if source == :runtime { "has to be fetched for" } else { "has to fetch" }
+  start = "No offline install: {supplier(source)} {need} "
+  list = listed(names)
+  prove appears_at(start, supplier(source), "No offline install: ".size)
+  proof stays_in("", start, "{list}.", supplier(source))
+  prove every name in names { "{start}{list}.".contains(name) } by {
+    stays_in(start, list, ".", name)
   }
+
+  "{start}{list}."
 }
 
 fn other_reason(breach: Breach) -> Text? {
+  claim breach is :needs_network(_, _) | :too_slow(_, _, _)
+    or (result is some(reason) and tells_of_other(reason, breach))
+
   match breach {
     :needs_network(_, _) | :too_slow(_, _, _) => none
-    :not_supplied(name, source) => "It won't run: {supplier(source)} doesn't have {name}."
+    :not_supplied(name, source) => {
+      proof stays_in("It won't run: ", supplier(source), " doesn't have {name}.", supplier(source))
+      "It won't run: {supplier(source)} doesn't have {name}."
+    }
     :not_sandboxed => "It has no sandbox."
     :too_large(size, most) => "Its package is {excess(size * 10, most, :download)}."
     :too_much_work(labor, most) => "Its year takes {excess(labor, most, :labor)}."

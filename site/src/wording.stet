@@ -27,6 +27,8 @@ pub table ordinal(place: Int) -> Text {
 }
 
 pub fn listed(names: [Text]) -> Text {
+  claim every name in names { result.contains(name) }
+
   last = names.last() else return ""
   if names.size == 1 { last } else { "{names[..names.size - 1].join(", ")} and {last}" }
 }

@@ -54,6 +54,45 @@ pub spec fn can_be_had(wanted: Requirements, library: Library, source: Source) -
   }
 }
 
+// Whether the option really does fail in this way, with these names and figures.
+pub spec fn Breach.is_true(
+  self,
+  wanted: Requirements,
+  scenario: Scenario,
+  option: Option,
+  lines: [Line],
+) -> Bool {
+  match self {
+    :not_supplied(name, source) => any library in scenario.libraries {
+      library.name == name
+        and option.source(library.id) == source
+        and not is_offered(library, source)
+    }
+    :needs_network(name, source) => any library in scenario.libraries {
+      library.name == name
+        and option.source(library.id) == source
+        and is_offered(library, source)
+        and not can_be_had(wanted, library, source)
+    }
+    :not_sandboxed => wanted.is_sandboxed and not option.is_sandboxed
+    :too_slow(event, wait, most) => wanted.wait_days.is_set_to(most)
+      and wait > most * 10
+      and any line in lines { line.event == event and line.amount(:waiting) == wait }
+    :too_large(size, most) => wanted.package_megabytes.is_set_to(most)
+      and size > most
+      and size == option.package_size(scenario)
+    :too_much_work(labor, most) => wanted.labor_hours.is_set_to(most)
+      and labor > most * 10
+      and labor == lines.sum(line => line.amount(:labor))
+  }
+}
+
+spec fn is_offered(library: Library, source: Source) -> Bool {
+  (source != :runtime or library.is_in_runtime) and (source != :system or library.stock != :missing)
+}
+
+spec fn Limit.is_set_to(self, most: Int) -> Bool { @is_on and @most == most }
+
 pub fn breaches(
   wanted: Requirements,
   scenario: Scenario,
@@ -61,6 +100,10 @@ pub fn breaches(
   lines: [Line],
 ) -> List<Breach> {
   claim result.is_empty() == are_met(wanted, scenario, option, lines)
+  claim every breach in result { breach.is_true(wanted, scenario, option, lines) }
+  claim every breach: Breach {
+    if breach.is_true(wanted, scenario, option, lines) { result.has(breach) }
+  }
 
   var found = scenario.libraries.filter_map(it => supply_breach(wanted, it, option.source(it.id)))
   if wanted.is_sandboxed and not option.is_sandboxed { found.push(:not_sandboxed) }

@@ -3,7 +3,7 @@ import json { Json }
 import ./ledger { Line }
 import ./measures { Each, Measure }
 import ./packaging { Letter, Option }
-import ./requirements { Requirements }
+import ./requirements { Breach, Requirements }
 import ./scenario { Name, Scenario }
 import ./scoring { Budget, Outcome, Weight, Weights }
 
@@ -99,6 +99,12 @@ pub fn Study.with_weight(self, measure: Measure, weight: Weight) -> Study {
 }
 
 pub fn Study.assess(self, option: Option) -> Outcome {
+  // explaining.reasons goes on from here, and claims that each breach becomes a sentence.
+  claim result.is_eligible() == requirements.are_met(@requirements, @scenario, option, result.lines)
+  claim every breach: Breach {
+    result.breaches.has(breach) == breach.is_true(@requirements, @scenario, option, result.lines)
+  }
+
   scoring.assess(@scenario, @requirements, @budgets, option)
 }
 

@@ -1,4 +1,6 @@
+import json
 import test_tabs { css, open_tab }
+import ../example
 
 with test_tabs
 
@@ -68,4 +70,38 @@ test "of several waits that are too long, the longest is named" {
   tab.click("No wait over")
   expect tab.texts(css(".option-b .reasons li"))
     == ["Fix to TLS, Aug 2: users wait 9 days, and the limit is 1. In all, 8 waits are too long."]
+}
+
+test "an option that fails in every way shows each reason, on its plate and on its card" {
+  var given = example.first_study()
+  given.requirements = requirements.Requirements {
+    installs_offline: true,
+    is_sandboxed: true,
+    wait_days: Limit { is_on: true, most: 7 },
+    package_megabytes: Limit { is_on: true, most: 17 },
+    labor_hours: Limit { is_on: true, most: 20 },
+  }
+
+  // The runtime has the toolkit, but not the PDF renderer.
+  given.option(:a).move(1, :runtime)
+  given.option(:a).move(3, :runtime)
+  given.scenario.library(4).stock = :missing
+
+  // A's labor is 9 hours of builds, 2 of checks, 8 of porting and 6 for the new runtime.
+  expected: List<Text> = [
+    "No offline install: the shared runtime has to be fetched for UI toolkit.",
+    "No offline install: the system has to fetch Media codecs.",
+    "It won't run: the shared runtime doesn't have PDF renderer.",
+    "It won't run: the system doesn't have TLS.",
+    "It has no sandbox.",
+    "Its package is 18 MB, and the limit is 17.",
+    "Its year takes 25 hours, and the limit is 20.",
+    "Fix to PDF renderer, Jun 24: users wait 8 days, and the limit is 7.",
+  ]
+
+  tab = open_tab("/")
+  tab.store(:local, "study", json.encode(given))
+  expect tab.texts(css("#plate-a .reasons li")) == expected
+  tab.click(css(".option-a .score"))
+  expect tab.texts(css(".job-card .reasons li")) == expected
 }
