@@ -1,33 +1,16 @@
 // The dialog that a score opens, which has the events behind it.
-import fields
 import icons { Icon }
 import extra/data_table
 import widgets/dialog
 import widgets/tabs
 import ../bench
-import ../explaining
-import ../rules/calendar { Day }
-import ../rules/ledger { Line }
+import ../event_rows { Row }
+import ../rules/calendar
 import ../rules/measures { Measure }
 import ../rules/packaging { Letter }
 import ../rules/scoring { Outcome }
-import ../rules/study { Study }
 import ../wording
 import ./demands { Reasons }
-
-data Row {
-  id: Int,
-  day: Day,
-  event: Text,
-  working: Text,
-  rebuilds: Int,
-  labor: Int,
-  download: Int,
-  waiting: Int,
-  points: F64,
-}
-
-pub Row is fields.Fields
 
 var opened: Letter? = none
 
@@ -111,7 +94,7 @@ view Sums(outcome: Outcome, only: Measure?) {
 }
 
 view Events(outcome: Outcome, only: Measure?) {
-  live rows = outcome.lines.map(line => row_for(line, only, bench.study))
+  live rows = event_rows.rows(outcome, only, bench.study)
   live table = data_table.table(@rows, row => "{row.id}", columns_for(only), default_sort: "day")
 
   <data_table.Table
@@ -123,20 +106,6 @@ view Events(outcome: Outcome, only: Measure?) {
     view cell(row, field) { {cell_text(row, field)} }
   </data_table.Table>
   if @table.page_count > 1 { <data_table.Footer table={@table}/> }
-}
-
-fn row_for(line: Line, only: Measure?, given: Study) -> Row {
-  Row {
-    id: line.event.id,
-    day: line.event.day,
-    event: explaining.event_name(line.event, given.scenario),
-    working: only.map(measure => explaining.working(line, measure)) else "",
-    rebuilds: line.amount(:rebuilds),
-    labor: line.amount(:labor),
-    download: line.amount(:download),
-    waiting: line.amount(:waiting),
-    points: given.points_of(line),
-  }
 }
 
 fn columns_for(only: Measure?) -> List<data_table.Column> {

@@ -1,4 +1,7 @@
+import json
 import test_tabs { BrowserTab, css, open_tab, role }
+import ../example
+import ../rules/scenario { Event, Happening, Upgrade }
 
 with test_tabs
 
@@ -60,4 +63,79 @@ test "the working says what's downloaded, and who is being waited for" {
     "8 days for the shared runtime to ship the fix",
     "2 days for you to rebuild + 1 day to publish",
   ]
+}
+
+// Five events, with what each costs the example's option C and the points that it adds, by hand.
+const round: List<(Happening, List<Text>)> = [
+  (:release, ["Release", "1 build", "1.5 hours", "18 MB", "–", "1.71"]),
+  (:fix(4), ["Fix to TLS", "–", "–", "5 MB", "8 days", "4.33"]),
+  (:fix(3), ["Fix to PDF renderer", "1 build", "2 hours", "18 MB", "3 days", "3.57"]),
+  (:away(1), ["Away for 1 day", "–", "–", "–", "–", "0.00"]),
+  (
+    :upgrade(Upgrade { changed: [], renews_runtime: true }),
+    ["System upgrade", "1 build", "8 hours", "438 MB", "–", "10.77"],
+  ),
+]
+
+// The round repeats, with an event every third day. They're saved latest first, with gaps in their
+// ids.
+fn open_long_card(events: Int) -> BrowserTab {
+  var given = example.first_study()
+  given.scenario.events = List
+    .filled_by(events, turn => Event {
+      id: 1000 - 7 * turn,
+      day: 3 * turn,
+      what: round[turn % 5].0,
+    })
+    .reversed()
+  tab = open_tab("/")
+  tab.store(:local, "study", json.encode(given))
+  tab.click(css(".option-c .score"))
+  tab
+}
+
+// Turns the pages as she would, until there are no more.
+fn cells_on_every_page(tab: BrowserTab) -> List<Text> {
+  var cells = List<Text>()
+  for page in 1..=5 {
+    cells += tab.texts(css(".job-card tbody td:not(.wrap)"))
+    if not tab.is_visible("Page {page + 1}") { break }
+    tab.click("Next page")
+  }
+
+  cells
+}
+
+test "a score opens to every event of a long year, in order of date" {
+  set_time_limit(120s)
+
+  // A page holds 25, and a year 120.
+  events = each(25, 26, 120)
+  tab = open_long_card(events)
+  expected = List.filled_by(events, turn => [calendar.label(3 * turn)] + round[turn % 5].1)
+  expect cells_on_every_page(tab) == expected.flat_map(row => row)
+}
+
+test "each cost of a full year opens to all the events that add up to it" {
+  set_time_limit(120s)
+  tab = open_long_card(120)
+  expect tab.texts(css(".job-card .total .share")) == ["489.3 points"]
+  for at, total in ["72 builds", "276 hours", "11,496 MB", "264 days"] {
+    tab.click(role(:tab, Measure.all[at].label))
+    expect tab.texts(css(".job-card .steps b")) == [total]
+    expected = List.filled_by(120, turn => [
+      calendar.label(3 * turn),
+      round[turn % 5].1[0],
+      round[turn % 5].1[at + 1],
+    ])
+    expect cells_on_every_page(tab) == expected.flat_map(row => row)
+  }
+}
+
+test "a card on its last page shows what's left when another tab shortens the year" {
+  set_time_limit(120s)
+  tab = open_long_card(120)
+  tab.click("Page 5")
+  tab.store(:local, "study", json.encode(example.first_study()))
+  expect column(tab, 1).size == 15
 }
