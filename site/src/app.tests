@@ -63,6 +63,21 @@ test "the largest study can be shown and changed" {
   expect tab.is_visible("Bundle everything wins")
 }
 
+// Their product is more than 64 bits can hold.
+test "the largest budgets are scored exactly" {
+  var given = example.first_study()
+  for measure in Measure.all {
+    given.budgets.set(measure, 99_999)
+    given.weights.set(measure, 100)
+  }
+
+  // The four costs add up to 280, 1,299 and 676.
+  tab = open_tab("/")
+  tab.store(:local, "study", json.encode(given))
+  expect tab.texts(css(".score b")) == ["0.1", "0.3", "0.2"]
+  expect tab.texts(css(".place")) == ["Winner", "3rd", "2nd"]
+}
+
 test "clicking and typing at random breaks nothing" {
   set_time_limit(5m)
   tab = open_tab("/")

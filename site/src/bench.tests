@@ -46,6 +46,16 @@ test "a change builds on a save that this tab hasn't heard of" {
   expect tab.value("Labor weight") == "3" and tab.value("Waiting weight") == "2"
 }
 
+test "Undo doesn't erase a save that this tab hasn't heard of" {
+  tab = open_tab("/")
+  tab.type("Waiting weight", "2")
+  var theirs = example.first_study()
+  theirs.weights.labor = 3
+  tab.store(:local, "study", json.encode(theirs), is_heard: false)
+  tab.click("Undo")
+  expect tab.stored(:local, "study") == json.encode(theirs)
+}
+
 test "a damaged save gives the example, and says so" {
   tab = open_tab("/")
   tab.store(:local, "study", "[1, 2")
