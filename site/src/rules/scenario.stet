@@ -123,7 +123,14 @@ pub fn Scenario.remove_library(edit self, id: Int) {
   }
 }
 
-fn unused_id(ids: [Int]) -> Int { (ids.max() else 0) + 1 }
+fn unused_id(ids: [Int]) -> Int {
+  claim not ids.has(result)
+
+  // An opened file may have the largest id that's allowed, and then the search starts over.
+  var id: Int = u32.of((ids.max() else 0) + 1) else 1
+  while ids.has(id) { id += 1 }
+  id
+}
 
 pub fn Scenario.is_sound(self) -> Bool {
   known = @libraries.map(library => library.id)

@@ -16,3 +16,13 @@ test "days off that overlap count once, in whatever order they're listed" {
 test "time away can run past the end of the year" {
   expect year_of([(360, :away(20))]).days_held_up(364) == 16
 }
+
+test "a file with the largest ids can still be added to" {
+  var scenario = year_of([(5, :release), (6, :release)])
+  scenario.events[0].id = 0xffff_ffff
+  scenario.libraries[1].id = 0xffff_ffff
+  expect scenario.is_sound()
+  scenario.add_event(7, :release)
+  scenario.add_library()
+  expect scenario.is_sound() and scenario.events.size == 3 and scenario.libraries.size == 3
+}
