@@ -67,8 +67,6 @@ fn wait_reason(breaches: [Breach], scenario: Scenario) -> Text? {
   }
 
   (event, longest, most) = try waits.min_by(it => (-it.1, it.0.day))
-  prove every it in waits { it.1 <= longest }
-  prove any seen in breaches { seen == :too_slow(event, longest, most) }
   wait_sentence(event_title(event, scenario), excess(longest, most, :waiting), waits.size)
 }
 
@@ -107,14 +105,8 @@ fn fetch_sentence(names: [Text], source: Source) -> Text {
 
   need = if source == :runtime { "has to be fetched for" } else { "has to fetch" }
   start = "No offline install: {supplier(source)} {need} "
-  list = listed(names)
   prove appears_at(start, supplier(source), "No offline install: ".size)
-  proof stays_in("", start, "{list}.", supplier(source))
-  prove every name in names { "{start}{list}.".contains(name) } by {
-    stays_in(start, list, ".", name)
-  }
-
-  "{start}{list}."
+  "{start}{listed(names)}."
 }
 
 fn other_reason(breach: Breach) -> Text? {

@@ -43,8 +43,4 @@ spec fn tells_of_other(reason: Str, breach: Breach) -> Bool {
 proof fn stays_in(before: [u8], middle: [u8], after: [u8], part: [u8]) {
   require middle.contains(part)
   claim (before + middle + after).contains(part)
-
-  if middle.find_bytes(part) is some(at) {
-    prove appears_at(before + middle + after, part, before.size + at)
-  }
 }

@@ -61,8 +61,10 @@ pub proof fn a_pair_keeps_its_order(
   spec led_before = place(one, before, weights) < place(other, before, weights)
   claim led_before == (place(one, after, weights) < place(other, after, weights))
 
-  // In each list, the order comes down to the same comparison of the two.
+  // In the first list, the order comes down to a comparison of the two.
   proof ranking.places_follow_the_pair(one, other, before, weights)
+
+  // In the second, it comes down to the same one.
   proof ranking.places_follow_the_pair(one, other, after, weights)
 }
 
@@ -97,6 +99,7 @@ pub proof fn the_lowest_exact_score_wins(given: Study, letter: Letter) {
   prove every outcome in given.outcomes() {
     outcome.burden(given.weights) == exact_score(outcome.costs, given.budgets, given.weights)
   } by {
+    // The ranking compares burdens, so it's enough that those are the exact scores.
     scoring.a_burden_is_the_exact_score(outcome, given.budgets, given.weights)
   }
 }

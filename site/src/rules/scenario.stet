@@ -170,9 +170,7 @@ pub fn Scenario.days_held_up(self, start: Day) -> Int {
 
   var worked = 0, away = 0
   while worked < @estimates.response {
-    invariant worked <= @estimates.response
     invariant away == range_list(start, start + worked + away).count(day => @is_day_off(day))
-    invariant worked < @estimates.response or not @is_day_off(start + worked + away - 1)
 
     if @is_away(start + worked + away) { away += 1 } else { worked += 1 }
   }

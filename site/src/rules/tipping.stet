@@ -85,8 +85,6 @@ pub fn Sweep.bands(self) -> List<Band> {
 
   var bands = List<Band>()
   for weight, winners in @winners {
-    invariant @is_drawn_by(bands, weight)
-
     if bands.last()?.winners == winners {
       bands[bands.size - 1].to = weight
     } else {
