@@ -78,3 +78,18 @@ test "saving an event untouched changes nothing" {
 
   expect tab.is_disabled("Undo")
 }
+
+// The time away gets the id of the fix that was removed.
+test "a form that was left open spares the event that another tab has added since" {
+  set_time_limit(120s)
+  (first, second) = (open_tab("/"), open_tab("/"))
+  first.click("Fix to Media codecs, Dec 10")
+  second.click("Fix to Media codecs, Dec 10")
+  second.click("Remove")
+  begin(second, "Time away")
+  second.click("Save")
+
+  first.click(each("Save", "Remove"))
+  expect second.is_visible("Away for 7 days, Jul 1")
+  expect first.screen().contains("Nothing was changed.")
+}

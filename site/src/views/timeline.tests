@@ -1,4 +1,4 @@
-import test_tabs { BrowserTab, css, open_tab }
+import test_tabs { BrowserTab, css, open_tab, role }
 
 with test_tabs
 
@@ -63,4 +63,22 @@ test "an event stops at the end of the year, and its wait is counted in full but
   for bar in tab.bounding_boxes(css(".track .wait")) {
     expect bar.x + bar.width < year.x + year.width + 0.5
   }
+}
+
+test "an event that's undone while it's being dragged stays undone" {
+  set_time_limit(120s)
+  tab = open_tab("/")
+  tab.resize(1440, 1600)
+  tab.click("Add a library")
+  tab.click("Add an event")
+  tab.click(role(:menuitem, "Urgent fix"))
+  tab.type("Library to fix", "Library 7")
+  tab.click("Save")
+
+  tab.point_at("Fix to Library 7, Jul 1", 12.0, 12.0)
+  tab.pointer_down()
+  tab.point_at(css(".lane-fix .track"), 100.0, 18.0)
+  for _ in 0..2 { tab.press("ctrl+z") }
+  tab.pointer_up()
+  expect tab.texts(css(".heading small")) == ["4", "8", "2", "1"] and tab.is_disabled("Undo")
 }
