@@ -1,5 +1,6 @@
 import json
-import test_tabs { open_tab }
+import test_tabs { css, open_tab }
+import ./rules/sketching
 
 with test_tabs
 
@@ -70,4 +71,56 @@ test "the page goes on working when nothing can be saved" {
   tab.type("Labor weight", "1")
   tab.type("Waiting weight", "2")
   expect tab.value("Labor weight") == "1" and tab.value("Waiting weight") == "2"
+}
+
+type Gesture = save | remove | drag
+
+// What may become of the example's last event, a fix on December 10, while she's at work on it.
+type Fate = spared | moved | altered | removed | replaced | sketched_over | without_library
+
+fn example_after(fate: Fate) -> Study {
+  var theirs = example.first_study()
+  match fate {
+    :spared => theirs.scenario.events[0].day = 0
+    :moved => theirs.scenario.events[14].day = 300
+    :altered => theirs.scenario.events[14].what = :fix(1)
+    :removed | :replaced => theirs.scenario.events.truncate(14)
+    :sketched_over => sketching.sketch(edit theirs.scenario, 4, 8, 2)
+    :without_library => theirs.remove_library(2)
+  }
+
+  if fate == :replaced { theirs.scenario.add_event(100, :release) }
+  theirs
+}
+
+test "a form or a drag changes the event that she saw, or else nothing" {
+  set_time_limit(5m)
+  gesture = each(Gesture.all)
+  fate = each(Fate.all)
+  tab = open_tab("/")
+  if gesture == :drag {
+    tab.resize(1440, 1600)
+    day_width = tab.bounding_box(css("#months")).width / 365.0
+    tab.point_at(css(".lane-fix .track"), 343.0 * day_width, 18.0)
+    tab.pointer_down()
+    tab.point_at(css(".lane-fix .track"), 40.0 * day_width, 18.0)
+  } else {
+    tab.press_in("Fix to Media codecs, Dec 10", "enter")
+    tab.type("Month", "Feb")
+  }
+
+  var expected = example_after(fate)
+  tab.store(:local, "study", json.encode(expected))
+  match gesture {
+    :save => tab.click("Save")
+    :remove => tab.click("Remove")
+    :drag => tab.pointer_up()
+  }
+
+  if fate == :spared {
+    edit events = expected.scenario.events
+    if gesture == :remove { events.truncate(14) } else { events[14].day = 40 }
+  }
+
+  expect tab.stored(:local, "study") == json.encode(expected)
 }
