@@ -6,10 +6,9 @@ import widgets/toasts
 import ./example
 import ./rules/measures { Measure }
 import ./rules/ranking
+import ./rules/scenario as scenarios { OutOfDate }
 import ./rules/scoring { Weight }
 import ./rules/study as studies { Study }
-
-const refusal = "Nothing was changed. The year is full, or a library has been removed."
 
 live saved = storage.slot(
   "study",
@@ -34,15 +33,20 @@ pub live can_undo = @history.can_undo()
 pub live can_redo = @history.can_redo()
 
 // A form can be out of date, as when another tab has removed a library that it names.
-pub fn change(make_change: fn(edit Study)) {
+pub fn change(make_change: fn(edit Study) fails OutOfDate) {
   before = newest()
   var next = copy before
-  make_change(edit next)
+  make_change(edit next) catch _ { return refuse("That has been edited or removed meanwhile.") }
   if next == before { return }
-  if not next.is_sound() { return toasts.show(refusal, kind: :error) }
+  if not next.is_sound() {
+    return refuse("The year is full, or a library has been removed.")
+  }
+
   @history.record(before)
   save(next)
 }
+
+fn refuse(reason: Str) { toasts.show("Nothing was changed. {reason}", kind: :error) }
 
 pub fn step_back() {
   var next = newest()

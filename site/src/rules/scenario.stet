@@ -92,15 +92,27 @@ pub fn Scenario.add_event(edit self, day: Day, what: Happening) {
   @events.push(Event { id: unused_id(@events.map(event => event.id)), day, what })
 }
 
-pub fn Scenario.replace_event(edit self, event: Event) {
-  if @events.find_where(it => it.id == event.id) is some(position) {
-    @events[position] = event
-  } else {
-    @events.push(event)
-  }
+// What she meant to edit has been changed or removed since she saw it.
+pub data OutOfDate {}
+
+// Ids are used again, so these two know an event by all that she saw of it.
+pub fn Scenario.change_event(edit self, seen: Event, day: Day, what: Happening) {
+  claim fails == not (old @events).has(seen)
+  claim if succeeds { @events.has(Event { id: seen.id, day, what }) }
+  claim @events.size == old @events.size
+  claim every i, event in old @events { event == seen or @events[i] == event }
+
+  position = @events.find(seen) else fail OutOfDate {}
+  @events[position] = Event { id: seen.id, day, what }
 }
 
-pub fn Scenario.remove_event(edit self, id: Int) { @events.retain(event => event.id != id) }
+pub fn Scenario.remove_event(edit self, seen: Event) {
+  claim fails == not (old @events).has(seen)
+  claim @events == (old @events).filter(event => event != seen)
+
+  if not @events.has(seen) { fail OutOfDate {} }
+  @events.retain(event => event != seen)
+}
 
 pub fn Scenario.add_library(edit self) {
   id = unused_id(@libraries.map(library => library.id))

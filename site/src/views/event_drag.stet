@@ -3,7 +3,7 @@
 import page
 import extra/sortable/dragging
 import ../bench
-import ../rules/calendar { days_in_year }
+import ../rules/calendar { Day, days_in_year }
 import ../rules/scenario { Event }
 import ../rules/study { Study }
 
@@ -23,7 +23,7 @@ live drag = dragging.drag<Grip>(
   on.cancel: @held = none,
 )
 
-pub live preview = with_event(bench.study, @held)
+pub live preview = with_move(bench.study, @grip?.entry, @held?.day)
 
 task cancel_at_escape {
   run while @held is not none
@@ -54,10 +54,14 @@ fn follow() {
 
 fn put_down() {
   moved = @held.take() else return
-  bench.change(it => it.scenario.replace_event(moved))
+  seen = @grip?.entry else panic("an event is gripped before it's held")
+  bench.change(it => it.scenario.change_event(seen, moved.day, seen.what))
 }
 
-fn with_event(take given: Study, moved: Event?) -> Study {
-  if moved is some(entry) { given.scenario.replace_event(entry) }
+fn with_move(take given: Study, gripped: Event?, to: Day?) -> Study {
+  (some(seen), some(day)) = (gripped, to) else return given
+
+  // Undo may have taken the event away since she picked it up.
+  given.scenario.change_event(seen, day, seen.what) catch _ {}
   given
 }

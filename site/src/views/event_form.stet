@@ -4,9 +4,10 @@ import ../bench
 import ../rules/calendar { Day, Month }
 import ../rules/scenario { Event, Happening, Kind, Stretch, Upgrade }
 
-// A new event has no id. Only the fields for its kind are used.
+// Only the fields for its kind are used.
 data Entry {
-  id: Int? = none,
+  // The event as it was when the form opened, or none for a new one.
+  seen: Event? = none,
   kind: Kind,
   day: Day,
   library: Int = 0,
@@ -21,7 +22,7 @@ pub fn add(kind: Kind) {
 }
 
 pub fn open(event: Event) {
-  var entry = Entry { id: event.id, kind: event.what.kind(), day: event.day }
+  var entry = Entry { seen: event, kind: event.what.kind(), day: event.day }
   match event.what {
     :release => {}
     :fix(library) => entry.library = library
@@ -44,22 +45,22 @@ fn Entry.happening(self) -> Happening {
 fn save(entry: Entry) {
   @opened = none
   (day, what) = (entry.day, entry.happening())
-  if entry.id is some(id) {
-    bench.change(it => it.scenario.replace_event(Event { id, day, what }))
+  if entry.seen is some(seen) {
+    bench.change(it => it.scenario.change_event(seen, day, what))
   } else {
     bench.change(it => it.scenario.add_event(day, what))
   }
 }
 
-fn remove(id: Int) {
+fn remove(seen: Event) {
   @opened = none
-  bench.change(it => it.scenario.remove_event(id))
+  bench.change(it => it.scenario.remove_event(seen))
 }
 
 pub view EventDialog() {
   if @opened is some(entry) {
     <dialog.Dialog aria-label={entry.kind.label} on.close={@opened = none}>
-      <EventForm key={entry.id} initial={entry}/>
+      <EventForm key={entry.seen?.id} initial={entry}/>
     </dialog.Dialog>
   }
 }
@@ -82,8 +83,8 @@ view EventForm(initial: Entry) {
       </label>
     }
     <footer>
-      if @entry.id is some(id) {
-        <button type="button" class="ghost danger" on.click={remove(id)}>"Remove"</button>
+      if @entry.seen is some(seen) {
+        <button type="button" class="ghost danger" on.click={remove(seen)}>"Remove"</button>
       }
       <button type="button" on.click={@opened = none}>"Cancel"</button>
       <button class="primary">"Save"</button>
