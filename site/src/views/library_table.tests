@@ -64,3 +64,14 @@ test "a library can't be moved once another tab has removed it" {
   tab.click("Add a library")
   expect tab.count(css(".part-6.bundled")) == 3
 }
+
+test "editing a library that another tab has replaced leaves the new one alone" {
+  tab = open_tab("/")
+  var theirs = example.first_study()
+  theirs.remove_library(6)
+  theirs.add_library()
+  tab.store(:local, "study", json.encode(theirs), is_heard: false)
+  tab.click("Remove Database")
+  expect tab.is_visible("Remove Library 6")
+  expect tab.screen().contains("Nothing was changed.")
+}
