@@ -1,5 +1,5 @@
 import json
-import test_tabs { css, open_tab }
+import test_tabs { css, open_tab, role }
 import ./rules/sketching
 
 with test_tabs
@@ -123,4 +123,46 @@ test "a form or a drag changes the event that she saw, or else nothing" {
   }
 
   expect tab.stored(:local, "study") == json.encode(expected)
+}
+
+test "no control acts on a library or an option that went before this tab heard" {
+  set_time_limit(5m)
+  clicks: List<Text> = each(
+    ["The runtime has Database"],
+    ["Remove Database"],
+    ["Move Database in option B", css(".to-runtime")],
+    ["A is sandboxed"],
+    ["Move TLS in option A", css(".to-runtime")],
+    ["More for option A", role(:menuitem, "Remove")],
+  )
+
+  // Whatever is added next gets the same id or letter.
+  is_replaced = each(false, true)
+  var theirs = example.first_study()
+  if clicks[0].contains("Database") {
+    theirs.remove_library(6)
+    if is_replaced { theirs.add_library() }
+  } else {
+    theirs.remove_option(:a)
+    if is_replaced { theirs.add_option(copy theirs.options[0]) }
+  }
+
+  tab = open_tab("/")
+  tab.store(:local, "study", json.encode(theirs), is_heard: false)
+  for target in clicks { tab.click(target) }
+  expect tab.stored(:local, "study") == json.encode(theirs)
+  expect tab.texts(css(".toast")).map(it => it.starts_with("Nothing was changed.")) == [true]
+}
+
+test "each half of a limit keeps what another tab has just done to the other half" {
+  var theirs = example.first_study()
+  is_ticked_here = each(true, false)
+  edit limit = theirs.requirements.wait_days
+  if is_ticked_here { limit.most = 9 } else { limit.is_on = true }
+
+  tab = open_tab("/")
+  tab.store(:local, "study", json.encode(theirs), is_heard: false)
+  if is_ticked_here { tab.click("No wait over") } else { tab.type("No wait over, in days", "9") }
+  tab.press("tab")
+  expect tab.is_checked("No wait over") and tab.value("No wait over, in days") == "9"
 }
