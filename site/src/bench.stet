@@ -10,6 +10,9 @@ import ./rules/scenario as scenarios { OutOfDate }
 import ./rules/scoring { Weight }
 import ./rules/study as studies { Study }
 
+const out_of_date = "That part of the study has been edited meanwhile."
+const unsound = "The year is full, or a library has been removed."
+
 live saved = storage.slot(
   "study",
   example.first_study(),
@@ -32,16 +35,22 @@ pub live is_unreadable = @saved.is_unreadable
 pub live can_undo = @history.can_undo()
 pub live can_redo = @history.can_redo()
 
-// A form can be out of date, as when another tab has removed a library that it names.
-pub fn change(make_change: fn(edit Study) fails OutOfDate) {
+// A form can be out of date, as when another tab has removed a library that it names. `news` is
+// shown unless the change is refused.
+pub fn change(make_change: fn(edit Study) fails OutOfDate, news: Str? = none) {
+  seen = copy @saved.value
   before = newest()
-  var next = copy before
-  make_change(edit next) catch _ { return refuse("That has been edited or removed meanwhile.") }
-  if next == before { return }
-  if not next.is_sound() {
-    return refuse("The year is full, or a library has been removed.")
+
+  // Controls name a library by its id and an option by its letter, and both are used again.
+  if before.scenario.libraries != seen.scenario.libraries or before.options != seen.options {
+    return refuse(out_of_date)
   }
 
+  var next = copy before
+  make_change(edit next) catch _ { return refuse(out_of_date) }
+  if not next.is_sound() { return refuse(unsound) }
+  if news is some(text) { toasts.show(text) }
+  if next == before { return }
   @history.record(before)
   save(next)
 }

@@ -1,7 +1,7 @@
 // The hard requirements, and the reasons that an option fails them.
 import ../bench
 import ../explaining
-import ../rules/requirements { Limit }
+import ../rules/requirements { Bound, Limit }
 import ../rules/scoring { Outcome }
 import ./fields { NumberField }
 
@@ -30,39 +30,33 @@ pub view Demands() {
       label="No wait over"
       unit="days"
       limit={wanted.wait_days}
-      on.change={bench.change(it => it.requirements.wait_days = value)}
+      on.tick={bench.change(it => it.requirements.wait_days.is_on = value)}
+      on.change={bench.change(it => it.requirements.wait_days.most = value)}
     />
     <LimitField
       label="Package up to"
       unit="MB"
       limit={wanted.package_megabytes}
-      on.change={bench.change(it => it.requirements.package_megabytes = value)}
+      on.tick={bench.change(it => it.requirements.package_megabytes.is_on = value)}
+      on.change={bench.change(it => it.requirements.package_megabytes.most = value)}
     />
     <LimitField
       label="Labor up to"
       unit="hours"
       limit={wanted.labor_hours}
-      on.change={bench.change(it => it.requirements.labor_hours = value)}
+      on.tick={bench.change(it => it.requirements.labor_hours.is_on = value)}
+      on.change={bench.change(it => it.requirements.labor_hours.most = value)}
     />
   </section>
 }
 
-view LimitField(label: Str, unit: Str, limit: Limit, on.change: Limit) {
+view LimitField(label: Str, unit: Str, limit: Limit, on.tick: Bool, on.change: Bound) {
   <div class="limit">
     <label>
-      <input
-        type="checkbox"
-        checked={limit.is_on}
-        on.change={on.change(Limit { ..limit, is_on: checked })}
-      />
+      <input type="checkbox" checked={limit.is_on} on.change={on.tick(checked)}/>
       {label}
     </label>
-    <NumberField
-      label={label}
-      value={limit.most}
-      unit={unit}
-      on.change={on.change(Limit { ..limit, most: value })}
-    />
+    <NumberField label={label} value={limit.most} unit={unit} on.change={on.change(value)}/>
   </div>
 }
 

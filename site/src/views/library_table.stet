@@ -1,7 +1,6 @@
 // The parts list, in which the libraries are edited.
 import icons { Icon }
 import extra/data_table { column }
-import widgets/toasts
 import ../bench
 import ../rules/scenario { Library, Stock, max_libraries }
 import ./fields { NumberField }
@@ -41,8 +40,8 @@ fn add() {
 }
 
 fn remove(library: Library) {
-  toasts.show("{library.name} and its fixes were removed. Undo brings them back.")
-  bench.change(it => it.remove_library(library.id))
+  news = "{library.name} and its fixes were removed. Undo brings them back."
+  bench.change(it => it.remove_library(library.id), news: news)
 }
 
 fn revise(id: Int, make_change: fn(edit Library)) {

@@ -1,7 +1,6 @@
 // The menus that add, copy and remove options.
 import icons { Icon }
 import widgets/menus
-import widgets/toasts
 import ../bench
 import ../example
 import ../rules/packaging { Option, Source }
@@ -18,8 +17,8 @@ action add(model: Option) {
 }
 
 fn remove(option: Option) {
-  toasts.show("{option.name} was removed. Undo brings it back.")
-  bench.change(it => it.remove_option(option.letter))
+  news = "{option.name} was removed. Undo brings it back."
+  bench.change(it => it.remove_option(option.letter), news: news)
 }
 
 pub view AddOption() {

@@ -27,8 +27,8 @@ action open_file(file: File) {
 }
 
 fn replace_study(next: Study, news: Str) {
-  toasts.show(if next == bench.study { news } else { "{news} Undo brings back what you had." })
-  bench.change(it => it = next)
+  comfort = if next == bench.study { "" } else { " Undo brings back what you had." }
+  bench.change(it => it = next, news: "{news}{comfort}")
 }
 
 pub view Toolbar() {
