@@ -1,4 +1,4 @@
-import test_tabs { BrowserTab, css, open_tab, role }
+import test_tabs { BrowserTab, css, open_tab, role, wait }
 
 with test_tabs
 
@@ -81,4 +81,18 @@ test "an event that's undone while it's being dragged stays undone" {
   for _ in 0..2 { tab.press("ctrl+z") }
   tab.pointer_up()
   expect tab.texts(css(".heading small")) == ["4", "8", "2", "1"] and tab.is_disabled("Undo")
+}
+
+test "a dragged event lands under the pointer, though the year has scrolled meanwhile" {
+  set_time_limit(120s)
+  tab = open_tab("/")
+  tab.resize(500, 2400)
+  tab.point_at("Release, Feb 9", 12.0, 12.0)
+  tab.pointer_down()
+  tab.point_at("Fix to Image decoder, Mar 12", 12.0, 12.0)
+  tab.scroll_by(css("#chapter-2 .scroller"), 250.0, 0.0)
+  wait(1s)
+  tab.point_at("System upgrade, Oct 14", 12.0, 12.0)
+  tab.pointer_up()
+  expect tab.name_of(css(".marker.release:first-child")) == "Release, Oct 14"
 }
