@@ -75,3 +75,13 @@ test "a finger lifts a library by resting on it, and an interrupted touch moves 
     expect tab.count(css(".option-b .part-4.system")) == if is_interrupted { 0 } else { 1 }
   }
 }
+
+test "a dragged library lands under the pointer, though the page has scrolled meanwhile" {
+  tab = carry_tls_to(css(".option-b .zone.bundled"))
+  tab.scroll_by(css("html"), 0.0, 300.0)
+  wait(1s)
+  expect tab.bounding_box(css("#plate-b")).y < 0.0
+  tab.point_at(css(".option-b .zone.system"), 20.0, 20.0)
+  tab.pointer_up()
+  expect tab.count(css(".option-b .part-4.system")) == 1
+}

@@ -83,14 +83,16 @@ test "an event that's undone while it's being dragged stays undone" {
   expect tab.texts(css(".heading small")) == ["4", "8", "2", "1"] and tab.is_disabled("Undo")
 }
 
-test "a dragged event lands under the pointer, though the year has scrolled meanwhile" {
+test "a dragged event lands under the pointer, however the year has moved meanwhile" {
   set_time_limit(120s)
+  (width, scrolled) = each((500, 250.0), (500, 900.0), (700, 40.0), (1000, 0.0))
   tab = open_tab("/")
   tab.resize(500, 2400)
   tab.point_at("Release, Feb 9", 12.0, 12.0)
   tab.pointer_down()
   tab.point_at("Fix to Image decoder, Mar 12", 12.0, 12.0)
-  tab.scroll_by(css("#chapter-2 .scroller"), 250.0, 0.0)
+  tab.resize(width, 2400)
+  tab.scroll_by(css("#chapter-2 .scroller"), scrolled, 0.0)
   wait(1s)
   tab.point_at("System upgrade, Oct 14", 12.0, 12.0)
   tab.pointer_up()
