@@ -7,8 +7,8 @@ import ../rules/calendar { Day, days_in_year }
 import ../rules/scenario { Event }
 import ../rules/study { Study }
 
-// The event as it was pressed, and where the pointer was then.
-data Grip { entry: Event, x: F64 }
+// The event as it was pressed, and the day that the pointer was over then.
+data Grip { entry: Event, day: F64 }
 
 // This outlasts the drop, until the next press, so that the click that ends a drag can be ignored.
 var grip: Grip? = none
@@ -34,7 +34,8 @@ task cancel_at_escape {
 }
 
 pub fn press(entry: Event, pointer: PointerEvent) {
-  if @drag.begin(Grip { entry, x: pointer.client_x }, pointer.handle) { @grip = none }
+  day = day_at(pointer.client_x) else return
+  if @drag.begin(Grip { entry, day }, pointer.handle) { @grip = none }
 }
 
 // A click that comes from the keyboard has no count.
@@ -47,9 +48,15 @@ fn lift(taken: Grip) {
 
 fn follow() {
   start = @grip else return
-  year = page.rect("#months") else return
-  day = F64(start.entry.day) + (@drag.pointer.x - start.x) * F64(days_in_year) / year.width
+  pointed = day_at(@drag.pointer.x) else return
+  day = F64(start.entry.day) + pointed - start.day
   @held = Event { ..start.entry, day: day.round().to_int_clamped(0, days_in_year - 1) }
+}
+
+// The year is measured afresh each time, since it may scroll during a drag.
+fn day_at(x: F64) -> F64? {
+  year = try page.rect("#months")
+  (x - year.x) * F64(days_in_year) / year.width
 }
 
 fn put_down() {
