@@ -30,6 +30,17 @@ test "one drag of a slider is one step to undo" {
   expect tab.value("Labor weight") == "100"
 }
 
+test "an arrow key that's held on a slider is one step to undo" {
+  tab = open_tab("/")
+  tab.focus("Labor weight")
+  tab.key_down("right")
+  for _ in 0..5 { tab.key_repeat("right") }
+  tab.key_up("right")
+  expect tab.value("Labor weight") == "46"
+  tab.click("Undo")
+  expect tab.value("Labor weight") == "40"
+}
+
 test "two tabs share the study, and neither can undo the other's work" {
   (first, second) = (open_tab("/"), open_tab("/"))
   first.type("Labor weight", "1")
