@@ -1,5 +1,5 @@
 import json
-import test_tabs { css, open_tab, role }
+import test_tabs { BrowserTab, css, open_blank_tab, open_tab, role }
 import ./rules/sketching
 
 with test_tabs
@@ -30,15 +30,46 @@ test "one drag of a slider is one step to undo" {
   expect tab.value("Labor weight") == "100"
 }
 
-test "an arrow key that's held on a slider is one step to undo" {
-  tab = open_tab("/")
-  tab.focus("Labor weight")
-  tab.key_down("right")
-  for _ in 0..5 { tab.key_repeat("right") }
-  tab.key_up("right")
-  expect tab.value("Labor weight") == "46"
-  tab.click("Undo")
-  expect tab.value("Labor weight") == "40"
+// Moves the Labor slider several times without letting go. `part` is where a pointer lands on it.
+fn sweep_labor(tab: BrowserTab, means: Str, part: F64) {
+  slider = "Labor weight"
+  if means != "mouse" and means != "finger" {
+    tab.focus(slider)
+    tab.key_down(means)
+    tab.key_repeat(means)
+    return tab.key_up(means)
+  }
+
+  x = tab.bounding_box(slider).width * part
+  if means == "mouse" {
+    tab.point_at(slider, x, 10.0)
+    tab.pointer_down()
+    for further in [20.0, 40.0] { tab.point_at(slider, x + further, 10.0) }
+    tab.pointer_up()
+  } else {
+    tab.finger_down(slider, x, 10.0)
+    for further in [20.0, 40.0] { tab.finger_move(slider, x + further, 10.0) }
+    tab.finger_up()
+  }
+}
+
+test "each sweep of a slider is one step to undo, whatever it's made with" {
+  set_time_limit(120s)
+  means = each("mouse", "finger", "right", "left", "up", "pagedown")
+  tab = open_blank_tab()
+  if means == "finger" { tab.add_touch_screen() }
+  tab.resize(1440, 900)
+  tab.visit("/")
+
+  sweep_labor(tab, means, 0.5)
+  between = tab.value("Labor weight")
+  sweep_labor(tab, means, 0.8)
+  expect between != "40" and tab.value("Labor weight") != between
+
+  tab.press("ctrl+z")
+  expect tab.value("Labor weight") == between
+  tab.press("ctrl+z")
+  expect tab.value("Labor weight") == "40" and tab.is_disabled("Undo")
 }
 
 test "two tabs share the study, and neither can undo the other's work" {
