@@ -44,7 +44,10 @@ fn sweep_labor(tab: BrowserTab, means: Str, part: F64) {
   if means == "mouse" {
     tab.point_at(slider, x, 10.0)
     tab.pointer_down()
-    for further in [20.0, 40.0] { tab.point_at(slider, x + further, 10.0) }
+    tab.point_at(slider, x + 20.0, 10.0)
+
+    // A mouse often strays off the slider before it lets go.
+    tab.point_at("Download weight", x + 40.0, 10.0)
     tab.pointer_up()
   } else {
     tab.finger_down(slider, x, 10.0)

@@ -28,6 +28,7 @@ view WeightSlider(measure: Measure) {
       <div class="bands" aria-hidden="true">
         for band in @sweep.bands() { <WinnerBand band={band}/> }
       </div>
+      // on.change can't mark the end of a sweep, since a held key sends it at every step.
       <input
         type="range"
         aria-label="{measure.label} weight"
@@ -35,7 +36,8 @@ view WeightSlider(measure: Measure) {
         max={max_weight}
         value={@weight}
         on.input={bench.slide_weight(measure, value)}
-        on.change={bench.release_slider()}
+        on.pointerup={bench.release_slider()}
+        on.keyup={bench.release_slider()}
         on.blur={bench.release_slider()}
       />
     </div>
