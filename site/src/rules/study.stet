@@ -54,7 +54,7 @@ pub fn Study.add_option(edit self, model: Option) {
   letter = @free_letter() else return
   is_name_taken = @options.any(option => option.name == model.name)
   name: Name = if is_name_taken {
-    "{model.name.first_bytes(36)} ({letter.label})"
+    "{model.name.first_chars(36)} ({letter.label})"
   } else {
     model.name
   }
