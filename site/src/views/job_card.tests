@@ -139,3 +139,12 @@ test "a card on its last page shows what's left when another tab shortens the ye
   tab.store(:local, "study", json.encode(example.first_study()))
   expect column(tab, 1).size == 15
 }
+
+test "a card shows the whole name of a library that's fixed" {
+  var given = example.first_study()
+  given.scenario.library(3).name = "gstreamer-plugins-good"
+  tab = open_tab("/")
+  tab.store(:local, "study", json.encode(given))
+  tab.click(css(".option-c .score"))
+  expect not tab.overflows_horizontally(css(".job-card td", text: "Fix to gstreamer-plugins-good"))
+}
