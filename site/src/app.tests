@@ -1,5 +1,5 @@
 import json
-import test_tabs { css, open_tab, wait }
+import test_tabs { css, open_tab, role, wait }
 import ./example
 import ./rules/measures { Measure }
 import ./rules/scenario { Upgrade, max_events, max_libraries }
@@ -61,6 +61,23 @@ test "the largest study can be shown and changed" {
   expect tab.is_disabled("The year is full") and tab.is_disabled("The list is full")
   tab.type("Download weight", "0")
   expect tab.is_visible("Bundle everything wins")
+}
+
+test "no cell of a card is cut off, even with the longest names and the largest figures" {
+  set_time_limit(5m)
+  var given = largest_study()
+  given.scenario.events.truncate(25)
+  for edit library in given.scenario.libraries { library.name = "W".repeat(40) }
+  tab = open_tab("/")
+  tab.store(:local, "study", json.encode(given))
+  tab.click(css(".option-c .score"))
+  for width in [1280, 360] {
+    tab.resize(width, 800)
+    for topic in ["Score", "Rebuilds", "Labor", "Download", "Waiting"] {
+      tab.click(role(:tab, topic))
+      expect not tab.overflows_horizontally(css(".job-card td"))
+    }
+  }
 }
 
 // Their product is more than 64 bits can hold.
