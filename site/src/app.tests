@@ -70,7 +70,7 @@ test "no cell of a card is cut off, even with the longest names and the largest 
   for edit library in given.scenario.libraries { library.name = "W".repeat(40) }
   tab = open_tab("/")
   tab.store(:local, "study", json.encode(given))
-  tab.click(css(".option-c .score"))
+  tab.click(css(".option-{each("a", "c")} .score"))
   for width in [1280, 360] {
     tab.resize(width, 800)
     for topic in ["Score", "Rebuilds", "Labor", "Download", "Waiting"] {

@@ -9,6 +9,9 @@ h2 { flex: 1; min-width: 0; margin: 0; font-size: 1.4rem; overflow-wrap: anywher
 
 .events :global(td) { height: auto; padding-block: 0.3rem; }
 
+/* The table would cut off whatever doesn't fit a column that has a width. */
+.events :global(:is(.card-top, .wrap)) { white-space: normal; overflow-wrap: anywhere; }
+
 @media (max-width: 46rem) {
   .sums li { grid-template-columns: 1fr auto; gap: 0; }
   .sums li > :nth-child(2) { grid-area: 2 / 1 / 3 / 3; font-size: 0.8rem; }
