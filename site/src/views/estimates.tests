@@ -52,3 +52,15 @@ test "an option can be renamed, and given a sandbox" {
   tab.press("enter")
   expect tab.is_visible("One big file wins")
 }
+
+test "every number has its unit beside it, at any width" {
+  set_time_limit(120s)
+  tab = open_tab("/")
+  for width in [1280, 800, 360, 1600] {
+    tab.resize(width, 800)
+    units = tab.bounding_boxes(css(".number-field span"))
+    for at, number in tab.bounding_boxes(css(".number-field input")) {
+      expect units[at].x >= number.x + number.width
+    }
+  }
+}
