@@ -20,7 +20,8 @@ output { margin-inline-start: auto; font-weight: 700; font-variant-numeric: tabu
 }
 .undecided { background: repeating-linear-gradient(45deg, var(--rule) 0 3px, var(--muted-foreground) 3px 4px); }
 
-input { position: absolute; inset: 0; width: 100%; height: 100%; margin: 0; padding: 0; background: none; appearance: none; cursor: ew-resize; }
+/* The look clips a slider to its rounded ends, which would cut this taller thumb and its focus ring. */
+input { position: absolute; inset: 0; width: 100%; height: 100%; margin: 0; padding: 0; overflow: visible; background: none; appearance: none; cursor: ew-resize; }
 input::-webkit-slider-runnable-track { height: 100%; background: none; box-shadow: none; }
 input::-moz-range-track, input::-moz-range-progress { background: none; }
 input::-webkit-slider-thumb {
