@@ -10,6 +10,8 @@ pub fn is_ahead(one: Outcome, other: Outcome, weights: Weights) -> Bool {
 
 // Counts from 1. Options that tie share a place.
 pub fn place(outcome: Outcome, outcomes: [Outcome], weights: Weights) -> Int {
+  claim if outcome.is_eligible() { (result == 1) == is_best(outcome, outcomes, weights) }
+
   1 + outcomes.count(rival => is_ahead(rival, outcome, weights))
 }
 

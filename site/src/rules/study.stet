@@ -99,6 +99,9 @@ pub fn Study.with_weight(self, measure: Measure, weight: Weight) -> Study {
 }
 
 pub fn Study.assess(self, option: Option) -> Outcome {
+  // The other claims speak of an outcome's option, so it has to be the one that she entered.
+  claim identical(result.option, option)
+
   // explaining.reasons goes on from here, and claims that each breach becomes a sentence.
   claim result.is_eligible() == requirements.are_met(@requirements, @scenario, option, result.lines)
   claim every breach: Breach {
