@@ -128,10 +128,27 @@ pub fn Scenario.add_library(edit self) {
 
 // Its fixes go with it, and no upgrade changes it any more.
 pub fn Scenario.remove_library(edit self, id: Int) {
+  claim every event in @events {
+    event.what != :fix(id) and not (event.what is :upgrade(it) and it.changed.has(id))
+  }
+
+  // She loses nothing that isn't about this library.
+  claim every library in old @libraries { library.id == id or @libraries.has(library) }
+  claim every event in old @events {
+    event.what == :fix(id) or any kept in @events { kept.is_same_but_for(event, id) }
+  }
+
   @libraries.retain(library => library.id != id)
   @events.retain(event => event.what != :fix(id))
   for edit event in @events {
     if edit event.what is :upgrade(upgrade) { upgrade.changed.retain(other => other != id) }
+  }
+}
+
+spec fn Event.is_same_but_for(self, before: Event, library: Int) -> Bool {
+  (:upgrade(now), :upgrade(then)) = (@what, before.what) else return self == before
+  @day == before.day and now.renews_runtime == then.renews_runtime and every other: Int {
+    other == library or now.changed.has(other) == then.changed.has(other)
   }
 }
 

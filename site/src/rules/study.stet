@@ -51,6 +51,17 @@ pub fn Study.add_option(edit self, model: Option) {
   claim identical(self, Study { ..old self, options: @options })
   claim every i, option in old @options { identical(@options[i], option) }
 
+  // The new one differs from its model only in its name, and in a letter that no other has.
+  spec has_room = any it: Letter {
+    every option in old @options { option.letter != it }
+  }
+
+  claim @options.size == old @options.size + if has_room { 1 } else { 0 }
+  claim every added in @options[old @options.size..] {
+    identical(added, Option { ..model, letter: added.letter, name: added.name })
+      and every option in old @options { option.letter != added.letter }
+  }
+
   letter = @free_letter() else return
   is_name_taken = @options.any(option => option.name == model.name)
   name: Name = if is_name_taken {
@@ -83,6 +94,11 @@ pub fn Study.add_library(edit self) {
 pub fn Study.remove_library(edit self, id: Int) {
   claim not @scenario.has_library(id)
   claim every option in @options { not option.sources.has(id) }
+  claim every i, option in old @options {
+    every other: Int {
+      other == id or @options[i].source(other) == option.source(other)
+    }
+  }
 
   @scenario.remove_library(id)
   for edit option in @options { option.sources.retain((library, _) => library != id) }
