@@ -132,3 +132,31 @@ pub proof fn a_track_foretells_the_winners(
     if band.from <= weight <= band.to { band.winners == ranking.winners(outcomes, after) }
   }
 }
+
+// Every file, save and edit is checked by is_sound, and this says what she gets from that.
+pub proof fn a_sound_study_hangs_together(given: Study) {
+  require given.is_sound()
+
+  spec libraries = given.scenario.libraries.map(library => library.id)
+  spec events = given.scenario.events
+  claim 1 <= libraries.size <= 12 and events.size <= 120
+  claim are_distinct(libraries) and are_distinct(events.map(event => event.id))
+  claim are_distinct(given.options.map(option => option.letter))
+  claim every event in events {
+    match event.what {
+      :fix(id) => libraries.has(id)
+      :upgrade(upgrade) => every id in upgrade.changed { libraries.has(id) }
+      :release | :away(_) => true
+    }
+  }
+
+  claim every option in given.options {
+    every id, _ in option.sources { libraries.has(id) }
+  }
+}
+
+spec fn are_distinct<T: Equal>(values: [T]) -> Bool {
+  every later in 0..values.size {
+    every earlier in 0..later { values[earlier] != values[later] }
+  }
+}
