@@ -1,3 +1,4 @@
+import json
 import ./example
 import ./explaining
 import ./rules/measures { Each }
@@ -47,5 +48,30 @@ test "with any figures, the scores follow the formula and the verdict names the 
     expect (headline == "{name} wins") == (winners == [letter])
     if detail.ends_with("score the same.") { expect detail.contains(name) == winners.has(letter) }
     expect explaining.reasons(outcome.breaches, given.scenario).is_empty() == outcome.is_eligible()
+  }
+}
+
+// Each edit picks one of the file's figures, and writes another in its place.
+test "a file with altered figures is refused, or else can be scored, explained and saved" (
+  wanted: Requirements,
+  edits: List<(u8, Int)>,
+) {
+  file = json.encode(Study { ..example.first_study(), requirements: wanted })
+  var pieces = file.split(':').list().map(piece => Text(piece))
+  figures = List.filled_by(pieces.size, at => at).filter(at => pieces[at][0].is_digit())
+  for (pick, figure) in edits {
+    at = figures[Int(pick) % figures.size]
+    before = copy pieces[at]
+    pieces[at] = "{figure}{before.trim_start_chars(ascii_set("0123456789"))}"
+    opened = study.parse(pieces.join(":")) else {
+      pieces[at] = before
+      continue
+    }
+
+    expect study.parse(json.encode(opened)) == opened
+    outcomes = opened.outcomes()
+    is_hopeless =
+      outcomes.all(it => not explaining.reasons(it.breaches, opened.scenario).is_empty())
+    expect (verdict(outcomes, opened.weights).0 == "No option wins") == is_hopeless
   }
 }
