@@ -42,3 +42,11 @@ test "a file's source for a library that doesn't exist isn't handed to the next 
   expect tab.count(css(".part-7.bundled")) == 3
   expect tab.count(css(".reasons")) == 0
 }
+
+test "a stray click on Reset, and then a reload, loses nothing" {
+  tab = open_tab("/")
+  tab.type("Labor weight", "30")
+  tab.click("Reset")
+  tab.reload()
+  expect tab.value("Labor weight") == "30"
+}
