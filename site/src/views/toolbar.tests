@@ -1,4 +1,5 @@
-import test_tabs { css, open_tab }
+import test_tabs { BrowserTab, css, open_tab, wait }
+import ../rules/scoring { Weight }
 
 with test_tabs
 
@@ -49,4 +50,82 @@ test "a stray click on Reset, and then a reload, loses nothing" {
   tab.click("Reset")
   tab.reload()
   expect tab.value("Labor weight") == "30"
+}
+
+fn with_labor(labor: Weight) -> Study { example.first_study().with_weight(:labor, labor) }
+
+fn choose_file(tab: BrowserTab, text: Str) {
+  tab.add_file("study.json", "application/json", text.bytes)
+  tab.type(css("input[type=file]"), "study.json")
+}
+
+// Clicks Reset or opens a file, and returns the study that's coming in.
+fn begin_replacing(tab: BrowserTab, is_reset: Bool) -> Study {
+  if is_reset {
+    tab.click("Reset")
+    return example.first_study()
+  }
+
+  choose_file(tab, json.encode(with_labor(77)))
+  with_labor(77)
+}
+
+// There's one of these for each field of a study.
+type Work = year | option | requirement | budget | weight
+
+fn after(given: Study, work: Work) -> Study {
+  var next = copy given
+  match work {
+    :year => next.scenario.events[0].day += 1
+    :option => next.options[0].name = "Mine"
+    :requirement => next.requirements.wait_days.most += 1
+    :budget => next.budgets.labor += 1
+    :weight => next.weights.waiting += 1
+  }
+
+  next
+}
+
+test "no work of hers is replaced unless she agrees, even if this tab hadn't heard of it" {
+  set_time_limit(5m)
+  hers = after(example.first_study(), each(Work.all))
+  is_reset = each(true, false)
+  is_heard = each(true, false)
+  tab = open_tab("/")
+  tab.store(:local, "study", json.encode(hers), is_heard: is_heard)
+
+  for answer in ["escape", "enter", "Cancel", "Replace", "Export, then replace"] {
+    incoming = begin_replacing(tab, is_reset)
+    expect tab.stored(:local, "study") == json.encode(hers)
+    expect tab.is_focused("Cancel")
+    if answer is "escape" | "enter" { tab.press(answer) } else { tab.click(answer) }
+    expect tab.count(css("dialog")) == 0
+
+    exported: List<Text> = if answer == "Export, then replace" { [json.encode(hers)] } else { [] }
+    expect tab.downloads().map(it => it.text()) == exported
+    if answer is "Replace" | "Export, then replace" {
+      expect tab.stored(:local, "study") == json.encode(incoming)
+      tab.click("Undo")
+    }
+
+    expect tab.stored(:local, "study") == json.encode(hers) and tab.is_disabled("Undo")
+  }
+}
+
+test "her consent doesn't cover work that another tab does while she's being asked" {
+  set_time_limit(5m)
+  theirs = after(with_labor(30), each(Work.all))
+  is_reset = each(true, false)
+  is_heard = each(true, false)
+  tab = open_tab("/")
+
+  for answer in ["Replace", "Export, then replace"] {
+    tab.store(:local, "study", json.encode(with_labor(30)))
+    _ = begin_replacing(tab, is_reset)
+    tab.store(:local, "study", json.encode(theirs), is_heard: is_heard)
+    tab.click(answer)
+    expect tab.stored(:local, "study") == json.encode(theirs) and tab.downloads().is_empty()
+    expect tab.texts(css(".toast")).map(it => it.starts_with("Nothing was changed.")) == [true]
+    wait(1m)
+  }
 }
