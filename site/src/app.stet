@@ -2,14 +2,30 @@ import widgets/shortcuts { Command }
 import widgets/toasts
 import widgets/tooltips
 import ./bench
+import ./example
 import ./views/estimates { EstimatesChapter }
 import ./views/job_card { JobCard }
 import ./views/method { Method }
 import ./views/plates { Plates }
+import ./views/replacing
 import ./views/standings { Standings }
 import ./views/toolbar { Toolbar }
 import ./views/weights { WeightSliders }
 import ./views/year { Year }
+
+// Unless the study holds no work to lose, Reset and Open replace it only if she has agreed, it's
+// still what it was when she was asked, and she has been given any copy that she asked for.
+claim before replacing.replace_study(lost, next, _) {
+  bench.newest returned lost
+    and if lost != next and lost != example.first_study() {
+      replacing.is_unchanged(lost) returned true
+        and (replacing.ask returned :replace
+          or (replacing.ask returned :export_first and replacing.download(lost) returned _))
+    }
+}
+
+claim before replacing.ask(_) { bench.newest returned _ }
+claim before replacing.is_unchanged(_) { replacing.ask returned _ }
 
 type Step = back | forward
 
@@ -49,6 +65,7 @@ view Page() {
       </div>
     </main>
     <JobCard/>
+    <replacing.Question/>
     <toasts.ToastList/>
     <tooltips.Tooltips/>
   </div>

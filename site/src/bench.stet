@@ -55,7 +55,7 @@ pub fn change(make_change: fn(edit Study) fails OutOfDate, news: Str? = none) {
   save(next)
 }
 
-fn refuse(reason: Str) { toasts.show("Nothing was changed. {reason}", kind: :error) }
+pub fn refuse(reason: Str) { toasts.show("Nothing was changed. {reason}", kind: :error) }
 
 pub fn step_back() {
   var next = newest()
@@ -77,7 +77,7 @@ pub fn slide_weight(measure: Measure, weight: Weight) {
 pub fn release_slider() { @sliding = none }
 
 // Another tab may have saved since this one last heard.
-fn newest() -> Study {
+pub fn newest() -> Study {
   @saved.read_again()
   @saved.value
 }

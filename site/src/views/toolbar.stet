@@ -1,34 +1,24 @@
 // The buttons that act on the whole study.
-import browser
 import icons { Icon }
-import json
 import uploads
 import widgets/toasts
 import ../bench
 import ../example
-import ../rules/study { Study }
+import ../rules/study
+import ./replacing
 
 // The largest study that the page can hold is a small fraction of this.
 const max_file_bytes = 1_000_000
-
-fn download() {
-  Files.download(File([json.encode(bench.study)], "packaging-study.json"))
-}
 
 action open_file(file: File) {
   queue if running
 
   text = if Files.size(file) <= max_file_bytes { await Files.read_text(file) } else { none }
   if text is some(found) and study.parse(found) is some(opened) {
-    replace_study(opened, "The file is open.")
+    replacing.offer(opened, :file)
   } else {
     toasts.show("That file isn't a study from this page. Nothing was changed.", kind: :error)
   }
-}
-
-fn replace_study(next: Study, news: Str) {
-  comfort = if next == bench.study { "" } else { " Undo brings back what you had." }
-  bench.change(it => it = next, news: "{news}{comfort}")
 }
 
 pub view Toolbar() {
@@ -39,7 +29,9 @@ pub view Toolbar() {
     <button class="ghost" disabled={not bench.can_redo} on.click={bench.step_forward()}>
       <Icon name={icons.redo_2}/>"Redo"
     </button>
-    <button class="ghost" on.click={download()}><Icon name={icons.download}/>"Export"</button>
+    <button class="ghost" on.click={replacing.download(bench.study)}>
+      <Icon name={icons.download}/>"Export"
+    </button>
     <uploads.FileButton
       class="ghost"
       accept=".json"
@@ -48,7 +40,7 @@ pub view Toolbar() {
     >
       <Icon name={icons.folder_open}/>"Open"
     </uploads.FileButton>
-    <button class="ghost" on.click={replace_study(example.first_study(), "This is the example.")}>
+    <button class="ghost" on.click={replacing.offer(example.first_study(), :example)}>
       <Icon name={icons.rotate_ccw}/>"Reset"
     </button>
   </div>

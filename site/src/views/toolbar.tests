@@ -1,5 +1,7 @@
+import json
 import test_tabs { BrowserTab, css, open_tab, wait }
 import ../rules/scoring { Weight }
+import ../rules/study { Study }
 
 with test_tabs
 
@@ -25,6 +27,7 @@ test "Reset brings back the example, and one Undo reverses it even if it's press
   tab = open_tab("/")
   tab.click("Offline install")
   tab.click("Reset")
+  tab.click("Replace")
   tab.click("Reset")
   expect not tab.is_checked("Offline install")
   tab.click("Undo")
@@ -128,4 +131,66 @@ test "her consent doesn't cover work that another tab does while she's being ask
     expect tab.texts(css(".toast")).map(it => it.starts_with("Nothing was changed.")) == [true]
     wait(1m)
   }
+}
+
+test "Reset asks once there's work to lose, and can export it first" {
+  tab = open_tab("/")
+  tab.click("Reset")
+  expect tab.count(css("dialog")) == 0
+  tab.type("Labor weight", "30")
+  tab.click("Reset")
+  expect tab.is_visible("Replace your study with the example?")
+  tab.click("Cancel")
+  expect tab.value("Labor weight") == "30"
+  tab.reload()
+  expect tab.value("Labor weight") == "30"
+
+  tab.click("Reset")
+  tab.click("Export, then replace")
+  expect tab.downloads().map(it => it.text()) == [json.encode(with_labor(30))]
+  expect tab.value("Labor weight") == "40"
+  tab.click("Undo")
+  expect tab.value("Labor weight") == "30"
+}
+
+test "Open asks only about a good file, and gives way to another tab" {
+  tab = open_tab("/")
+  tab.click("Export")
+  tab.type("Labor weight", "30")
+  choose_file(tab, "[1, 2")
+  expect tab.screen().contains("That file isn't a study") and tab.count(css("dialog")) == 0
+
+  choose_file(tab, tab.downloads()[0].text())
+  expect tab.is_visible("Replace your study with this file?")
+  if each(true, false) {
+    open_tab("/").type("Labor weight", "3")
+  } else {
+    tab.store(:local, "study", json.encode(with_labor(3)), is_heard: false)
+  }
+
+  tab.click("Replace")
+  expect tab.screen().contains("Another tab changed the study while the question was open.")
+  expect tab.stored(:local, "study") == json.encode(with_labor(3))
+  expect tab.value("Labor weight") == "3"
+}
+
+test "Open doesn't ask if the study is the example, or is the one in the file" {
+  tab = open_tab("/")
+  for _ in 0..2 {
+    choose_file(tab, json.encode(with_labor(30)))
+    expect tab.count(css("dialog")) == 0 and tab.value("Labor weight") == "30"
+  }
+}
+
+test "Cancel leaves Undo and Redo as they were, and their keys do nothing meanwhile" {
+  tab = open_tab("/")
+  tab.type("Labor weight", "30")
+  tab.click("Sandbox")
+  tab.click("Undo")
+  tab.click("Reset")
+  tab.press("ctrl+z")
+  tab.click("Cancel")
+  expect tab.value("Labor weight") == "30" and tab.is_enabled("Undo")
+  tab.click("Redo")
+  expect tab.is_checked("Sandbox")
 }
