@@ -211,3 +211,12 @@ test "each half of a limit keeps what another tab has just done to the other hal
   tab.press("tab")
   expect tab.is_checked("No wait over") and tab.value("No wait over, in days") == "9"
 }
+
+test "the warning about a damaged save outlasts an edit and a reload" {
+  tab = open_blank_tab()
+  tab.store(:local, "study", "[1, 2")
+  tab.visit("/")
+  tab.type("Labor weight", "30")
+  tab.reload()
+  expect tab.value("Labor weight") == "30" and tab.count(css(".alert")) == 1
+}
