@@ -220,3 +220,57 @@ test "the warning about a damaged save outlasts an edit and a reload" {
   tab.reload()
   expect tab.value("Labor weight") == "30" and tab.count(css(".alert")) == 1
 }
+
+// The text that the warning's button downloads, or none if there's no warning.
+fn offered_text(tab: BrowserTab) -> Text? {
+  if tab.count(css(".alert")) == 0 { return none }
+  before = tab.downloads().size
+  tab.click("Download the saved text")
+  tab.downloads()[before].text()
+}
+
+type Doing = sliding | ticking | undoing | resetting | opening | reloading | saving_elsewhere
+
+fn carry_on(tab: BrowserTab, doing: Doing) {
+  good = json.encode(example.first_study().with_weight(:labor, 3))
+  match doing {
+    :sliding => tab.press_in("Labor weight", "left")
+    :ticking => tab.click("Sandbox")
+    :undoing => for target in ["Sandbox", "Undo"] { tab.click(target) }
+    :resetting => for target in ["Reset", "Sandbox", "Reset", "Replace"] { tab.click(target) }
+    :opening => {
+      tab.add_file("study.json", "application/json", good.bytes)
+      tab.type(css("input[type=file]"), "study.json")
+    }
+    :reloading => tab.reload()
+    :saving_elsewhere => tab.store(:local, "study", good)
+  }
+}
+
+test "whatever she does, the latest unreadable save is offered exactly, until it's dismissed" {
+  set_time_limit(5m)
+  doing = each(Doing.all)
+  var unsound_study = example.first_study()
+  unsound_study.scenario.libraries.clear()
+
+  tab = open_tab("/")
+  for damaged in [Text(" \"Bibliothèque\"\r\n"), "", json.encode(unsound_study)] {
+    tab.store(:local, "study", damaged)
+    carry_on(tab, doing)
+    expect offered_text(tab) == damaged
+    tab.reload()
+    expect offered_text(tab) == damaged
+  }
+
+  // She dismisses this one while it's still the save, and later it's saved again.
+  for _ in 0..2 {
+    tab.store(:local, "study", "[1, 2")
+    expect offered_text(tab) == "[1, 2"
+    tab.click("Dismiss this warning")
+    carry_on(tab, doing)
+    expect offered_text(tab) is none
+    tab.click("Offline install")
+    tab.reload()
+    expect offered_text(tab) is none
+  }
+}
