@@ -106,7 +106,6 @@ h2, h3 { font-family: var(--font-heading); }
 
 button.small:not(.ghost) { border: 1px solid var(--ink); }
 .tools { --gap: 0.3rem; }
-.manual > .alert { margin-bottom: 1rem; }
 
 .number-field { display: inline-flex; flex: none; flex-wrap: nowrap; gap: 0.25rem; width: auto; min-height: 1.8rem; padding-inline: 0.3rem 0.4rem; }
 .number-field input { flex: none; width: 5.3ch; min-height: 0; padding: 0.2rem 0; text-align: end; font-variant-numeric: tabular-nums; }

@@ -10,6 +10,7 @@ import ./views/plates { Plates }
 import ./views/replacing
 import ./views/standings { Standings }
 import ./views/toolbar { Toolbar }
+import ./views/unread_warning { UnreadWarning }
 import ./views/weights { WeightSliders }
 import ./views/year { Year }
 
@@ -18,14 +19,14 @@ import ./views/year { Year }
 claim before replacing.replace_study(lost, next, _) {
   bench.newest returned lost
     and if lost != next and lost != example.first_study() {
-      replacing.is_unchanged(lost) returned true
+      replacing.is_unchanged(lost, _) returned true
         and (replacing.ask returned :replace
           or (replacing.ask returned :export_first and replacing.download(lost) returned _))
     }
 }
 
 claim before replacing.ask(_) { bench.newest returned _ }
-claim before replacing.is_unchanged(_) { replacing.ask returned _ }
+claim before replacing.is_unchanged(_, _) { replacing.ask returned _ }
 
 type Step = back | forward
 
@@ -47,11 +48,7 @@ view Page() {
 
   <div class="manual" on.keydown={press(event)}>
     <Masthead/>
-    if bench.is_unreadable {
-      <p class="alert warning" role="alert">
-        "Your saved study couldn't be read, so this is the example."
-      </p>
-    }
+    <UnreadWarning/>
     <main class="spread">
       <div class="margin">
         <Standings/>

@@ -100,5 +100,5 @@ test "clicking and typing at random breaks nothing" {
   tab = open_tab("/")
   tab.run_random_steps(150)
   tab.reload()
-  expect not tab.is_visible("Your saved study couldn't be read, so this is the example.")
+  expect tab.count(css(".alert")) == 0
 }

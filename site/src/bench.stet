@@ -9,16 +9,25 @@ import ./rules/ranking
 import ./rules/scenario as scenarios { OutOfDate }
 import ./rules/scoring { Weight }
 import ./rules/study as studies { Study }
+import ./unread_save
 
+const study_key = "study"
 const out_of_date = "That part of the study has been edited meanwhile."
 const unsound = "The year is full, or a library has been removed."
 
 live saved = storage.slot(
-  "study",
+  study_key,
   example.first_study(),
   from_text: studies.parse,
   on.outside_change: forget_history(),
 )
+
+live other_tabs = storage.watch(study_key, on.outside_change: read_again())
+
+task look_at_the_save {
+  unread_save.adopt_old_copy(study_key)
+  report_unreadable()
+}
 
 var history = undo.History<Study>.new(max_steps: 200)
 
@@ -31,7 +40,6 @@ pub live weights = @study.weights
 pub live outcomes = @study.outcomes()
 pub live winners = ranking.winners(@outcomes, @weights)
 
-pub live is_unreadable = @saved.is_unreadable
 pub live can_undo = @history.can_undo()
 pub live can_redo = @history.can_redo()
 
@@ -78,12 +86,22 @@ pub fn release_slider() { @sliding = none }
 
 // Another tab may have saved since this one last heard.
 pub fn newest() -> Study {
-  @saved.read_again()
+  read_again()
   @saved.value
+}
+
+fn read_again() {
+  @saved.read_again()
+  report_unreadable()
+}
+
+fn report_unreadable() {
+  unread_save.observe(if @saved.is_unreadable { Storage.get(:local, study_key) } else { none })
 }
 
 fn save(next: Study) {
   @saved.set(next)
+  report_unreadable()
   @sliding = none
 }
 

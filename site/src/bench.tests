@@ -1,5 +1,6 @@
 import json
 import test_tabs { BrowserTab, css, open_blank_tab, open_tab, role }
+import ./rules/salvage { Salvage }
 import ./rules/sketching
 
 with test_tabs
@@ -106,7 +107,8 @@ test "a damaged save gives the example, and says so" {
   tab = open_tab("/")
   tab.store(:local, "study", "[1, 2")
   tab.reload()
-  expect tab.is_visible("Your saved study couldn't be read, so this is the example.")
+  expect tab.texts(css(".alert p"))
+    == ["A study that was saved earlier couldn't be read. Its text has been kept just as it was."]
   expect tab.is_visible("Shared runtime wins")
 }
 
@@ -218,7 +220,10 @@ test "the warning about a damaged save outlasts an edit and a reload" {
   tab.visit("/")
   tab.type("Labor weight", "30")
   tab.reload()
-  expect tab.value("Labor weight") == "30" and tab.count(css(".alert")) == 1
+  expect tab.value("Labor weight") == "30" and offered_text(tab) == "[1, 2"
+  tab.click("Dismiss this warning")
+  tab.reload()
+  expect tab.value("Labor weight") == "30" and offered_text(tab) is none
 }
 
 // The text that the warning's button downloads, or none if there's no warning.
@@ -237,10 +242,11 @@ fn carry_on(tab: BrowserTab, doing: Doing) {
     :sliding => tab.press_in("Labor weight", "left")
     :ticking => tab.click("Sandbox")
     :undoing => for target in ["Sandbox", "Undo"] { tab.click(target) }
-    :resetting => for target in ["Reset", "Sandbox", "Reset", "Replace"] { tab.click(target) }
+    :resetting => for target in ["Add a library", "Reset", "Replace", "Reset"] { tab.click(target) }
     :opening => {
       tab.add_file("study.json", "application/json", good.bytes)
       tab.type(css("input[type=file]"), "study.json")
+      if tab.count(css("dialog")) > 0 { tab.click("Replace") }
     }
     :reloading => tab.reload()
     :saving_elsewhere => tab.store(:local, "study", good)
@@ -273,4 +279,53 @@ test "whatever she does, the latest unreadable save is offered exactly, until it
     tab.reload()
     expect offered_text(tab) is none
   }
+}
+
+test "an unreadable save that this tab hadn't heard of isn't lost to an edit or a dismissal" {
+  tab = open_tab("/")
+  tab.store(:local, "study", "first")
+  tab.store(:local, "study", "second", is_heard: false)
+  tab.click(each("Sandbox", "Dismiss this warning"))
+  tab.reload()
+  expect offered_text(tab) == "second"
+}
+
+test "a dismissal spares a later warning that another tab has saved" {
+  tab = open_tab("/")
+  tab.store(:local, "study", "first")
+  tab.click("Sandbox")
+  tab.store(:local, "salvage", json.encode(Salvage { offered: "second" }), is_heard: false)
+  tab.click("Dismiss this warning")
+  expect offered_text(tab) == "second"
+}
+
+test "two tabs share a warning, and dismissing it leaves the save alone" {
+  first = open_tab("/")
+  first.store(:local, "study", "[1, 2")
+  second = open_tab("/")
+  expect offered_text(first) == "[1, 2"
+  second.click("Dismiss this warning")
+  expect offered_text(first) is none and first.stored(:local, "study") == "[1, 2"
+}
+
+test "an unreadable save is offered even when nothing more can be saved" {
+  tab = open_blank_tab()
+  tab.store(:local, "study", "[1, 2")
+  tab.set_storage_full(true)
+  tab.visit("/")
+  tab.click("Sandbox")
+  expect offered_text(tab) == "[1, 2"
+  tab.reload()
+  expect offered_text(tab) == "[1, 2"
+}
+
+test "the last copy that an earlier version of the page set aside is offered, once" {
+  tab = open_blank_tab()
+  tab.store(:local, "study.unread", "1")
+  for number in 2..=10 { tab.store(:local, "study.unread.{number}", "{number}") }
+  tab.visit("/")
+  expect offered_text(tab) == "10"
+  tab.click("Dismiss this warning")
+  tab.reload()
+  expect offered_text(tab) is none
 }

@@ -5,6 +5,7 @@ import widgets/dialog
 import ../bench
 import ../example
 import ../rules/study { Study }
+import ../unread_save
 
 pub table Origin | question: Str                          | news: Str {
   example        | "Replace your study with the example?" | "This is the example."
@@ -26,9 +27,10 @@ pub action offer(next: Study, origin: Origin) {
 
   present = bench.newest()
   if present != next and present != example.first_study() {
+    unread = copy unread_save.offered
     chosen = await ask(origin)
     if chosen == :cancel { return }
-    if not is_unchanged(present) {
+    if not is_unchanged(present, unread) {
       return bench.refuse("Another tab changed the study while the question was open.")
     }
 
@@ -38,7 +40,10 @@ pub action offer(next: Study, origin: Origin) {
   replace_study(present, next, origin)
 }
 
-fn is_unchanged(seen: Study) -> Bool { bench.newest() == seen }
+// A save that can't be read leaves this tab's study as it was, and shows only as a new warning.
+fn is_unchanged(seen: Study, unread: Text?) -> Bool {
+  bench.newest() == seen and (unread_save.offered is none or unread_save.offered == unread)
+}
 
 fn replace_study(present: Study, next: Study, origin: Origin) {
   comfort = if next == present { "" } else { " Undo brings back what you had." }

@@ -194,3 +194,13 @@ test "Cancel leaves Undo and Redo as they were, and their keys do nothing meanwh
   tab.click("Redo")
   expect tab.is_checked("Sandbox")
 }
+
+test "nothing is replaced if another tab saves what this one can't read while it's asking" {
+  tab = open_tab("/")
+  tab.type("Labor weight", "30")
+  tab.click("Reset")
+  tab.store(:local, "study", "[1, 2", is_heard: each(true, false))
+  tab.click("Replace")
+  expect tab.stored(:local, "study") == "[1, 2" and tab.value("Labor weight") == "30"
+  expect tab.screen().contains("Another tab changed the study")
+}
