@@ -138,3 +138,17 @@ test "a slider saves its own weight, and nothing else" {
     expect tab.texts(css(".cost b")) == example_costs
   }
 }
+
+fn open_with_weights(weights: [Int]) -> BrowserTab {
+  tab = open_tab("/")
+  for at, measure in Measure.all { tab.type("{measure.label} weight", "{weights[at]}") }
+  tab
+}
+
+test "a tipping point past 100 is found, and marked as off the scale" {
+  tab = open_with_weights([48, 96, 60, 96])
+  expect tab.texts(css(".weight-waiting li"))
+    == ["Up 28, at 124 (off the scale): Bundle everything wins"]
+  expect tab.texts(css(".weight-download li"))
+    == ["Down 40, at 20: Bundle everything wins", "Up 29, at 89: System libraries wins"]
+}
