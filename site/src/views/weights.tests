@@ -1,4 +1,5 @@
 import json
+import random
 import test_tabs { BrowserTab, css, open_tab }
 import ../example
 
@@ -151,4 +152,53 @@ test "a tipping point past 100 is found, and marked as off the scale" {
     == ["Up 28, at 124 (off the scale): Bundle everything wins"]
   expect tab.texts(css(".weight-download li"))
     == ["Down 40, at 20: Bundle everything wins", "Up 29, at 89: System libraries wins"]
+}
+
+// The names of the example's winners among `allowed`, worked out without the page's rules.
+fn plain_winners(weights: [Int], allowed: [Int]) -> List<Text> {
+  names: List<Text> = ["System libraries", "Bundle everything", "Shared runtime"]
+  scores = example_points.map(points => [0, 1, 2, 3].sum(at => points[at] * weights[at]))
+  lowest = allowed.map(option => scores[option]).min()
+  allowed.filter(option => scores[option] == lowest).map(option => names[option])
+}
+
+// What should be written under one slider, found by trying every weight in turn.
+fn plain_tipping_points(weights: [Int], at: Int, allowed: [Int]) -> List<Text> {
+  present = plain_winners(weights, allowed)
+  var lines = List<Text>()
+  for (direction, step) in [("Down", -1), ("Up", 1)] {
+    var tried: List<Int> = copy weights
+    while 0 <= tried[at] <= 1000 and plain_winners(tried, allowed) == present { tried[at] += step }
+    if not (0 <= tried[at] <= 1000) { continue }
+
+    distance = (tried[at] - weights[at]).abs().with_commas()
+    mark = if tried[at] > 100 { " (off the scale)" } else { "" }
+    winners = plain_winners(tried, allowed)
+    outcome = "{wording.listed(winners)} {if winners.size == 1 { "wins" } else { "tie" }}"
+    lines.push("{direction} {distance}, at {tried[at].with_commas()}{mark}: {outcome}")
+  }
+
+  if lines.is_empty() { ["No weight from 0 to 1,000 changes the result."] } else { lines }
+}
+
+test "at any weights, each slider gives the nearest changes from 0 to 1,000, or there are none" {
+  set_time_limit(5m)
+  tab = open_tab("/")
+  var rng = random.new(1)
+  for round in 0..40 {
+    var given = example.first_study()
+    weights = List.filled_by(4, _ => [0, 100, rng.below(101), rng.below(101)][rng.below(4)])
+    for at, measure in Measure.all { given.weights.set(measure, weights[at]) }
+
+    // This rules out B, which would otherwise win once Waiting weighs enough.
+    is_limited = round % 4 == 3
+    given.requirements.labor_hours.is_on = is_limited
+    allowed: List<Int> = if is_limited { [0, 2] } else { [0, 1, 2] }
+
+    tab.store(:local, "study", json.encode(given))
+    for at, measure in Measure.all {
+      expect (weights, tab.texts(css(".weight-{measure.name} li")))
+        == (weights, plain_tipping_points(weights, at, allowed))
+    }
+  }
 }
