@@ -2,7 +2,8 @@
 import ./rules/measures { Measure }
 import ./rules/packaging { Letter, Option }
 import ./rules/ranking
-import ./rules/scoring { Outcome, Weight, Weights }
+import ./rules/scoring { Outcome, Weight, Weights, max_weight }
+import ./rules/tipping { TrialWeight }
 
 pub fn tenths(amount: Int) -> Text {
   whole = (amount / 10).with_commas()
@@ -64,9 +65,11 @@ pub fn verdict(outcomes: [Outcome], weights: Weights) -> (Text, Text) {
   ("{names} wins", "It leads {field[1].option.name} by {margin} points.")
 }
 
-pub fn tipping_point(now: Weight, then: Weight, winners: [Letter], options: [Option]) -> Text {
-  shift = if then > now { "Up {then - now}" } else { "Down {now - then}" }
-  "{shift}, at {then}: {names_of(winners, options)} {if winners.size == 1 { "wins" } else { "tie" }}"
+pub fn tipping_point(now: Weight, then: TrialWeight, winners: [Letter], options: [Option]) -> Text {
+  shift = "{if then > now { "Up" } else { "Down" }} {(then - now).abs().with_commas()}"
+  setting = "{then.with_commas()}{if then > max_weight { " (off the scale)" } else { "" }}"
+  verb = if winners.size == 1 { "wins" } else { "tie" }
+  "{shift}, at {setting}: {names_of(winners, options)} {verb}"
 }
 
 expect quantity(10, :waiting) == "1 day"

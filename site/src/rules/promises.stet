@@ -7,7 +7,7 @@ import ./requirements
 import ./scenario { Event, Scenario }
 import ./scoring { Outcome, Weight, Weights, exact_score }
 import ./study { Study }
-import ./tipping { Sweep }
+import ./tipping { Sweep, winners_at }
 
 pub proof fn all_face_the_same_year(given: Study) {
   claim every outcome in given.outcomes() {
@@ -130,6 +130,42 @@ pub proof fn a_track_foretells_the_winners(
   claim tipping.fill_the_track(sweep.bands(), 101)
   claim every band in sweep.bands() {
     if band.from <= weight <= band.to { band.winners == ranking.winners(outcomes, after) }
+  }
+
+  proof tipping.the_ranking_agrees(outcomes, before, after, measure, weight)
+}
+
+// She's never told that a weight has more room than it has, or sent to a setting that changes
+// nothing.
+pub proof fn a_tipping_point_is_the_nearest(
+  outcomes: [Outcome],
+  weights: Weights,
+  measure: Measure,
+  weight: Int,
+) {
+  require 0 <= weight <= 1000
+
+  spec sweep = Sweep(outcomes, weights, measure)
+  spec now = weights.get(measure)
+  spec shown = if weight > now { sweep.change_above(now) } else { sweep.change_below(now) }
+  claim if winners_at(outcomes, weights, measure, weight) == ranking.winners(outcomes, weights) {
+    shown != weight
+  } else {
+    shown is some(found) and (now < found <= weight or weight <= found < now)
+  }
+
+  proof tipping.the_ranking_agrees(outcomes, weights, weights, measure, now)
+}
+
+pub proof fn no_setting_names_an_option_thats_ruled_out(
+  outcomes: [Outcome],
+  weights: Weights,
+  measure: Measure,
+  weight: Int,
+) {
+  require 0 <= weight <= 1000
+  claim every letter in Sweep(outcomes, weights, measure).at(weight) {
+    any it in outcomes { it.option.letter == letter and it.breaches.is_empty() }
   }
 }
 

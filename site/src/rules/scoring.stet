@@ -22,7 +22,7 @@ pub spec fn is_slid(before: Weights, after: Weights, measure: Measure, weight: W
 pub type Budget = Int where 1 <= it <= 99_999, "Enter 1 to 99,999."
 
 // There's room here for any Int of tenths, and room beyond it for the weights.
-const max_parts: i128 = 100_000_000_000_000_000_000_000_000_000_000_000
+pub const max_parts: i128 = 100_000_000_000_000_000_000_000_000_000_000_000
 
 pub type Parts = i128 where -max_parts <= it <= max_parts
 

@@ -2,50 +2,131 @@
 import ./measures { Measure }
 import ./packaging { Letter }
 import ./ranking
-import ./scoring { Outcome, Weight, Weights, max_weight }
+import ./scoring { Outcome, Parts, Weight, Weights, max_parts, max_weight }
 
-pub fn winners_at(
+part proofs/tipping
+
+// Only the ratios of the weights matter, so a setting past a slider's end stands for one that she
+// reaches by lowering the others.
+pub const max_trial = 1000
+
+pub type TrialWeight = Int where 0 <= it <= max_trial
+
+// An option's burden, with one weight at another setting.
+pub spec fn burden_at(outcome: Outcome, weights: Weights, measure: Measure, weight: Int) -> Int {
+  outcome.burden(weights) + outcome.points.parts.get(measure) * (weight - weights.get(measure))
+}
+
+pub spec fn wins_at(
+  outcome: Outcome,
   outcomes: [Outcome],
   weights: Weights,
   measure: Measure,
-  weight: Weight,
-) -> List<Letter> {
-  var shifted = copy weights
-  shifted.set(measure, weight)
-  ranking.winners(outcomes, shifted)
+  weight: Int,
+) -> Bool {
+  outcome.is_eligible() and every rival in outcomes {
+    if rival.is_eligible() {
+      burden_at(outcome, weights, measure, weight) <= burden_at(rival, weights, measure, weight)
+    }
+  }
 }
 
-// Who wins at each setting of one weight.
+pub spec fn winners_at(
+  outcomes: [Outcome],
+  weights: Weights,
+  measure: Measure,
+  weight: Int,
+) -> [Letter] {
+  outcomes.filter_map(it => if wins_at(it, outcomes, weights, measure, weight) {
+    some(it.option.letter)
+  } else {
+    none
+  })
+}
+
+// A burden is a straight line in any one weight. Each move of a slider tries thousands of settings,
+// which is too many to weigh all four costs at.
+type Trend { letter: Letter, is_eligible: Bool, at_zero: i128, slope: Parts }
+  claim -3 * max_weight * max_parts <= @at_zero <= 3 * max_weight * max_parts
+
+fn Trend.new(outcome: Outcome, weights: Weights, measure: Measure) -> Trend {
+  claim every weight: TrialWeight {
+    result.at(weight) == burden_at(outcome, weights, measure, weight)
+  }
+
+  var others = copy weights
+  others.set(measure, 0)
+  Trend {
+    letter: outcome.option.letter,
+    is_eligible: outcome.is_eligible(),
+    at_zero: outcome.burden(others),
+    slope: outcome.points.parts.get(measure),
+  }
+}
+
+fn Trend.at(self, weight: TrialWeight) -> i128 {
+  claim never panics
+
+  @at_zero + @slope * weight
+}
+
+fn lowest_at(trends: [Trend], weight: TrialWeight) -> i128? {
+  claim every it in trends {
+    if it.is_eligible { result is some(lowest) and lowest <= it.at(weight) }
+  }
+
+  claim if result is some(lowest) {
+    any it in trends { it.is_eligible and it.at(weight) == lowest }
+  }
+
+  trends.filter_map(it => if it.is_eligible { some(it.at(weight)) } else { none }).min()
+}
+
+fn leaders_at(trends: [Trend], weight: TrialWeight) -> List<Letter> {
+  lowest = lowest_at(trends, weight)
+  trends.filter_map(it => if it.is_eligible and it.at(weight) == lowest {
+    some(it.letter)
+  } else {
+    none
+  })
+}
+
+// Who wins at each setting of one weight, on its slider and past the end.
 pub type Sweep { winners: List<List<Letter>> }
-  claim @winners.size == max_weight + 1
+  claim @winners.size == max_trial + 1
 
 pub fn Sweep.new(outcomes: [Outcome], weights: Weights, measure: Measure) -> Sweep {
-  claim every weight: Weight {
+  claim every weight: TrialWeight {
     result.at(weight) == winners_at(outcomes, weights, measure, weight)
   }
 
-  Sweep {
-    winners: List.filled_by(max_weight + 1, it => winners_at(outcomes, weights, measure, it)),
+  trends = outcomes.map(outcome => Trend(outcome, weights, measure))
+  prove every weight: TrialWeight {
+    leaders_at(trends, weight) == winners_at(outcomes, weights, measure, weight)
+  } by {
+    the_leaders_are_the_winners(outcomes, weights, measure, weight)
   }
+
+  Sweep { winners: List.filled_by(max_trial + 1, weight => leaders_at(trends, weight)) }
 }
 
-pub fn Sweep.at(self, weight: Weight) -> List<Letter> { @winners[weight] }
+pub fn Sweep.at(self, weight: TrialWeight) -> List<Letter> { @winners[weight] }
 
 // Returns the nearest higher setting that has other winners.
-pub fn Sweep.change_above(self, now: Weight) -> Weight? {
+pub fn Sweep.change_above(self, now: Weight) -> TrialWeight? {
   claim if result is some(found) { found > now and @at(found) != @at(now) }
-  claim every weight: Weight {
+  claim every weight in 0..=1000 {
     if weight > now and @at(weight) != @at(now) { result is some(found) and found <= weight }
   }
 
-  for weight in now + 1..=max_weight {
+  for weight in now + 1..=max_trial {
     if @winners[weight] != @winners[now] { return weight }
   }
 
   none
 }
 
-pub fn Sweep.change_below(self, now: Weight) -> Weight? {
+pub fn Sweep.change_below(self, now: Weight) -> TrialWeight? {
   claim if result is some(found) { found < now and @at(found) != @at(now) }
   claim every weight: Weight {
     if weight < now and @at(weight) != @at(now) { result is some(found) and found >= weight }
@@ -84,7 +165,7 @@ pub fn Sweep.bands(self) -> List<Band> {
   claim @is_drawn_by(result, max_weight + 1)
 
   var bands = List<Band>()
-  for weight, winners in @winners {
+  for weight, winners in @winners[..max_weight + 1] {
     if bands.last()?.winners == winners {
       bands[bands.size - 1].to = weight
     } else {

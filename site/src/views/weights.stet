@@ -2,7 +2,7 @@
 import ../bench
 import ../rules/measures { Measure }
 import ../rules/scoring { max_weight }
-import ../rules/tipping { Band, Sweep }
+import ../rules/tipping { Band, Sweep, max_trial }
 import ../wording
 
 pub view WeightSliders() {
@@ -45,7 +45,9 @@ view WeightSlider(measure: Measure) {
       for setting in @changes {
         <li>{wording.tipping_point(@weight, setting, @sweep.at(setting), bench.study.options)}</li>
       }
-      if @changes.is_empty() { <li>"No setting of this weight changes the result."</li> }
+      if @changes.is_empty() {
+        <li>"No weight from 0 to {max_trial.with_commas()} changes the result."</li>
+      }
     </ul>
   </div>
 }

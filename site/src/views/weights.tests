@@ -202,3 +202,32 @@ test "at any weights, each slider gives the nearest changes from 0 to 1,000, or 
     }
   }
 }
+
+const no_change: Text = "No weight from 0 to 1,000 changes the result."
+
+test "sliders at 100 look further up, but never to an option that's ruled out" {
+  tab = open_with_weights([100, 100, 100, 100])
+  expect Measure.all.map(it => tab.texts(css(".weight-{it.name} li"))) == [
+    ["Down 46, at 54: System libraries wins"],
+    [no_change],
+    ["Up 84, at 184 (off the scale): System libraries wins"],
+    ["Up 76, at 176 (off the scale): Bundle everything wins"],
+  ]
+
+  tab.click("Sandbox")
+  expect tab.texts(css(".weight li")) == List.filled(4, no_change)
+}
+
+test "the search includes a tie at 1,000, and stops there" {
+  tab = open_with_weights([0, 0, 0, 100])
+  for (budget, expected) in [
+    ("24", Text("Up 240, at 240 (off the scale): Bundle everything and Shared runtime tie")),
+    ("10", "Up 100, at 100: Bundle everything and Shared runtime tie"),
+    ("100", "Up 1,000, at 1,000 (off the scale): Bundle everything and Shared runtime tie"),
+    ("101", no_change),
+  ] {
+    tab.type("Rebuilds budget, in builds", budget)
+    tab.press("enter")
+    expect tab.texts(css(".weight-rebuilds li")) == [expected]
+  }
+}
