@@ -4,7 +4,7 @@ import storage
 import extra/undo
 import widgets/toasts
 import ./example
-import ./rules/measures { Measure }
+import ./rules/measures { Each, Measure }
 import ./rules/ranking
 import ./rules/scenario as scenarios { OutOfDate }
 import ./rules/scoring { Weight }
@@ -37,7 +37,14 @@ var sliding: Measure? = none
 pub live study = @saved.value
 pub live scenario = @study.scenario
 pub live weights = @study.weights
-pub live outcomes = @study.outcomes()
+
+// Weights leave the costs alone, so they're left out here, and a slider doesn't run the year again.
+live unweighted = Study {
+  ..@study,
+  weights: Each { rebuilds: 0, labor: 0, download: 0, waiting: 0 },
+}
+
+pub live outcomes = @unweighted.outcomes()
 pub live winners = ranking.winners(@outcomes, @weights)
 
 pub live can_undo = @history.can_undo()
