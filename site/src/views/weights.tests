@@ -231,3 +231,13 @@ test "the search includes a tie at 1,000, and stops there" {
     expect tab.texts(css(".weight-rebuilds li")) == [expected]
   }
 }
+
+test "options with the same name are told apart by their letters" {
+  tab = open_tab("/")
+  tab.type("Name of option A", "Shared runtime")
+  tab.press("enter")
+  expect tab.texts(css(".verdict > *"))
+    == ["Shared runtime (C) wins", "It leads Shared runtime (A) by 2.5 points."]
+  expect tab.texts(css(".weight-download li"))
+    == ["Down 17, at 8: Bundle everything wins", "Up 12, at 37: Shared runtime (A) wins"]
+}
