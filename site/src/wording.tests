@@ -75,3 +75,45 @@ test "a file with altered figures is refused, or else can be scored, explained a
     expect (verdict(outcomes, opened.weights).0 == "No option wins") == is_hopeless
   }
 }
+
+type Called = red | blue | green
+
+test "a sentence adds an option's letter just when another option has its name" (
+  names: (Called, Called, Called),
+  weights: Weights,
+  are_allowed: (Bool, Bool, Bool),
+  has_twins: Bool,
+) {
+  called = [names.0, names.1, names.2]
+  var given = Study { ..example.first_study(), weights }
+  if has_twins { given.options[0] = Option { ..given.options[2], letter: :a } }
+  given.requirements.is_sandboxed = true
+  var labels = List<Text>()
+  for at, is_allowed in [are_allowed.0, are_allowed.1, are_allowed.2] {
+    (given.options[at].name, given.options[at].is_sandboxed) = (called[at].name, is_allowed)
+    suffix = if called.count(it => it == called[at]) > 1 {
+      [" (A)", " (B)", " (C)"][at]
+    } else {
+      ""
+    }
+
+    labels.push("{called[at].name}{suffix}")
+  }
+
+  outcomes = given.outcomes()
+  winners = ranking.winners(outcomes, weights)
+  if winners.is_empty() { return }
+  expected = listed(winners.map(letter => labels[Int(letter)]))
+  verb = if winners.size == 1 { "wins" } else { "tie" }
+  expect tipping_point(1, 2, winners, given.options) == "Up 1, at 2: {expected} {verb}"
+
+  (headline, detail) = verdict(outcomes, weights)
+  second = ranking.ranked(outcomes, weights)[1]
+  if winners.size == 1 {
+    expect headline == "{expected} wins"
+    expect detail.starts_with("It leads {labels[Int(second.option.letter)]} by ")
+      == second.is_eligible()
+  } else if scoring.total_weight(weights) > 0 {
+    expect detail == "{expected} score the same."
+  }
+}
