@@ -34,8 +34,14 @@ pub fn listed(names: [Text]) -> Text {
   if names.size == 1 { last } else { "{names[..names.size - 1].join(", ")} and {last}" }
 }
 
+// `options` has to be all of them, since one that's ruled out can share a name too.
+fn name_of(option: Option, options: [Option]) -> Text {
+  is_shared = options.any(it => it.name == option.name and it.letter != option.letter)
+  if is_shared { "{option.name} ({option.letter.label})" } else { option.name }
+}
+
 fn names_of(letters: [Letter], options: [Option]) -> Text {
-  listed(options.filter(it => letters.has(it.letter)).map(it => Text(it.name)))
+  listed(options.filter(it => letters.has(it.letter)).map(it => name_of(it, options)))
 }
 
 // Returns a headline, and a sentence to go under it.
@@ -44,7 +50,8 @@ pub fn verdict(outcomes: [Outcome], weights: Weights) -> (Text, Text) {
 
   field = ranking.ranked(outcomes, weights).filter(it => it.is_eligible())
   winners = ranking.winners(outcomes, weights)
-  names = names_of(winners, outcomes.map(it => it.option))
+  options = outcomes.map(it => it.option)
+  names = names_of(winners, options)
   if winners.is_empty() {
     return ("No option wins", "Each one fails a hard requirement.")
   }
@@ -62,7 +69,7 @@ pub fn verdict(outcomes: [Outcome], weights: Weights) -> (Text, Text) {
   // The lead is the difference between the scores as they're printed.
   lead = field[1].score(weights).round_to(1) - field[0].score(weights).round_to(1)
   margin = if lead == 0.0 { "less than 0.1" } else { points(lead) }
-  ("{names} wins", "It leads {field[1].option.name} by {margin} points.")
+  ("{names} wins", "It leads {name_of(field[1].option, options)} by {margin} points.")
 }
 
 pub fn tipping_point(now: Weight, then: TrialWeight, winners: [Letter], options: [Option]) -> Text {
