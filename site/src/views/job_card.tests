@@ -148,3 +148,26 @@ test "a card shows the whole name of a library that's fixed" {
   tab.click(css(".option-c .score"))
   expect not tab.overflows_horizontally(css(".job-card td", text: "Fix to gstreamer-plugins-good"))
 }
+
+test "points have thousands separators wherever they're shown" {
+  tab = open_tab("/")
+  tab.type("Download budget, in MB", "10")
+  tab.press("enter")
+  expect tab.texts(css(".score b")) == ["424.5", "2,489.6", "1,232.5"]
+  expect tab.texts(css(".standing .points")) == ["424.5", "1,232.5", "2,489.6"]
+  for (letter, total) in [("a", "424.5"), ("b", "2,489.6"), ("c", "1,232.5")] {
+    tab.click(css(".option-{letter} .score"))
+    expect tab.texts(css(".total .share")) == ["{total} points"]
+    tab.click("Close")
+  }
+
+  // Now each megabyte is 20 points. C downloads 594, of which October's upgrade is 438.
+  tab.type("Download budget, in MB", "1")
+  tab.press("enter")
+  expect tab.is_visible("It leads Shared runtime by 8,152.0 points.")
+  tab.click("Move TLS in option C")
+  expect tab.texts(css(".to-runtime .forecast")) == ["11,924.5 points"]
+  tab.press("escape")
+  tab.click(css(".option-c .score"))
+  expect tab.texts(css(".share"))[2] == "11,880.0 points" and column(tab, 7)[11] == "8,764.93"
+}
