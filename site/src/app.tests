@@ -59,6 +59,7 @@ test "the largest study can be shown and changed" {
   tab = open_tab("/")
   tab.store(:local, "study", json.encode(largest_study()))
   expect tab.is_disabled("The year is full") and tab.is_disabled("The list is full")
+  expect not tab.overflows_horizontally(css(".plate .result"))
   tab.type("Download weight", "0")
   expect tab.is_visible("Bundle everything wins")
 }

@@ -10,7 +10,16 @@ pub fn tenths(amount: Int) -> Text {
   if amount % 10 == 0 { whole } else { "{whole}.{amount % 10}" }
 }
 
-pub fn points(score: F64) -> Text { score.round_to(1).to_fixed(1) }
+pub fn points(score: F64) -> Text { with_commas(score.round_to(1), 1) }
+
+pub fn with_commas(number: F64, places: Int) -> Text {
+  require number >= 0.0 and places > 0
+
+  digits = number.to_fixed(places)
+  point = digits.size - places - 1
+  whole = digits[..point].to_int() else panic("no score is this large")
+  "{whole.with_commas()}{digits[point..]}"
+}
 
 pub fn quantity(amount: Int, measure: Measure) -> Text {
   "{tenths(amount)} {unit(amount, measure)}"
@@ -79,6 +88,7 @@ pub fn tipping_point(now: Weight, then: TrialWeight, winners: [Letter], options:
   "{shift}, at {setting}: {names_of(winners, options)} {verb}"
 }
 
+expect points(999.96) == "1,000.0" and points(1_234_567.0) == "1,234,567.0"
 expect quantity(10, :waiting) == "1 day"
 expect quantity(12_345, :download) == "1,234.5 MB"
 expect listed(["a", "b", "c"]) == "a, b and c"

@@ -133,7 +133,7 @@ fn cell_text(row: Row, field: Str) -> Text {
     "labor" => cost_text(row.labor, :labor)
     "download" => cost_text(row.download, :download)
     "waiting" => cost_text(row.waiting, :waiting)
-    else => row.points.to_fixed(2)
+    else => wording.with_commas(row.points, 2)
   }
 }
 

@@ -8,7 +8,7 @@ h3 { flex: 1; margin: 0; min-width: 0; font-size: 1.1rem; line-height: 1.15; ove
 
 .plate.winner { box-shadow: 0 0 0 2px var(--option); border-color: var(--option); }
 
-.result { display: flex; align-items: center; justify-content: space-between; padding: 0 0.7rem 0.3rem 0.4rem; }
+.result { display: flex; flex-wrap: wrap; align-items: center; justify-content: space-between; padding: 0 0.7rem 0.3rem 0.4rem; }
 .score { display: flex; align-items: baseline; gap: 0.3rem; padding: 0 0.3rem; }
 .score b { color: var(--option); font: 700 2rem/1.1 var(--font-heading); font-variant-numeric: lining-nums; }
 .place { color: var(--muted-foreground); font-size: 0.95rem; }
