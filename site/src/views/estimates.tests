@@ -1,4 +1,4 @@
-import test_tabs { css, open_tab }
+import test_tabs { css, open_tab, role }
 
 with test_tabs
 
@@ -63,4 +63,13 @@ test "every number has its unit beside it, at any width" {
       expect units[at].x >= number.x + number.width
     }
   }
+}
+
+test "a quarter of an hour is refused, and she's told what hours can be" {
+  tab = open_tab("/")
+  tab.type("Each build of A, in hours", "0.25")
+  tab.press(each("enter", "tab"))
+  expect tab.texts(role(:alert))
+    == ["Each build of A, in hours: Hours go from 0 to 999, in tenths. Dismiss"]
+  expect tab.is_disabled("Undo")
 }
