@@ -73,3 +73,37 @@ test "a quarter of an hour is refused, and she's told what hours can be" {
     == ["Each build of A, in hours: Hours go from 0 to 999, in tenths. Dismiss"]
   expect tab.is_disabled("Undo")
 }
+
+test "each kind of field that refuses a number gives the range that it really takes" {
+  set_time_limit(5m)
+  tab = open_tab("/")
+  others: List<Text> = [
+    "Size of TLS, in MB",
+    "Porting to a new TLS, in hours",
+    "Labor budget, in hours",
+    "Labor up to, in hours",
+  ]
+
+  for field in Set.of(trials.map(trial => trial.0) + others) {
+    tab.type(field, "0.25")
+    tab.press("tab")
+    said = tab.texts(role(:alert)).join("")
+    expect said.starts_with(field) and said.contains(" from ")
+    ends = said.replace(",", "").replace(".", "").words().list().filter_map(word => word.to_int())
+    (low, high) = (ends[0], ends[1])
+    tab.click("Dismiss")
+
+    for (typed, is_allowed) in [
+      (Text("{low - 1}"), false),
+      ("{low}", true),
+      ("{high}", true),
+      ("{high + 1}", false),
+      ("{low}.1", said.contains("in tenths")),
+    ] {
+      tab.type(field, typed)
+      tab.press("tab")
+      expect (field, typed, tab.count(role(:alert)) == 0) == (field, typed, is_allowed)
+      if not is_allowed { tab.click("Dismiss") }
+    }
+  }
+}
