@@ -4,6 +4,7 @@ import widgets/tooltips
 import ./bench
 import ./example
 import ./views/estimates { EstimatesChapter }
+import ./views/fields { FieldNotices }
 import ./views/job_card { JobCard }
 import ./views/method { Method }
 import ./views/plates { Plates }
@@ -63,6 +64,7 @@ view Page() {
     </main>
     <JobCard/>
     <replacing.Question/>
+    <FieldNotices/>
     <toasts.ToastList/>
     <tooltips.Tooltips/>
   </div>

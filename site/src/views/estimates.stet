@@ -3,7 +3,7 @@ import ../bench
 import ../rules/measures { Measure }
 import ../rules/scenario { Estimates }
 import ./chapter { Chapter }
-import ./fields { NumberField }
+import ./fields { Allowed, NumberField }
 import ./library_table { LibraryTable }
 import ./option_table { OptionTable }
 
@@ -33,30 +33,35 @@ view OwnWork(now: Estimates) {
     <Entry
       label="Refreshing a bundled library"
       unit="hours"
+      allowed={:hours}
       value={now.refreshing}
       on.change={revise(it => it.refreshing = value)}
     />
     <Entry
       label="Taking in an urgent fix"
       unit="hours"
+      allowed={:hours}
       value={now.patching}
       on.change={revise(it => it.patching = value)}
     />
     <Entry
       label="Trying an upgraded system"
       unit="hours"
+      allowed={:hours}
       value={now.checking}
       on.change={revise(it => it.checking = value)}
     />
     <Entry
       label="Moving to a new runtime"
       unit="hours"
+      allowed={:hours}
       value={now.migrating}
       on.change={revise(it => it.migrating = value)}
     />
     <Entry
       label="Getting an urgent rebuild out"
       unit="days"
+      allowed={:stretch}
       value={now.response}
       on.change={revise(it => it.response = value)}
     />
@@ -69,24 +74,28 @@ view Surroundings(now: Estimates) {
     <Entry
       label="The application alone"
       unit="MB"
+      allowed={:megabytes}
       value={now.app_size}
       on.change={revise(it => it.app_size = value)}
     />
     <Entry
       label="The whole shared runtime"
       unit="MB"
+      allowed={:megabytes}
       value={now.runtime_size}
       on.change={revise(it => it.runtime_size = value)}
     />
     <Entry
       label="The system ships a fix after"
       unit="days"
+      allowed={:days}
       value={now.system_delay}
       on.change={revise(it => it.system_delay = value)}
     />
     <Entry
       label="The runtime ships a fix after"
       unit="days"
+      allowed={:days}
       value={now.runtime_delay}
       on.change={revise(it => it.runtime_delay = value)}
     />
@@ -100,6 +109,7 @@ view Budgets() {
       <Entry
         label="{measure.label} budget"
         unit={measure.unit}
+        allowed={:budget_or_bound}
         value={bench.study.budgets.get(measure)}
         on.change={bench.change(it => it.budgets.set(measure, value))}
       />
@@ -110,6 +120,8 @@ view Budgets() {
   </div>
 }
 
-view Entry(label: Str, unit: Str, ...NumberField) {
-  <label class="entry"><span>{label}</span> <NumberField label={label} unit={unit} .../></label>
+view Entry(label: Str, unit: Str, allowed: Allowed, ...NumberField) {
+  <label class="entry">
+    <span>{label}</span> <NumberField label={label} unit={unit} allowed={allowed} .../>
+  </label>
 }

@@ -79,7 +79,7 @@ view EventForm(initial: Entry) {
       :upgrade => <UpgradeFields upgrade={edit @entry.upgrade}/>
       :away => <label>
         "Days away" <input inputmode="numeric" required value={edit @entry.days_away}/>
-        <small>"Any fix that you'd have to ship waits until you're back."</small>
+        <small>"From 1 to 90. Any fix that you'd have to ship waits until you're back."</small>
       </label>
     }
     <footer>

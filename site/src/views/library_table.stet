@@ -64,12 +64,14 @@ view Cell(library: Library, field: Str) {
     "size" => <NumberField
       label="Size of {name}"
       unit="MB"
+      allowed={:megabytes}
       value={library.size}
       on.change={revise(id, it => it.size = value)}
     />
     "porting" => <NumberField
       label="Porting to a new {name}"
       unit="hours"
+      allowed={:hours}
       value={library.porting}
       on.change={revise(id, it => it.porting = value)}
     />

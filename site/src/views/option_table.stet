@@ -47,24 +47,28 @@ view Cell(option: Option, field: Str) {
     "targets" => <NumberField
       label="Each update of {letter.label}"
       unit="builds"
+      allowed={:targets}
       value={option.targets}
       on.change={revise(letter, it => it.targets = value)}
     />
     "building" => <NumberField
       label="Each build of {letter.label}"
       unit="hours"
+      allowed={:hours}
       value={option.building}
       on.change={revise(letter, it => it.building = value)}
     />
     "publishing" => <NumberField
       label="Publishing {letter.label}"
       unit="days"
+      allowed={:days}
       value={option.publishing}
       on.change={revise(letter, it => it.publishing = value)}
     />
     "update_share" => <NumberField
       label="Download of {letter.label}"
       unit="% of it"
+      allowed={:percent}
       value={option.update_share}
       on.change={revise(letter, it => it.update_share = value)}
     />

@@ -60,7 +60,7 @@ view SketchForm() {
       "How many system upgrades?" <input inputmode="numeric" required value={edit @upgrades}/>
     </label>
     <p class="note">
-      "They're spread evenly, and the libraries take turns. Every second upgrade renews the runtime. Your time away is kept."
+      "Each goes from 0 to 36. They're spread evenly, and the libraries take turns. Every second upgrade renews the runtime. Your time away is kept."
     </p>
     <button class="primary">"Replace the year"</button>
   </form>
