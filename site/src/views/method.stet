@@ -12,11 +12,11 @@ pub view Method() {
         "You refresh each bundled library and rebuild. Users download the package, or the share of it that an update needs."
       </Rule>
       <Rule title="An urgent fix">
-        "If the library is bundled, you patch it and rebuild, and users wait for you, even while you're away. "
+        "If the library is bundled, you patch it and rebuild, and users wait for you, even while you're away, and then for the days to publish. "
         "Otherwise they wait for its supplier, and download just that library."
       </Rule>
       <Rule title="A system upgrade">
-        "You try the application on it. If a system library that you use has changed, users wait while you port and rebuild. "
+        "You try the application on it. If a system library that you use has changed, users wait while you port and rebuild, and then for the days to publish. "
         "A new runtime costs a move, a rebuild and its download, but nobody waits."
       </Rule>
       <Rule title="The score">
@@ -28,7 +28,8 @@ pub view Method() {
       </Rule>
       <Rule title="What's counted">
         "Download is one user's updates, each rounded up to a tenth of a megabyte, without the first install. "
-        "Each event is costed by itself, so two waits that overlap both count in full."
+        "Each event is costed by itself, so two waits that overlap both count in full. "
+        "Time away past December 31 doesn't cover January."
       </Rule>
     </dl>
   </Chapter>
