@@ -56,7 +56,13 @@ view LimitField(label: Str, unit: Str, limit: Limit, on.tick: Bool, on.change: B
       <input type="checkbox" checked={limit.is_on} on.change={on.tick(checked)}/>
       {label}
     </label>
-    <NumberField label={label} value={limit.most} unit={unit} allowed={:budget_or_bound} on.change={on.change(value)}/>
+    <NumberField
+      label={label}
+      value={limit.most}
+      unit={unit}
+      allowed={:budget_or_bound}
+      on.change={on.change(value)}
+    />
   </div>
 }
 

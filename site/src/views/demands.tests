@@ -105,3 +105,14 @@ test "an option that fails in every way shows each reason, on its plate and on i
   tab.click(css(".option-a .score"))
   expect tab.texts(css(".job-card .reasons li")) == expected
 }
+
+test "the three limits share a row, or else each has its own" {
+  set_time_limit(120s)
+  tab = open_tab("/")
+  for width in [1280, 360, 480, 600, 740, 800, 1000, 1125, 1366, 1440, 1920] {
+    tab.resize(width, 800)
+    rows = Set.of(tab.bounding_boxes(css(".limit")).map(box => box.y.to_fixed(0))).size
+    expect (width, rows) == (width, if width < 740 { 3 } else { 1 })
+    expect not tab.overflows_horizontally(css(".demands"))
+  }
+}
