@@ -26,27 +26,29 @@ pub view Demands() {
       />
       "Sandbox"
     </label>
-    <LimitField
-      label="No wait over"
-      unit="days"
-      limit={wanted.wait_days}
-      on.tick={bench.change(it => it.requirements.wait_days.is_on = value)}
-      on.change={bench.change(it => it.requirements.wait_days.most = value)}
-    />
-    <LimitField
-      label="Package up to"
-      unit="MB"
-      limit={wanted.package_megabytes}
-      on.tick={bench.change(it => it.requirements.package_megabytes.is_on = value)}
-      on.change={bench.change(it => it.requirements.package_megabytes.most = value)}
-    />
-    <LimitField
-      label="Labor up to"
-      unit="hours"
-      limit={wanted.labor_hours}
-      on.tick={bench.change(it => it.requirements.labor_hours.is_on = value)}
-      on.change={bench.change(it => it.requirements.labor_hours.most = value)}
-    />
+    <div class="limits">
+      <LimitField
+        label="No wait over"
+        unit="days"
+        limit={wanted.wait_days}
+        on.tick={bench.change(it => it.requirements.wait_days.is_on = value)}
+        on.change={bench.change(it => it.requirements.wait_days.most = value)}
+      />
+      <LimitField
+        label="Package up to"
+        unit="MB"
+        limit={wanted.package_megabytes}
+        on.tick={bench.change(it => it.requirements.package_megabytes.is_on = value)}
+        on.change={bench.change(it => it.requirements.package_megabytes.most = value)}
+      />
+      <LimitField
+        label="Labor up to"
+        unit="hours"
+        limit={wanted.labor_hours}
+        on.tick={bench.change(it => it.requirements.labor_hours.is_on = value)}
+        on.change={bench.change(it => it.requirements.labor_hours.most = value)}
+      />
+    </div>
   </section>
 }
 
