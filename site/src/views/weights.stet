@@ -57,7 +57,7 @@ view WinnerBand(band: Band) {
 
   if band.winners is [winner] {
     <span class="band option-{winner.name}" style.flex-grow={settings}>
-      if settings > 4 { {winner.label} }
+      if settings > 4 { <span>{winner.label}</span> }
     </span>
   } else {
     <span class="band undecided" style.flex-grow={settings}></span>

@@ -1,6 +1,6 @@
 import json
 import random
-import test_tabs { BrowserTab, css, open_tab }
+import test_tabs { BoundingBox, BrowserTab, css, open_tab }
 import ../example
 
 with test_tabs
@@ -240,4 +240,24 @@ test "options with the same name are told apart by their letters" {
     == ["Shared runtime (C) wins", "It leads Shared runtime (A) by 2.5 points."]
   expect tab.texts(css(".weight-download li"))
     == ["Down 17, at 8: Bundle everything wins", "Up 12, at 37: Shared runtime (A) wins"]
+}
+
+test "no handle covers a band's letter, wherever it is" {
+  set_time_limit(5m)
+  tab = open_tab("/")
+  tab.resize(each(1280, 320), 800)
+  for setting in [25] + List.filled_by(51, half => half * 2) {
+    tab.type("Download weight", "{setting}")
+
+    // A test can't measure the handle, which weights.css makes 12 pixels wide.
+    track = tab.bounding_box("Download weight")
+    x = track.x + (track.width - 12.0) * F64(setting) / 100.0
+    handle = BoundingBox { ..track, x, width: 12.0 }
+    letters = css(".weight-download .band span")
+    expect (setting, tab.bounding_boxes(letters).count(it => it.overlaps(handle))) == (setting, 0)
+
+    // B's band ends at 8, and is too short to share with the handle.
+    shown = tab.texts(letters).join("")
+    expect shown == "BCA" or (setting <= 8 and shown == "CA")
+  }
 }
