@@ -9,15 +9,16 @@ output { margin-inline-start: auto; font-weight: 700; font-variant-numeric: tabu
 .gauge { position: relative; height: 1.75rem; }
 .bands { position: absolute; inset: 0.35rem 4.5px; display: flex; }
 .band {
+  position: relative;
   display: flex;
   flex-basis: 0;
   align-items: center;
-  justify-content: center;
   min-width: 0;
   background: var(--option);
   color: var(--sheet);
   font: 700 0.75rem/1 var(--font-label);
 }
+.band span { position: absolute; translate: -50%; }
 .undecided { background: repeating-linear-gradient(45deg, var(--rule) 0 3px, var(--muted-foreground) 3px 4px); }
 
 /* The look clips a slider to its rounded ends, which would cut this taller thumb and its focus ring. */

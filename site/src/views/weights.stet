@@ -1,7 +1,7 @@
 // A slider for each weight, over a band that shows who'd win at each of its settings.
 import ../bench
 import ../rules/measures { Measure }
-import ../rules/scoring { max_weight }
+import ../rules/scoring { Weight, max_weight }
 import ../rules/tipping { Band, Sweep, max_trial }
 import ../wording
 
@@ -26,7 +26,7 @@ view WeightSlider(measure: Measure) {
     </div>
     <div class="gauge">
       <div class="bands" aria-hidden="true">
-        for band in @sweep.bands() { <WinnerBand band={band}/> }
+        for band in @sweep.bands() { <WinnerBand band={band} handle={@weight}/> }
       </div>
       // on.change can't mark the end of a sweep, since a held key sends it at every step.
       <input
@@ -52,14 +52,27 @@ view WeightSlider(measure: Measure) {
   </div>
 }
 
-view WinnerBand(band: Band) {
+view WinnerBand(band: Band, handle: Weight) {
   settings = band.to - band.from + 1
 
   if band.winners is [winner] {
     <span class="band option-{winner.name}" style.flex-grow={settings}>
-      if settings > 4 { <span>{winner.label}</span> }
+      (start, end) = clear_stretch(settings, handle - band.from)
+      if end - start > 4 {
+        <span style.left="{(start + end) * 50 / settings}%">{winner.label}</span>
+      }
     </span>
   } else {
     <span class="band undecided" style.flex-grow={settings}></span>
   }
+}
+
+// How many settings the handle hides on each side of its own, on the narrowest track.
+const handle_reach = 2
+
+// The longer part of a band that the handle leaves in sight. All is counted from the band's start.
+fn clear_stretch(settings: Int, handle: Int) -> (Int, Int) {
+  before = min(handle - handle_reach, settings)
+  after = max(handle + handle_reach + 1, 0)
+  if before > settings - after { (0, before) } else { (after, settings) }
 }
