@@ -3,12 +3,12 @@ import notices { Notices }
 
 // What a field's type allows. Stet doesn't show a `where`'s own message for these fields.
 pub table Allowed | advice: Str {
-  hours | "Hours go from 0 to 999, in tenths."
-  megabytes | "Enter a whole number from 1 to 9,999."
-  days | "Enter a whole number from 0 to 365."
-  stretch | "Enter a whole number from 1 to 90."
-  targets | "Enter a whole number from 1 to 20."
-  percent | "Enter a whole number from 1 to 100."
+  hours           | "Hours go from 0 to 999, in tenths."
+  megabytes       | "Enter a whole number from 1 to 9,999."
+  days            | "Enter a whole number from 0 to 365."
+  stretch         | "Enter a whole number from 1 to 90."
+  targets         | "Enter a whole number from 1 to 20."
+  percent         | "Enter a whole number from 1 to 100."
   budget_or_bound | "Enter a whole number from 1 to 99,999."
 }
 
@@ -25,7 +25,8 @@ pub view NumberField(label: Str, unit: Str, allowed: Allowed, ...input) {
   </span>
 }
 
-// Says what a NumberField allows, in place of "This isn't valid." Stet still shows any other notice.
+// Says what a NumberField allows, in place of "This isn't valid." Stet still shows any other
+// notice.
 pub view FieldNotices() {
   <Notices class="field-notices">
     view show(notice) {

@@ -10,17 +10,6 @@ proof fn the_leaders_are_the_winners(
   spec trends = outcomes.map(outcome => Trend(outcome, weights, measure))
   claim leaders_at(trends, weight) == winners_at(outcomes, weights, measure, weight)
 
-  prove every i in 0..outcomes.size {
-    trends[i].is_eligible == outcomes[i].is_eligible()
-      and trends[i].letter == outcomes[i].option.letter
-      and trends[i].at(weight) == burden_at(outcomes[i], weights, measure, weight)
-  }
-
-  prove every i in 0..outcomes.size {
-    wins_at(outcomes[i], outcomes, weights, measure, weight)
-      == (trends[i].is_eligible and trends[i].at(weight) == lowest_at(trends, weight))
-  }
-
   spec lowest = lowest_at(trends, weight)
   proof picks_agree(
     trends,
@@ -45,6 +34,7 @@ pub proof fn the_ranking_agrees(
   require scoring.is_slid(before, after, measure, weight)
   claim winners_at(outcomes, before, measure, weight) == ranking.winners(outcomes, after)
 
+  // Both compare the same burdens, so they pick the same options.
   prove every it in outcomes { burden_at(it, before, measure, weight) == it.burden(after) }
   proof picks_agree(
     outcomes,
