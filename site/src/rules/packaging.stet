@@ -30,6 +30,7 @@ pub table Letter | label: Str {
 
 pub type Targets = Int where 1 <= it <= 20, "Enter 1 to 20 builds."
 pub type Percent = Int where 1 <= it <= 100, "Enter 1 to 100 percent."
+pub type Hold = Int where 0 <= it <= 90, "Enter 0 to 90 days."
 
 pub data Option {
   key letter: Letter,
@@ -43,6 +44,8 @@ pub data Option {
   // How much of the package a user downloads for an update.
   update_share: Percent,
   is_sandboxed: Bool,
+  // The most days that a finished fix may wait for a release, if updates are shared.
+  hold: Hold = 0,
 }
 
 pub Option is Json

@@ -55,7 +55,8 @@ pub fn Happening.kind(self) -> Kind {
   }
 }
 
-pub data Event { key id: Int, day: Day, what: Happening }
+// A critical fix is never held for a release. The mark means nothing on any other event.
+pub data Event { key id: Int, day: Day, what: Happening, is_critical: Bool = false }
 
 pub data Estimates {
   app_size: Megabytes,
@@ -74,7 +75,14 @@ pub data Estimates {
   migrating: Hours,
 }
 
-pub data Scenario { libraries: List<Library>, events: List<Event>, estimates: Estimates }
+pub data Scenario {
+  libraries: List<Library>,
+  events: List<Event>,
+  estimates: Estimates,
+  // Whether one update can carry several events.
+  shares_updates: Bool = false,
+}
+
 pub Scenario is Json
 
 pub fn Scenario.library(self, id: Int) -> edit Library { @libraries[@position_of(id)] }

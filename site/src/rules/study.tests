@@ -70,3 +70,12 @@ test "a copy keeps as much of its name as fits, in any alphabet" {
   given.add_option(copy given.option(:a))
   expect given.option(:d).name == "{letter.repeat(min(length, 36))} (D)"
 }
+
+test "sharing, a hold and a critical mark read back, but a hold of 91 doesn't" {
+  var given = one_fix()
+  given.scenario.shares_updates = true
+  given.scenario.events[0].is_critical = true
+  given.option(:a).hold = 90
+  expect parse(json.encode(given)) == given
+  expect parse(json.encode(given).replace(`"hold":90`, `"hold":91`)) is none
+}

@@ -204,3 +204,22 @@ test "nothing is replaced if another tab saves what this one can't read while it
   expect tab.stored(:local, "study") == "[1, 2" and tab.value("Labor weight") == "30"
   expect tab.screen().contains("Another tab changed the study")
 }
+
+// The page exported this before it had sharing, holds or critical fixes.
+const older_example: [u8] = embed "../golden/example_before_sharing.json"
+
+test "the example from before sharing opens as the example, from a save or a file" {
+  tab = open_tab("/")
+  if each(true, false) {
+    tab.store(:local, "study", older_example.utf8_lossy())
+    tab.reload()
+  } else {
+    tab.type("Labor weight", "30")
+    choose_file(tab, older_example.utf8_lossy())
+    tab.click("Replace")
+  }
+
+  expect tab.count(css(".alert")) == 0 and tab.texts(css(".score b")) == ["55.0", "57.9", "52.5"]
+  tab.click("Reset")
+  expect tab.count(css("dialog")) == 0 and tab.screen().contains("This is the example.")
+}
