@@ -131,9 +131,8 @@ fn upgrade(scenario: Scenario, option: Option, event: Event, changes: Upgrade) -
   proved require event.what == :upgrade(changes)
   claim is_the_price(result, scenario, option, event)
 
-  broken =
-    scenario.libraries.filter(it => option.source(it.id) == :system and changes.changed.has(it.id))
-  migrates = changes.renews_runtime and not option.libraries_from(:runtime, scenario).is_empty()
+  broken = option.broken_by(changes, scenario)
+  migrates = option.has_to_migrate(changes, scenario)
   prove migrates == prices.is_stranded(scenario, option, changes)
   prove broken == scenario.libraries.filter(it => prices.is_broken(it, option, changes))
   prove broken.is_empty() != prices.is_urgent(scenario, option, event)

@@ -1,7 +1,7 @@
 // One way to package the application.
 import fields
 import json { Json }
-import ./scenario { Days, Hours, Library, Name, Scenario }
+import ./scenario { Days, Hours, Library, Name, Scenario, Upgrade }
 
 // Where the application gets a library from.
 pub table Source | place: Str {
@@ -66,6 +66,14 @@ pub fn Option.move(edit self, library: Int, to: Source) {
 
 pub fn Option.libraries_from(self, source: Source, scenario: Scenario) -> List<Library> {
   scenario.libraries.filter(library => @source(library.id) == source)
+}
+
+pub fn Option.broken_by(self, upgrade: Upgrade, scenario: Scenario) -> List<Library> {
+  scenario.libraries.filter(it => @source(it.id) == :system and upgrade.changed.has(it.id))
+}
+
+pub fn Option.has_to_migrate(self, upgrade: Upgrade, scenario: Scenario) -> Bool {
+  upgrade.renews_runtime and not @libraries_from(:runtime, scenario).is_empty()
 }
 
 pub fn Option.package_size(self, scenario: Scenario) -> Int {
