@@ -153,6 +153,7 @@ fn describe(charge: Charge) -> Text {
     :runtime_update(_) => "{amount} for the new runtime"
     :absence(_) => "{amount} while you're away"
     :response(_) => "{amount} for you to rebuild"
+    :holding(_) => "{amount} held"
     :publishing(_) => "{amount} to publish"
     :supplier(source, _) => "{amount} for {supplier(source)} to ship the fix"
   }

@@ -3,6 +3,7 @@ import ./measures { Each, Measure }
 import ./packaging { Option, Source }
 import ./prices { price }
 import ./scenario { Event, Hours, Library, Scenario, Upgrade }
+import ./shipping { Shipment }
 
 // No charge is negative. The fields' limits keep each far below this, which keeps it from
 // overflowing.
@@ -23,6 +24,7 @@ pub type Charge =
   | runtime_update(megabytes: Figure)
   | absence(days: Figure)
   | response(days: Figure)
+  | holding(days: Figure)
   | publishing(days: Figure)
   | supplier(source: Source, days: Figure)
 
@@ -35,7 +37,7 @@ pub fn Charge.cost(self) -> (Measure, Int) {
       (:labor, hours.units)
     :package_update(megabytes, percent) => (:download, (megabytes * percent).ceil_div(10))
     :library_update(megabytes) | :runtime_update(megabytes) => (:download, megabytes * 10)
-    :absence(days) | :response(days) | :publishing(days) | :supplier(_, days) =>
+    :absence(days) | :response(days) | :holding(days) | :publishing(days) | :supplier(_, days) =>
       (:waiting, days * 10)
   }
 }
@@ -48,8 +50,8 @@ pub fn Charge.amount(self, measure: Measure) -> Int {
   if charged == measure { tenths } else { 0 }
 }
 
-// What one event costs one option.
-pub data Line { event: Event, charges: List<Charge> }
+// What one event costs one option. Only work has a shipment, and only if updates are shared.
+pub data Line { event: Event, shipment: Shipment?, charges: List<Charge> }
 
 pub fn Line.amount(self, measure: Measure) -> Int { @charges.sum(charge => charge.amount(measure)) }
 
@@ -59,11 +61,15 @@ pub fn run_year(scenario: Scenario, option: Option) -> List<Line> {
   claim every i in 0..result.size { result[i].event == scenario.events[i] }
   claim every line in result {
     every measure: Measure {
-      line.amount(measure) == price(scenario, option, line.event, measure)
+      line.amount(measure) == price(scenario, option, line.event, line.shipment, measure)
     }
   }
 
-  scenario.events.map(event => Line { event, charges: charges_for(scenario, option, event) })
+  shipments = shipping.plan(scenario, option)
+  List.filled_by(scenario.events.size, at => {
+    (event, shipment) = (scenario.events[at], shipments[at])
+    Line { event, shipment, charges: charges_for(scenario, option, event, shipment) }
+  })
 }
 
 pub fn totals(lines: [Line]) -> Each<Int> {
@@ -83,43 +89,60 @@ spec fn total(charges: [Charge], measure: Measure) -> Int {
   charges.sum(charge => charge.amount(measure))
 }
 
-spec fn is_the_price(charges: [Charge], scenario: Scenario, option: Option, event: Event) -> Bool {
+spec fn is_the_price(
+  charges: [Charge],
+  scenario: Scenario,
+  option: Option,
+  event: Event,
+  shipment: Shipment?,
+) -> Bool {
   every measure: Measure {
-    total(charges, measure) == price(scenario, option, event, measure)
+    total(charges, measure) == price(scenario, option, event, shipment, measure)
   }
 }
 
-fn charges_for(scenario: Scenario, option: Option, event: Event) -> List<Charge> {
-  claim is_the_price(result, scenario, option, event)
+fn charges_for(
+  scenario: Scenario,
+  option: Option,
+  event: Event,
+  shipment: Shipment?,
+) -> List<Charge> {
+  claim is_the_price(result, scenario, option, event, shipment)
 
   match event.what {
-    :release => release(scenario, option)
-    :fix(id) => fix(scenario, option, event, scenario.library(id))
-    :upgrade(changes) => upgrade(scenario, option, event, changes)
+    :release => release(scenario, option, shipment)
+    :fix(id) => fix(scenario, option, event, scenario.library(id), shipment)
+    :upgrade(changes) => upgrade(scenario, option, event, changes, shipment)
     :away(_) => []
   }
 }
 
-fn release(scenario: Scenario, option: Option) -> List<Charge> {
+fn release(scenario: Scenario, option: Option, shipment: Shipment?) -> List<Charge> {
   claim every event: Event {
-    if event.what is :release { is_the_price(result, scenario, option, event) }
+    if event.what is :release { is_the_price(result, scenario, option, event, shipment) }
   }
 
   bundled = option.libraries_from(:bundled, scenario).size
-  rebuild(scenario, option) + [Charge.refreshing(bundled, scenario.estimates.refreshing)]
+  rebuild(scenario, option, shipment) + [Charge.refreshing(bundled, scenario.estimates.refreshing)]
 }
 
 // Whoever supplies a library has to ship its fix.
-fn fix(scenario: Scenario, option: Option, event: Event, library: Library) -> List<Charge> {
+fn fix(
+  scenario: Scenario,
+  option: Option,
+  event: Event,
+  library: Library,
+  shipment: Shipment?,
+) -> List<Charge> {
   proved require event.what == :fix(library.id)
   proved require scenario.libraries.first_where(it => it.id == library.id) == library
-  claim is_the_price(result, scenario, option, event)
+  claim is_the_price(result, scenario, option, event, shipment)
 
   estimates = scenario.estimates
   match option.source(library.id) {
-    :bundled => rebuild(scenario, option)
+    :bundled => rebuild(scenario, option, shipment)
       + [Charge.patching(estimates.patching)]
-      + wait_for_maintainer(scenario, option, event)
+      + wait_for_maintainer(scenario, option, event, shipment)
     :runtime => [:library_update(library.size), :supplier(:runtime, estimates.runtime_delay)]
     :system => [:library_update(library.size), :supplier(:system, estimates.system_delay)]
   }
@@ -127,9 +150,15 @@ fn fix(scenario: Scenario, option: Option, event: Event, library: Library) -> Li
 
 // A changed system library breaks the application until it's ported. A renewed runtime needs a
 // rebuild too, but nobody waits for that, since the old runtime goes on working.
-fn upgrade(scenario: Scenario, option: Option, event: Event, changes: Upgrade) -> List<Charge> {
+fn upgrade(
+  scenario: Scenario,
+  option: Option,
+  event: Event,
+  changes: Upgrade,
+  shipment: Shipment?,
+) -> List<Charge> {
   proved require event.what == :upgrade(changes)
-  claim is_the_price(result, scenario, option, event)
+  claim is_the_price(result, scenario, option, event, shipment)
 
   broken = option.broken_by(changes, scenario)
   migrates = option.has_to_migrate(changes, scenario)
@@ -159,21 +188,26 @@ fn upgrade(scenario: Scenario, option: Option, event: Event, changes: Upgrade) -
     charges.push(:runtime_update(scenario.estimates.runtime_size))
   }
 
-  if migrates or not broken.is_empty() { charges += rebuild(scenario, option) }
-  if not broken.is_empty() { charges += wait_for_maintainer(scenario, option, event) }
-  prove total(charges, :rebuilds) == price(scenario, option, event, :rebuilds)
-  prove total(charges, :labor) == price(scenario, option, event, :labor)
-  prove total(charges, :download) == price(scenario, option, event, :download)
-  prove total(charges, :waiting) == price(scenario, option, event, :waiting)
+  if migrates or not broken.is_empty() { charges += rebuild(scenario, option, shipment) }
+  if not broken.is_empty() {
+    charges += wait_for_maintainer(scenario, option, event, shipment)
+  }
+
+  prove total(charges, :rebuilds) == price(scenario, option, event, shipment, :rebuilds)
+  prove total(charges, :labor) == price(scenario, option, event, shipment, :labor)
+  prove total(charges, :download) == price(scenario, option, event, shipment, :download)
+  prove total(charges, :waiting) == price(scenario, option, event, shipment, :waiting)
   charges
 }
 
-fn rebuild(scenario: Scenario, option: Option) -> List<Charge> {
-  claim total(result, :rebuilds) == option.targets * 10
-  claim total(result, :labor) == option.targets * option.building.units
-  claim total(result, :download) == prices.update_size(scenario, option)
+fn rebuild(scenario: Scenario, option: Option, shipment: Shipment?) -> List<Charge> {
+  spec is_free = prices.is_carried(shipment)
+  claim total(result, :rebuilds) == if is_free { 0 } else { option.targets * 10 }
+  claim total(result, :labor) == if is_free { 0 } else { option.targets * option.building.units }
+  claim total(result, :download) == if is_free { 0 } else { prices.update_size(scenario, option) }
   claim total(result, :waiting) == 0
 
+  if shipment is some(shared) and not shared.is_payer { return [] }
   [
     :builds(option.targets),
     :building(option.targets, option.building),
@@ -181,15 +215,25 @@ fn rebuild(scenario: Scenario, option: Option) -> List<Charge> {
   ]
 }
 
-fn wait_for_maintainer(scenario: Scenario, option: Option, event: Event) -> List<Charge> {
+fn wait_for_maintainer(
+  scenario: Scenario,
+  option: Option,
+  event: Event,
+  shipment: Shipment?,
+) -> List<Charge> {
   claim every measure: Measure {
     total(result, measure)
-      == if measure == :waiting { prices.days_to_ship(scenario, option, event) * 10 } else { 0 }
+      == if measure == :waiting {
+        prices.days_to_ship(scenario, option, event, shipment) * 10
+      } else {
+        0
+      }
   }
 
   [
     :absence(scenario.days_held_up(event.day)),
     :response(scenario.estimates.response),
+    :holding(shipment?.days_held else 0),
     :publishing(option.publishing),
   ]
 }

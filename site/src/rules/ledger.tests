@@ -62,3 +62,102 @@ test "each update's download is rounded up to a tenth of a megabyte" {
   // Rounding 0.01 MB to the nearest tenth would make it free.
   expect Charge.package_update(1, 1).amount(:download) == 1
 }
+
+// What's drawn is kept to a few weeks, so that events often tie and meet. They're at the end of
+// the year, so that some work runs past it.
+type Soon = Int where 0 <= it <= 24
+type Entry = release | fix(is_codec: Bool, is_critical: Bool) | upgrade(Bool, Bool) | away(Soon)
+data Trial { diary: List<(Soon, Entry)>, sources: (Source, Source), hold: Soon, is_slow: Bool }
+
+fn Trial.year(self) -> Scenario {
+  var year = year_of([])
+  year.estimates.response = if @is_slow { 4 } else { 1 }
+  for at, (days_left, entry) in @diary {
+    what: Happening = match entry {
+      :release => :release
+      :fix(is_codec, _) => :fix(if is_codec { codec } else { toolkit })
+      :upgrade(breaks, renews) => upgrade_of([toolkit][..Int(breaks)], renews_runtime: renews)
+      :away(days) => :away(days / 3 + 1)
+    }
+
+    is_critical = entry is :fix(_, true)
+    year.events.push(Event { id: 999 - at, day: 364 - days_left, what, is_critical })
+  }
+
+  year
+}
+
+fn Trial.option(self) -> Option {
+  Option { ..option_with(@sources.0, @sources.1), hold: @hold }
+}
+
+fn figures(line: Line) -> List<Int> { Measure.all.map(measure => line.amount(measure)) }
+
+data Job { at: Int, event: Event, ready: Int, due: Int }
+
+// The work is whatever rebuilds with sharing off, and a move is an upgrade that nobody waits for.
+fn plain_jobs(year: Scenario, option: Option) -> List<Job> {
+  var jobs = List<Job>()
+  for at, line in run_year(year, option) {
+    if line.amount(:rebuilds) == 0 { continue }
+    event = line.event
+    var ready: Int = event.day
+    var to_do: Int = if event.what is :release { 0 } else { year.estimates.response }
+    while to_do > 0 {
+      if not year.events.any(it => it.what is :away(days) and it.day <= ready < it.day + days) {
+        to_do -= 1
+      }
+
+      ready += 1
+    }
+
+    releases = year.events.filter(it => it.what is :release and it.day >= ready)
+    next = releases.map(it => Int(it.day)).min() else ready
+    is_held = match event.what {
+      :fix(_) => not event.is_critical and next <= ready + option.hold
+      else => line.amount(:waiting) == 0
+    }
+
+    jobs.push(Job { at, event, ready, due: if is_held { next } else { ready } })
+  }
+
+  jobs
+}
+
+// Lives through the days one by one, and amends the figures that sharing off gives.
+fn plain_sharing(year: Scenario, option: Option) -> List<(List<Int>, Shipment?)> {
+  var rows: List<(List<Int>, Shipment?)> = run_year(year, option).map(it => (figures(it), none))
+  var jobs = plain_jobs(year, option)
+  for day in 0..730 {
+    if not jobs.any(job => job.due == day) { continue }
+    aboard = jobs.filter(job => job.ready <= day).sorted_by(job => job.event.day)
+    jobs.retain(job => job.ready > day)
+    payer = aboard.first_where(job => job.event.what is :release)?.at else aboard[0].at
+    for job in aboard {
+      edit row = rows[job.at]
+      is_payer = job.at == payer
+      row.1 = Shipment { day, days_held: day - job.ready, payer, is_payer, events: aboard.size }
+      if row.0[3] > 0 { row.0[3] = (day - job.event.day + option.publishing) * 10 }
+      if not is_payer {
+        // An update is three builds of 1.5 hours, and half of the package.
+        row.0[0] -= 30
+        row.0[1] -= 45
+        row.0[2] -= option.package_size(year) * 5
+      }
+    }
+  }
+
+  rows
+}
+
+test "shared updates cost what a plain run through the days says" (trial: Trial) {
+  lines = run_year(Scenario { ..trial.year(), shares_updates: true }, trial.option())
+  expect lines.map(it => (figures(it), it.shipment)) == plain_sharing(trial.year(), trial.option())
+}
+
+test "with sharing off, a hold and a critical mark change nothing" (trial: Trial) {
+  var unmarked = trial.year()
+  for edit event in unmarked.events { event.is_critical = false }
+  expect run_year(trial.year(), trial.option()).map(figures)
+    == run_year(unmarked, Option { ..trial.option(), hold: 0 }).map(figures)
+}

@@ -3,15 +3,37 @@
 import ./measures { Measure }
 import ./packaging { Option }
 import ./scenario { Event, Library, Scenario, Upgrade }
+import ./shipping { Shipment }
 
-pub spec fn price(year: Scenario, option: Option, event: Event, measure: Measure) -> Int {
+// With no shipment, the event is costed by itself.
+pub spec fn price(
+  year: Scenario,
+  option: Option,
+  event: Event,
+  shipment: Shipment?,
+  measure: Measure,
+) -> Int {
+  pays = is_rebuilt(year, option, event) and not is_carried(shipment)
+  update = if pays { update_price(year, option, measure) } else { 0 }
   match measure {
-    :rebuilds => builds(year, option, event) * 10
-    :labor => builds(year, option, event) * option.building.units + own_work(year, option, event)
-    :download => own_update(year, option, event) + supplied_update(year, option, event)
-    :waiting => days_waited(year, option, event) * 10
+    :rebuilds => update
+    :labor => update + own_work(year, option, event)
+    :download => update + supplied_update(year, option, event)
+    :waiting => days_waited(year, option, event, shipment) * 10
   }
 }
+
+// What's charged once for an update, however many events it carries.
+pub spec fn update_price(year: Scenario, option: Option, measure: Measure) -> Int {
+  match measure {
+    :rebuilds => option.targets * 10
+    :labor => option.targets * option.building.units
+    :download => update_size(year, option)
+    :waiting => 0
+  }
+}
+
+pub spec fn is_carried(shipment: Shipment?) -> Bool { shipment is some(it) and not it.is_payer }
 
 pub spec fn is_broken(library: Library, option: Option, upgrade: Upgrade) -> Bool {
   option.source(library.id) == :system and upgrade.changed.has(library.id)
@@ -30,14 +52,10 @@ pub spec fn is_urgent(year: Scenario, option: Option, event: Event) -> Bool {
   }
 }
 
-spec fn is_rebuilt(year: Scenario, option: Option, event: Event) -> Bool {
+pub spec fn is_rebuilt(year: Scenario, option: Option, event: Event) -> Bool {
   event.what is :release
     or is_urgent(year, option, event)
     or (event.what is :upgrade(upgrade) and is_stranded(year, option, upgrade))
-}
-
-spec fn builds(year: Scenario, option: Option, event: Event) -> Int {
-  if is_rebuilt(year, option, event) { option.targets } else { 0 }
 }
 
 // Her labor, apart from the builds.
@@ -62,10 +80,6 @@ pub spec fn update_size(year: Scenario, option: Option) -> Int {
   ((year.estimates.app_size + bundled) * option.update_share + 9) / 10
 }
 
-spec fn own_update(year: Scenario, option: Option, event: Event) -> Int {
-  if is_rebuilt(year, option, event) { update_size(year, option) } else { 0 }
-}
-
 spec fn supplied_update(year: Scenario, option: Option, event: Event) -> Int {
   match event.what {
     :fix(id) if option.source(id) != :bundled => if year.libraries.first_where(it => it.id == id)
@@ -80,12 +94,13 @@ spec fn supplied_update(year: Scenario, option: Option, event: Event) -> Int {
 }
 
 // days_held_up has claims of its own, which leave it only one answer.
-pub spec fn days_to_ship(year: Scenario, option: Option, event: Event) -> Int {
-  year.estimates.response + year.days_held_up(event.day) + option.publishing
+pub spec fn days_to_ship(year: Scenario, option: Option, event: Event, shipment: Shipment?) -> Int {
+  held = shipment?.days_held else 0
+  year.estimates.response + year.days_held_up(event.day) + held + option.publishing
 }
 
-spec fn days_waited(year: Scenario, option: Option, event: Event) -> Int {
-  if is_urgent(year, option, event) { return days_to_ship(year, option, event) }
+spec fn days_waited(year: Scenario, option: Option, event: Event, shipment: Shipment?) -> Int {
+  if is_urgent(year, option, event) { return days_to_ship(year, option, event, shipment) }
 
   match event.what {
     :fix(id) if option.source(id) == :runtime => year.estimates.runtime_delay

@@ -6,6 +6,7 @@ import ./ranking { is_among, place }
 import ./requirements
 import ./scenario { Event, Scenario }
 import ./scoring { Outcome, Weight, Weights, exact_score }
+import ./shipping { Shipment }
 import ./study { Study }
 import ./tipping { Sweep, winners_at }
 
@@ -19,15 +20,18 @@ pub proof fn all_face_the_same_year(given: Study) {
 pub proof fn every_event_costs_its_price(given: Study, measure: Measure) {
   claim every outcome in given.outcomes() {
     every line in outcome.lines {
-      line.amount(measure) == price(given.scenario, outcome.option, line.event, measure)
+      line.amount(measure)
+        == price(given.scenario, outcome.option, line.event, line.shipment, measure)
     }
   }
 }
 
 // She's never shown an event that makes an option cheaper, or an update that's free to download.
-pub proof fn nothing_comes_free(year: Scenario, option: Option, event: Event) {
-  claim every measure: Measure { price(year, option, event, measure) >= 0 }
-  claim if price(year, option, event, :rebuilds) > 0 { price(year, option, event, :download) > 0 }
+pub proof fn nothing_comes_free(year: Scenario, option: Option, event: Event, shipment: Shipment?) {
+  claim every measure: Measure { price(year, option, event, shipment, measure) >= 0 }
+  claim if price(year, option, event, shipment, :rebuilds) > 0 {
+    price(year, option, event, shipment, :download) > 0
+  }
 }
 
 pub proof fn every_cost_is_the_sum_of_its_events(given: Study, measure: Measure) {
