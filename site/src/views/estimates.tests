@@ -35,6 +35,7 @@ test "each estimate changes what it should" {
 }
 
 test "an estimate that's out of range is refused" {
+  set_time_limit(120s)
   tab = open_tab("/")
   for (field, _, _, _) in trials {
     tab.type(field, "-1")
@@ -82,6 +83,7 @@ test "each kind of field that refuses a number gives the range that it really ta
     "Porting to a new TLS, in hours",
     "Labor budget, in hours",
     "Labor up to, in hours",
+    "Hold of B, in days",
   ]
 
   for field in Set.of(trials.map(trial => trial.0) + others) {
@@ -105,5 +107,16 @@ test "each kind of field that refuses a number gives the range that it really ta
       expect (field, typed, tab.count(role(:alert)) == 0) == (field, typed, is_allowed)
       if not is_allowed { tab.click("Dismiss") }
     }
+  }
+}
+
+test "every column of the options' table is in sight, at any width" {
+  set_time_limit(120s)
+  tab = open_tab("/")
+  for width in [360, 820, 836, 880, 1140, 1220, 1240, 1280] {
+    tab.resize(width, 800)
+    (room, used) = (tab.bounding_box(css(".options")), tab.bounding_box(css(".options table")))
+    last = tab.bounding_box("A is sandboxed")
+    expect used.width <= room.width and last.x + last.width <= room.x + room.width
   }
 }

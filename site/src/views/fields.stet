@@ -7,6 +7,7 @@ pub table Allowed | advice: Str {
   megabytes       | "Enter a whole number from 1 to 9,999."
   days            | "Enter a whole number from 0 to 365."
   stretch         | "Enter a whole number from 1 to 90."
+  hold            | "Enter a whole number from 0 to 90."
   targets         | "Enter a whole number from 1 to 20."
   percent         | "Enter a whole number from 1 to 100."
   budget_or_bound | "Enter a whole number from 1 to 99,999."

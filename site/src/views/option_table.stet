@@ -3,6 +3,7 @@ import extra/data_table { column }
 import ../bench
 import ../rules/packaging { Letter, Option }
 import ./fields { NumberField }
+import ./sharing { NoEffect }
 
 pub view OptionTable() {
   live columns = [
@@ -10,6 +11,11 @@ pub view OptionTable() {
     column("targets", "Each update", sortable: false),
     column("building", "Each build", sortable: false),
     column("publishing", "Publishing", sortable: false),
+    column(
+      "hold",
+      if bench.scenario.shares_updates { "Hold" } else { "Hold (no effect)" },
+      sortable: false,
+    ),
     column("update_share", "Users download", sortable: false),
     column("is_sandboxed", "Sandboxed", sortable: false),
   ]
@@ -18,13 +24,21 @@ pub view OptionTable() {
   <div class="panel">
     <header>
       <h3>"Shipping an update"</h3>
-      <p class="note">"An update takes one build for each system that needs its own package."</p>
+      <p class="note">
+        "An update takes one build for each system that needs its own package. A hold is the most days that a finished fix may wait for a release."
+      </p>
     </header>
-    <data_table.Table table={@table} label="Options" empty="There are no options." class="in-pane">
+    <data_table.Table
+      table={@table}
+      label="Options"
+      empty="There are no options."
+      class="in-pane options"
+    >
       view cell(option, field) {
         <Cell key={option.letter} option={option} field={field}/>
       }
     </data_table.Table>
+    <NoEffect setting="A hold"/>
   </div>
 }
 
@@ -48,6 +62,7 @@ view Cell(option: Option, field: Str) {
       label="Each update of {letter.label}"
       unit="builds"
       allowed={:targets}
+      class="short"
       value={option.targets}
       on.change={revise(letter, it => it.targets = value)}
     />
@@ -62,13 +77,23 @@ view Cell(option: Option, field: Str) {
       label="Publishing {letter.label}"
       unit="days"
       allowed={:days}
+      class="short"
       value={option.publishing}
       on.change={revise(letter, it => it.publishing = value)}
+    />
+    "hold" => <NumberField
+      label="Hold of {letter.label}"
+      unit="days"
+      allowed={:hold}
+      class="short"
+      value={option.hold}
+      on.change={revise(letter, it => it.hold = value)}
     />
     "update_share" => <NumberField
       label="Download of {letter.label}"
       unit="% of it"
       allowed={:percent}
+      class="short"
       value={option.update_share}
       on.change={revise(letter, it => it.update_share = value)}
     />

@@ -220,6 +220,7 @@ test "the example from before sharing opens as the example, from a save or a fil
   }
 
   expect tab.count(css(".alert")) == 0 and tab.texts(css(".score b")) == ["55.0", "57.9", "52.5"]
+  expect not tab.is_checked("Share updates")
   tab.click("Reset")
   expect tab.count(css("dialog")) == 0 and tab.screen().contains("This is the example.")
 }

@@ -6,6 +6,7 @@ import ../rules/scenario { Kind, max_events }
 import ../rules/sketching { Count }
 import ./chapter { Chapter }
 import ./event_form { EventDialog }
+import ./sharing { ShareUpdates }
 import ./timeline { Timeline }
 
 pub view Year() {
@@ -21,6 +22,7 @@ pub view Year() {
       </menus.Popover>
       <AddEvent/>
     }
+    <ShareUpdates/>
     <Timeline/>
     <EventDialog/>
   </Chapter>

@@ -1,0 +1,136 @@
+// The cases of the ticket that added sharing, as she'd go through them.
+import test_tabs { BrowserTab, css, open_tab, role }
+
+with test_tabs
+
+fn open_shared() -> BrowserTab {
+  tab = open_tab("/")
+  tab.click("Share updates")
+  tab
+}
+
+fn set_hold(tab: BrowserTab, letter: Str, days: Int) {
+  tab.type("Hold of {letter}, in days", "{days}")
+  tab.press("enter")
+}
+
+fn save_on(tab: BrowserTab, month: Str, date: Int) {
+  tab.type("Month", month)
+  tab.type("Day", "{date}")
+  tab.click("Save")
+}
+
+fn add_fix(tab: BrowserTab, library: Str, month: Str, date: Int) {
+  tab.click("Add an event")
+  tab.click(role(:menuitem, "Urgent fix"))
+  tab.type("Library to fix", library)
+  save_on(tab, month, date)
+}
+
+fn costs(tab: BrowserTab, letter: Str) -> Text {
+  tab.texts(css(".option-{letter} .cost b")).join(" ")
+}
+
+fn scores(tab: BrowserTab) -> List<Text> { tab.texts(css(".score b")) }
+
+test "a move to a new runtime ships with the next release" {
+  set_time_limit(120s)
+  tab = open_shared()
+  expect ["a", "b", "c"].map(it => costs(tab, it))
+    == ["18 28 186 48", "12 40 1,224 23", "5 16 576 59"]
+  expect scores(tab)[2] == "51.0" and tab.is_visible("Shared runtime wins")
+  expect tab.texts(css(".weight-labor li")) == ["Down 22, at 18: Bundle everything wins"]
+  tab.click("Undo")
+  expect scores(tab)[2] == "52.5" and not tab.is_checked("Share updates")
+}
+
+test "fixes that are ready on one day share an update, which changes the winner" {
+  set_time_limit(120s)
+  tab = open_shared()
+  add_fix(tab, "Image decoder", "Jan", 19)
+  add_fix(tab, "Database", "Jul", 28)
+  expect costs(tab, "b") == "12 42 1,224 39"
+  expect scores(tab)[1..] == ["67.5", "59.6"] and tab.is_visible("Shared runtime wins")
+
+  tab.click("Share updates")
+  expect costs(tab, "b") == "14 45 1,428 39"
+  expect scores(tab)[0] == "60.4" and tab.is_visible("System libraries wins")
+}
+
+test "a hold that reaches the next release saves an update, and counts toward the longest wait" {
+  set_time_limit(120s)
+  tab = open_shared()
+  set_hold(tab, "B", 12)
+  expect costs(tab, "b") == "12 40 1,224 23"
+  set_hold(tab, "B", 13)
+  expect costs(tab, "b") == "11 38.5 1,122 36" and scores(tab) == ["55.0", "62.0", "51.0"]
+
+  tab.type("No wait over, in days", "21")
+  tab.click("No wait over")
+  expect tab.texts(css(".option-b .reasons li"))
+    == ["Fix to TLS, Aug 2: users wait 22 days, and the limit is 21."]
+}
+
+test "a release carries an upgrade that's ready by its day, and none that isn't" {
+  set_time_limit(120s)
+  tab = open_shared()
+  tab.click("Release, Nov 23")
+  save_on(tab, "Oct", 16)
+  expect costs(tab, "a") == "15 26.5 168 48"
+
+  tab.click("Release, Oct 16")
+  save_on(tab, "Oct", 15)
+  expect costs(tab, "a") == "18 28 186 48" and costs(tab, "c") == "6 17 594 59"
+}
+
+test "a move isn't held if its upgrade breaks a library, as the offered score foretells" {
+  set_time_limit(120s)
+  tab = open_shared()
+  set_hold(tab, "C", 38)
+  tab.click("Move Media codecs in option C")
+  expect tab.texts(css(".forecast"))[1..] == ["51.0 points", "53.5 points"]
+  tab.click(css(".to-system"))
+  expect costs(tab, "c") == "6 22 594 56" and scores(tab)[2] == "53.5"
+}
+
+test "the longest hold gathers fixes at the releases, and the last update ships next year" {
+  set_time_limit(120s)
+  tab = open_shared()
+  set_hold(tab, "B", 90)
+  for _ in 0..2 { add_fix(tab, "TLS", "Dec", 31) }
+  expect costs(tab, "b") == "6 33 612 348"
+
+  set_hold(tab, "B", 91)
+  expect tab.texts(role(:alert))
+    == ["Hold of B, in days: Enter a whole number from 0 to 90. Dismiss"]
+  expect costs(tab, "b") == "6 33 612 348"
+}
+
+test "with sharing off the other settings do nothing, and say so, and are exported" {
+  set_time_limit(120s)
+  home = open_shared()
+  set_hold(home, "B", 13)
+  expect home.count(css(".no-effect")) == 0
+  home.click("Share updates")
+  expect scores(home) == ["55.0", "57.9", "52.5"]
+  expect home.is_visible("A hold has no effect while “Share updates” is off.")
+  home.click("Export")
+
+  away = open_tab("/", browser: "phone")
+  away.add_file("study.json", "application/json", home.downloads()[0].body)
+  away.type(css("input[type=file]"), "study.json")
+  away.click("Share updates")
+  away.reload()
+  expect scores(away)[1] == "62.0"
+}
+
+test "a copy keeps its model's hold, and a hold is one step to undo" {
+  set_time_limit(120s)
+  tab = open_shared()
+  set_hold(tab, "B", 13)
+  tab.click("More for option B")
+  tab.click(role(:menuitem, "Copy, to try a variation"))
+  expect tab.value("Hold of D, in days") == "13" and scores(tab)[3] == "62.0"
+  for _ in 0..2 { tab.click("Undo") }
+  expect tab.value("Hold of B, in days") == "0" and scores(tab) == ["55.0", "57.9", "51.0"]
+}
