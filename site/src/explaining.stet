@@ -12,6 +12,7 @@ part proofs/explaining
 pub fn event_name(event: Event, scenario: Scenario) -> Text {
   match event.what {
     :release => "Release"
+    :fix(library) if event.is_critical => "Critical fix to {scenario.library(library).name}"
     :fix(library) => "Fix to {scenario.library(library).name}"
     :upgrade(_) => "System upgrade"
     :away(days) => "Away for {days.with_noun("day", "days")}"

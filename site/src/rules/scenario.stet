@@ -89,6 +89,10 @@ pub fn Scenario.library(self, id: Int) -> edit Library { @libraries[@position_of
 
 pub fn Scenario.has_library(self, id: Int) -> Bool { @libraries.any(library => library.id == id) }
 
+pub fn Scenario.has_critical_fix(self) -> Bool {
+  @events.any(event => event.what is :fix(_) and event.is_critical)
+}
+
 // The number in a library's balloon.
 pub fn Scenario.part_number(self, id: Int) -> Int { @position_of(id) + 1 }
 
@@ -96,22 +100,22 @@ fn Scenario.position_of(self, id: Int) -> Size {
   @libraries.find_where(library => library.id == id) else panic("no library has this id")
 }
 
-pub fn Scenario.add_event(edit self, day: Day, what: Happening) {
-  @events.push(Event { id: unused_id(@events.map(event => event.id)), day, what })
+pub fn Scenario.add_event(edit self, day: Day, what: Happening, is_critical: Bool = false) {
+  @events.push(Event { id: unused_id(@events.map(event => event.id)), day, what, is_critical })
 }
 
 // What she meant to edit has been changed or removed since she saw it.
 pub data OutOfDate {}
 
 // Ids are used again, so these two know an event by all that she saw of it.
-pub fn Scenario.change_event(edit self, seen: Event, day: Day, what: Happening) {
+pub fn Scenario.change_event(edit self, seen: Event, day: Day, what: Happening, is_critical: Bool) {
   claim fails == not (old @events).has(seen)
-  claim if succeeds { @events.has(Event { id: seen.id, day, what }) }
+  claim if succeeds { @events.has(Event { id: seen.id, day, what, is_critical }) }
   claim @events.size == old @events.size
   claim every i, event in old @events { event == seen or @events[i] == event }
 
   position = @events.find(seen) else fail OutOfDate {}
-  @events[position] = Event { id: seen.id, day, what }
+  @events[position] = Event { id: seen.id, day, what, is_critical }
 }
 
 pub fn Scenario.remove_event(edit self, seen: Event) {

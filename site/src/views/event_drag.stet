@@ -62,13 +62,13 @@ fn day_at(x: F64) -> F64? {
 fn put_down() {
   moved = @held.take() else return
   seen = @grip?.entry else panic("an event is gripped before it's held")
-  bench.change(it => it.scenario.change_event(seen, moved.day, seen.what))
+  bench.change(it => it.scenario.change_event(seen, moved.day, seen.what, seen.is_critical))
 }
 
 fn with_move(take given: Study, gripped: Event?, to: Day?) -> Study {
   (some(seen), some(day)) = (gripped, to) else return given
 
   // Undo may have taken the event away since she picked it up.
-  given.scenario.change_event(seen, day, seen.what) catch _ {}
+  given.scenario.change_event(seen, day, seen.what, seen.is_critical) catch _ {}
   given
 }

@@ -3,6 +3,7 @@ import widgets/dialog
 import ../bench
 import ../rules/calendar { Day, Month }
 import ../rules/scenario { Event, Happening, Kind, Stretch, Upgrade }
+import ./sharing { NoEffect }
 
 // Only the fields for its kind are used.
 data Entry {
@@ -11,6 +12,7 @@ data Entry {
   kind: Kind,
   day: Day,
   library: Int = 0,
+  is_critical: Bool = false,
   upgrade: Upgrade = Upgrade { changed: [], renews_runtime: false },
   days_away: Stretch = 7,
 }
@@ -25,7 +27,7 @@ pub fn open(event: Event) {
   var entry = Entry { seen: event, kind: event.what.kind(), day: event.day }
   match event.what {
     :release => {}
-    :fix(library) => entry.library = library
+    :fix(library) => (entry.library, entry.is_critical) = (library, event.is_critical)
     :upgrade(upgrade) => entry.upgrade = upgrade
     :away(days) => entry.days_away = days
   }
@@ -46,9 +48,9 @@ fn save(entry: Entry) {
   @opened = none
   (day, what) = (entry.day, entry.happening())
   if entry.seen is some(seen) {
-    bench.change(it => it.scenario.change_event(seen, day, what))
+    bench.change(it => it.scenario.change_event(seen, day, what, entry.is_critical))
   } else {
-    bench.change(it => it.scenario.add_event(day, what))
+    bench.change(it => it.scenario.add_event(day, what, is_critical: entry.is_critical))
   }
 }
 
@@ -75,7 +77,7 @@ view EventForm(initial: Entry) {
       :release => <p class="muted">
         "Every option is rebuilt, and its bundled libraries are refreshed."
       </p>
-      :fix => <LibraryField library={edit @entry.library}/>
+      :fix => <FixFields library={edit @entry.library} is_critical={edit @entry.is_critical}/>
       :upgrade => <UpgradeFields upgrade={edit @entry.upgrade}/>
       :away => <label>
         "Days away" <input inputmode="numeric" required value={edit @entry.days_away}/>
@@ -112,13 +114,17 @@ view DateFields(edit day: Day) {
   </div>
 }
 
-view LibraryField(edit library: Int) {
+view FixFields(edit library: Int, edit is_critical: Bool) {
   <label>
     "Library to fix"
     <select value={edit @library}>
       for choice in bench.scenario.libraries { <option value={choice.id}>{choice.name}</option> }
     </select>
   </label>
+  <label><input type="checkbox" checked={edit @is_critical}/> "Critical"</label>
+  <p class="note">
+    "A critical fix is never held for a release. " <NoEffect setting="A critical mark"/>
+  </p>
 }
 
 view UpgradeFields(edit upgrade: Upgrade) {

@@ -11,6 +11,7 @@ import ../rules/packaging { Letter }
 import ../rules/scoring { Outcome }
 import ../wording
 import ./demands { Reasons }
+import ./sharing { NoEffect }
 
 var opened: Letter? = none
 
@@ -60,6 +61,7 @@ pub view JobCard() {
     </tabs.Tabs>
     <tabs.Panel id="topics">
       <Sums outcome={outcome} only={@topic}/>
+      if bench.scenario.has_critical_fix() { <NoEffect setting="A critical mark"/> }
       <Events key={@topic} outcome={outcome} only={@topic}/>
     </tabs.Panel>
   </dialog.Dialog>

@@ -20,10 +20,17 @@ fn save_on(tab: BrowserTab, month: Str, date: Int) {
   tab.click("Save")
 }
 
-fn add_fix(tab: BrowserTab, library: Str, month: Str, date: Int) {
+fn toggle_critical(tab: BrowserTab, marker: Str) {
+  tab.click(marker)
+  tab.click(role(:checkbox, "Critical"))
+  tab.click("Save")
+}
+
+fn add_fix(tab: BrowserTab, library: Str, month: Str, date: Int, is_critical: Bool = false) {
   tab.click("Add an event")
   tab.click(role(:menuitem, "Urgent fix"))
   tab.type("Library to fix", library)
+  if is_critical { tab.click(role(:checkbox, "Critical")) }
   save_on(tab, month, date)
 }
 
@@ -69,6 +76,22 @@ test "a hold that reaches the next release saves an update, and counts toward th
   tab.click("No wait over")
   expect tab.texts(css(".option-b .reasons li"))
     == ["Fix to TLS, Aug 2: users wait 22 days, and the limit is 21."]
+  toggle_critical(tab, "Fix to TLS, Aug 2")
+  expect tab.count(css(".option-b .reasons")) == 0 and scores(tab)[1] == "57.9"
+  tab.click("Undo")
+  expect scores(tab)[1] == "62.0"
+}
+
+test "a critical fix takes a held one along" {
+  set_time_limit(120s)
+  tab = open_shared()
+  set_hold(tab, "B", 13)
+  add_fix(tab, "Database", "Aug", 15, is_critical: true)
+  expect costs(tab, "b") == "12 41 1,224 31"
+  expect tab.name_of(css(".marker:has(.critical)")) == "Critical fix to Database, Aug 15"
+
+  toggle_critical(tab, "Critical fix to Database, Aug 15")
+  expect costs(tab, "b") == "11 39.5 1,122 45" and tab.count(css(".critical")) == 0
 }
 
 test "a release carries an upgrade that's ready by its day, and none that isn't" {
@@ -110,10 +133,18 @@ test "with sharing off the other settings do nothing, and say so, and are export
   set_time_limit(120s)
   home = open_shared()
   set_hold(home, "B", 13)
+  toggle_critical(home, "Fix to TLS, Jan 19")
   expect home.count(css(".no-effect")) == 0
   home.click("Share updates")
   expect scores(home) == ["55.0", "57.9", "52.5"]
   expect home.is_visible("A hold has no effect while “Share updates” is off.")
+  expect home.has_text(css(".legend"), "Critical (no effect)")
+  for opener in [css(".option-b .score"), "Critical fix to TLS, Jan 19"] {
+    home.click(opener)
+    expect home.is_visible("A critical mark has no effect while “Share updates” is off.")
+    home.press("escape")
+  }
+
   home.click("Export")
 
   away = open_tab("/", browser: "phone")
@@ -121,7 +152,7 @@ test "with sharing off the other settings do nothing, and say so, and are export
   away.type(css("input[type=file]"), "study.json")
   away.click("Share updates")
   away.reload()
-  expect scores(away)[1] == "62.0"
+  expect scores(away)[1] == "62.0" and away.is_visible("Critical fix to TLS, Jan 19")
 }
 
 test "a copy keeps its model's hold, and a hold is one step to undo" {
@@ -133,4 +164,23 @@ test "a copy keeps its model's hold, and a hold is one step to undo" {
   expect tab.value("Hold of D, in days") == "13" and scores(tab)[3] == "62.0"
   for _ in 0..2 { tab.click("Undo") }
   expect tab.value("Hold of B, in days") == "0" and scores(tab) == ["55.0", "57.9", "51.0"]
+}
+
+test "a fix stays critical as it's dragged or edited, and a sketched one isn't" {
+  set_time_limit(120s)
+  tab = open_shared()
+  tab.resize(1440, 1600)
+  toggle_critical(tab, "Fix to TLS, Jan 19")
+  tab.point_at("Critical fix to TLS, Jan 19", 12.0, 12.0)
+  tab.pointer_down()
+  tab.point_at("Release, Feb 9", 12.0, 12.0)
+  expect tab.is_visible("Critical fix to TLS, Feb 9")
+  tab.pointer_up()
+  tab.click("Critical fix to TLS, Feb 9")
+  save_on(tab, "Feb", 10)
+  expect tab.is_visible("Critical fix to TLS, Feb 10")
+
+  tab.click("Sketch a year")
+  tab.click("Replace the year")
+  expect tab.count(css(".critical")) == 0 and tab.is_checked("Share updates")
 }

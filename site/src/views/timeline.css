@@ -29,6 +29,9 @@
 .marker.fix { border-radius: 50%; }
 .marker.upgrade { border-width: 2px; border-radius: 12px 12px 2px 2px; }
 .marker.away { min-width: 10px; translate: none; background: repeating-linear-gradient(45deg, var(--ink) 0 1px, var(--sheet) 1px 5px); }
+.critical { width: 13px; border-radius: 50%; background: var(--destructive); color: var(--sheet); font: 700 11px/13px var(--font-label); text-align: center; }
+.critical.idle { background: var(--muted-foreground); }
+.marker .critical { position: absolute; top: -5px; right: -5px; }
 .date { position: absolute; bottom: 115%; padding: 0.2rem 0.3rem; background: var(--ink); color: var(--sheet); white-space: nowrap; }
 .marker:hover { box-shadow: 0 0 0 3px var(--rule); }
 

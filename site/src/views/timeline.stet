@@ -24,6 +24,12 @@ pub view Timeline() {
   <p class="note legend">
     <span><i class="rebuild"></i>"You rebuild"</span>
     <span><i class="wait"></i>"Users wait this many days"</span>
+    if bench.scenario.has_critical_fix() {
+      <span>
+        <CriticalMark/>
+        if bench.scenario.shares_updates { "Critical" } else { "Critical (no effect)" }
+      </span>
+    }
     for index, library in bench.scenario.libraries {
       <span><i class="balloon">"{index + 1}"</i>{library.name}</span>
     }
@@ -70,12 +76,19 @@ view Marker(entry: Event, row: Int) {
   >
     match entry.what {
       :release => <Icon name={icons.package}/>
-      :fix(library) => "{bench.scenario.part_number(library)}"
+      :fix(library) => {
+        "{bench.scenario.part_number(library)}"
+        if entry.is_critical { <CriticalMark/> }
+      }
       :upgrade(_) => <Icon name={icons.chevrons_up}/>
       :away(_) => {}
     }
     if event_drag.held?.id == entry.id { <span class="date">{calendar.label(entry.day)}</span> }
   </button>
+}
+
+view CriticalMark() {
+  <i class="critical" class.idle={not bench.scenario.shares_updates}>"!"</i>
 }
 
 view Effects(outcome: Outcome) {
