@@ -11,6 +11,7 @@ pub data Row {
   id: Int,
   day: Day,
   event: Text,
+  shipping: Text?,
   working: Text,
   rebuilds: Int,
   labor: Int,
@@ -26,7 +27,7 @@ pub fn rows(outcome: Outcome, only: Measure?, given: Study) -> List<Row> {
   claim result.size == outcome.lines.size
   claim every i, line in outcome.lines { result[i].stands_for(line) }
 
-  outcome.lines.map(line => row_for(line, only, given))
+  outcome.lines.map(line => row_for(line, outcome.lines, only, given))
 }
 
 spec fn Row.stands_for(self, line: Line) -> Bool {
@@ -38,11 +39,12 @@ spec fn Row.stands_for(self, line: Line) -> Bool {
     and @waiting == line.amount(:waiting)
 }
 
-fn row_for(line: Line, only: Measure?, given: Study) -> Row {
+fn row_for(line: Line, lines: [Line], only: Measure?, given: Study) -> Row {
   Row {
     id: line.event.id,
     day: line.event.day,
     event: explaining.event_name(line.event, given.scenario),
+    shipping: explaining.shipping_note(line, lines, given.scenario),
     working: only.map(measure => explaining.working(line, measure)) else "",
     rebuilds: line.amount(:rebuilds),
     labor: line.amount(:labor),

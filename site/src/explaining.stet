@@ -23,6 +23,18 @@ pub fn event_title(event: Event, scenario: Scenario) -> Text {
   "{event_name(event, scenario)}, {calendar.label(event.day)}"
 }
 
+// Says when a line's work ships, and with what. `lines` has to be the whole year that it's from.
+pub fn shipping_note(line: Line, lines: [Line], scenario: Scenario) -> Text? {
+  shipment = try line.shipment
+  ships = "Ships {calendar.shipping_label(shipment.day)}"
+  if not shipment.is_payer {
+    return "{ships}, paid for by {event_title(lines[shipment.payer].event, scenario)}"
+  }
+
+  others = shipment.events - 1
+  if others == 0 { ships } else { "{ships}, and carries {others.with_noun("other", "others")}" }
+}
+
 table supplier(source: Source) -> Str {
   :bundled => "the package"
   :runtime => "the shared runtime"

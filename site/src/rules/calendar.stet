@@ -33,6 +33,12 @@ pub fn date_of(day: Day) -> Int { day - month_of(day).first_day() + 1 }
 
 pub fn label(day: Day) -> Text { "{month_of(day).label} {date_of(day)}" }
 
+// An update can ship after December 31, though time away and rebuilding can't take a year more.
+pub fn shipping_label(day: Int) -> Text {
+  if day < days_in_year { label(day) } else { "{label(day - days_in_year)} of the next year" }
+}
+
+expect shipping_label(364) == "Dec 31" and shipping_label(365) == "Jan 1 of the next year"
 expect label(0) == "Jan 1"
 expect label(58) == "Feb 28"
 expect label(59) == "Mar 1"

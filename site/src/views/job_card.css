@@ -8,6 +8,7 @@ h2 { flex: 1; min-width: 0; margin: 0; font-size: 1.4rem; overflow-wrap: anywher
 .share { color: var(--option); font-variant-numeric: tabular-nums; }
 
 .events :global(td) { height: auto; padding-block: 0.3rem; }
+.shipping { display: block; color: var(--muted-foreground); font-size: 0.78rem; font-weight: 400; line-height: 1.25; }
 
 /* The table would cut off whatever doesn't fit a column that has a width. */
 .events :global(:is(.card-top, .wrap)) { white-space: normal; overflow-wrap: anywhere; }

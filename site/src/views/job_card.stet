@@ -97,7 +97,12 @@ view Sums(outcome: Outcome, only: Measure?) {
 
 view Events(outcome: Outcome, only: Measure?) {
   live rows = event_rows.rows(outcome, only, bench.study)
-  live table = data_table.table(@rows, row => "{row.id}", columns_for(only), default_sort: "day")
+  live table = data_table.table(
+    @rows,
+    row => "{row.id}",
+    columns_for(only, bench.scenario.shares_updates),
+    default_sort: "day",
+  )
 
   <data_table.Table
     table={@table}
@@ -105,15 +110,21 @@ view Events(outcome: Outcome, only: Measure?) {
     empty="Nothing happens in this year."
     class="events"
   >
-    view cell(row, field) { {cell_text(row, field)} }
+    view cell(row, field) {
+      {cell_text(row, field)}
+      if field == "event" and row.shipping is some(note) {
+        " " <small class="shipping">{note}</small>
+      }
+    }
   </data_table.Table>
   if @table.page_count > 1 { <data_table.Footer table={@table}/> }
 }
 
-fn columns_for(only: Measure?) -> List<data_table.Column> {
+fn columns_for(only: Measure?, is_shared: Bool) -> List<data_table.Column> {
+  event_width = if is_shared { 310 } else { 200 }
   var columns: List<data_table.Column> = [
     data_table.column("day", "Date", width: 90),
-    data_table.column("event", "Event", width: 200, cell_class: "card-top"),
+    data_table.column("event", "Event", width: event_width, cell_class: "card-top"),
   ]
   if only is some(measure) {
     columns.push(data_table.column("working", "Working", sortable: false, cell_class: "wrap"))

@@ -38,6 +38,19 @@ fn costs(tab: BrowserTab, letter: Str) -> Text {
   tab.texts(css(".option-{letter} .cost b")).join(" ")
 }
 
+// Reads the rows of a card that are on these dates, each as its event and its four costs.
+fn rows_on(tab: BrowserTab, letter: Str, dates: [Text]) -> List<Text> {
+  tab.click(css(".option-{letter} .score"))
+  cells = tab.texts(css(".job-card tbody td"))
+  tab.click("Close")
+  var rows = List<Text>()
+  for row in cells.chunks(7) {
+    if dates.has(row[0]) { rows.push(row[1..6].join(" | ")) }
+  }
+
+  rows
+}
+
 fn scores(tab: BrowserTab) -> List<Text> { tab.texts(css(".score b")) }
 
 test "a move to a new runtime ships with the next release" {
@@ -47,6 +60,13 @@ test "a move to a new runtime ships with the next release" {
     == ["18 28 186 48", "12 40 1,224 23", "5 16 576 59"]
   expect scores(tab)[2] == "51.0" and tab.is_visible("Shared runtime wins")
   expect tab.texts(css(".weight-labor li")) == ["Down 22, at 18: Bundle everything wins"]
+  expect rows_on(tab, "c", ["Jan 19", "Jun 24", "Oct 14", "Nov 23"]) == [
+    "Fix to TLS | – | – | 5 MB | 8 days",
+    "Fix to PDF renderer Ships Jun 26 | 1 build | 2 hours | 18 MB | 3 days",
+    "System upgrade Ships Nov 23, paid for by Release, Nov 23 | – | 7 hours | 420 MB | –",
+    "Release Ships Nov 23, and carries 1 other | 1 build | 1.5 hours | 18 MB | –",
+  ]
+
   tab.click("Undo")
   expect scores(tab)[2] == "52.5" and not tab.is_checked("Share updates")
 }
@@ -58,6 +78,12 @@ test "fixes that are ready on one day share an update, which changes the winner"
   add_fix(tab, "Database", "Jul", 28)
   expect costs(tab, "b") == "12 42 1,224 39"
   expect scores(tab)[1..] == ["67.5", "59.6"] and tab.is_visible("Shared runtime wins")
+  expect rows_on(tab, "b", ["Jan 19", "Jul 28", "Aug 2"]) == [
+    "Fix to TLS Ships Jan 21, and carries 1 other | 1 build | 2.5 hours | 102 MB | 2 days",
+    "Fix to Image decoder Ships Jan 21, paid for by Fix to TLS, Jan 19 | – | 1 hour | – | 2 days",
+    "Fix to Database Ships Aug 11, and carries 1 other | 1 build | 2.5 hours | 102 MB | 14 days",
+    "Fix to TLS Ships Aug 11, paid for by Fix to Database, Jul 28 | – | 1 hour | – | 9 days",
+  ]
 
   tab.click("Share updates")
   expect costs(tab, "b") == "14 45 1,428 39"
@@ -71,6 +97,10 @@ test "a hold that reaches the next release saves an update, and counts toward th
   expect costs(tab, "b") == "12 40 1,224 23"
   set_hold(tab, "B", 13)
   expect costs(tab, "b") == "11 38.5 1,122 36" and scores(tab) == ["55.0", "62.0", "51.0"]
+  tab.click(css(".option-b .cost.waiting"))
+  expect tab.is_visible("7 days while you're away + 2 days for you to rebuild + 13 days held")
+  expect tab.is_visible("Ships Aug 24, paid for by Release, Aug 24")
+  tab.click("Close")
 
   tab.type("No wait over, in days", "21")
   tab.click("No wait over")
@@ -89,6 +119,10 @@ test "a critical fix takes a held one along" {
   add_fix(tab, "Database", "Aug", 15, is_critical: true)
   expect costs(tab, "b") == "12 41 1,224 31"
   expect tab.name_of(css(".marker:has(.critical)")) == "Critical fix to Database, Aug 15"
+  expect rows_on(tab, "b", ["Aug 2", "Aug 15"]) == [
+    "Fix to TLS Ships Aug 17, and carries 1 other | 1 build | 2.5 hours | 102 MB | 15 days",
+    "Critical fix to Database Ships Aug 17, paid for by Fix to TLS, Aug 2 | – | 1 hour | – | 2 days",
+  ]
 
   toggle_critical(tab, "Critical fix to Database, Aug 15")
   expect costs(tab, "b") == "11 39.5 1,122 45" and tab.count(css(".critical")) == 0
@@ -100,10 +134,14 @@ test "a release carries an upgrade that's ready by its day, and none that isn't"
   tab.click("Release, Nov 23")
   save_on(tab, "Oct", 16)
   expect costs(tab, "a") == "15 26.5 168 48"
+  expect rows_on(tab, "a", ["Oct 14"])
+    == ["System upgrade Ships Oct 16, paid for by Release, Oct 16 | – | 6 hours | – | 4 days"]
 
   tab.click("Release, Oct 16")
   save_on(tab, "Oct", 15)
   expect costs(tab, "a") == "18 28 186 48" and costs(tab, "c") == "6 17 594 59"
+  expect rows_on(tab, "c", ["Oct 14"])
+    == ["System upgrade Ships Oct 16 | 1 build | 8 hours | 438 MB | –"]
 }
 
 test "a move isn't held if its upgrade breaks a library, as the offered score foretells" {
@@ -114,6 +152,8 @@ test "a move isn't held if its upgrade breaks a library, as the offered score fo
   expect tab.texts(css(".forecast"))[1..] == ["51.0 points", "53.5 points"]
   tab.click(css(".to-system"))
   expect costs(tab, "c") == "6 22 594 56" and scores(tab)[2] == "53.5"
+  expect rows_on(tab, "c", ["Oct 14"])
+    == ["System upgrade Ships Oct 16 | 1 build | 13 hours | 438 MB | 3 days"]
 }
 
 test "the longest hold gathers fixes at the releases, and the last update ships next year" {
@@ -122,6 +162,11 @@ test "the longest hold gathers fixes at the releases, and the last update ships 
   set_hold(tab, "B", 90)
   for _ in 0..2 { add_fix(tab, "TLS", "Dec", 31) }
   expect costs(tab, "b") == "6 33 612 348"
+  expect rows_on(tab, "b", ["Aug 24", "Dec 31"]) == [
+    "Release Ships Aug 24, and carries 3 others | 1 build | 4.5 hours | 102 MB | –",
+    "Fix to TLS Ships Jan 2 of the next year, and carries 1 other | 1 build | 2.5 hours | 102 MB | 2 days",
+    "Fix to TLS Ships Jan 2 of the next year, paid for by Fix to TLS, Dec 31 | – | 1 hour | – | 2 days",
+  ]
 
   set_hold(tab, "B", 91)
   expect tab.texts(role(:alert))
