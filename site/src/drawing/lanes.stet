@@ -7,16 +7,25 @@ const marker_days = 15
 pub data Marker { event: Event, row: Int }
 
 pub fn stacked(events: [Event]) -> List<Marker> {
-  var markers = List<Marker>(), free_from = List<Int>()
-  for event in events.sorted_by(it => it.day) {
-    row = free_from.find_where(day => day <= event.day) else free_from.size
-    if row == free_from.size { free_from.push(0) }
-    free_from[row] = event.day + max(marker_days, length(event))
-    markers.push(Marker { event, row })
-  }
+  rows = rows_for(events.map(it => (Int(it.day), it.day + max(marker_days, length(it)))))
+  markers = List.filled_by(events.size, at => Marker { event: events[at], row: rows[at] })
 
   // A marker has to keep its place in the markup while it's dragged past another.
   markers.sorted_by(marker => marker.event.id)
+}
+
+// Gives each span of days a row, so that those in one row don't overlap.
+pub fn rows_for(spans: [(Int, Int)]) -> List<Int> {
+  var rows = List.filled(spans.size, 0), free_from = List<Int>()
+  for at in List.filled_by(spans.size, it => it).sorted_by(it => spans[it].0) {
+    (start, end) = spans[at]
+    row = free_from.find_where(day => day <= start) else free_from.size
+    if row == free_from.size { free_from.push(0) }
+    free_from[row] = end
+    rows[at] = row
+  }
+
+  rows
 }
 
 pub fn length(event: Event) -> Int {

@@ -1,5 +1,6 @@
 // The cases of the ticket that added sharing, as she'd go through them.
 import test_tabs { BrowserTab, css, open_tab, role }
+import ../rules/calendar
 
 with test_tabs
 
@@ -51,6 +52,20 @@ fn rows_on(tab: BrowserTab, letter: Str, dates: [Text]) -> List<Text> {
   rows
 }
 
+// Reads an option's rebuild marks off the chart, each as its date and any number that it shows.
+fn marks(tab: BrowserTab, letter: Str) -> List<Text> {
+  year = tab.bounding_box(css("#months"))
+  numbers = tab.texts(css(".option-{letter} .rebuild"))
+  var found = List<(Int, Text)>()
+  for at, box in tab.bounding_boxes(css(".option-{letter} .rebuild")) {
+    day = ((box.x + box.width / 2.0 - year.x) * 365.0 / year.width).round().to_int() else -1
+    date: Text = if day == 365 { "Year's end" } else { calendar.label(day) }
+    found.push((day, if numbers[at].is_empty() { date } else { "{date}: {numbers[at]}" }))
+  }
+
+  found.sorted().map(mark => mark.1)
+}
+
 fn scores(tab: BrowserTab) -> List<Text> { tab.texts(css(".score b")) }
 
 test "a move to a new runtime ships with the next release" {
@@ -85,8 +100,12 @@ test "fixes that are ready on one day share an update, which changes the winner"
     "Fix to TLS Ships Aug 11, paid for by Fix to Database, Jul 28 | – | 1 hour | – | 9 days",
   ]
 
+  expect marks(tab, "b").join(", ")
+    == "Jan 21: 2, Feb 9, Mar 14, May 11, May 30, Jun 26, Aug 11: 2, Aug 24, Sep 16, Nov 5, Nov 23, Dec 12"
+
   tab.click("Share updates")
   expect costs(tab, "b") == "14 45 1,428 39"
+  expect marks(tab, "b")[..4] == ["Jan 19", "Jan 19", "Feb 9", "Mar 12"]
   expect scores(tab)[0] == "60.4" and tab.is_visible("System libraries wins")
 }
 
@@ -167,6 +186,9 @@ test "the longest hold gathers fixes at the releases, and the last update ships 
     "Fix to TLS Ships Jan 2 of the next year, and carries 1 other | 1 build | 2.5 hours | 102 MB | 2 days",
     "Fix to TLS Ships Jan 2 of the next year, paid for by Fix to TLS, Dec 31 | – | 1 hour | – | 2 days",
   ]
+
+  expect marks(tab, "b")
+    == ["Feb 9: 2", "May 11: 2", "Aug 24: 4", "Nov 23: 3", "Dec 12", "Year's end: 2"]
 
   set_hold(tab, "B", 91)
   expect tab.texts(role(:alert))

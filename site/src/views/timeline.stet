@@ -1,6 +1,7 @@
 // The year as a chart. Its events are on top, and what they do to each option is underneath.
 import icons { Icon }
 import ../bench
+import ../drawing/effects { Mark, Wait }
 import ../drawing/lanes
 import ../explaining
 import ../rules/calendar { Month, days_in_year }
@@ -22,7 +23,12 @@ pub view Timeline() {
     </div>
   </div>
   <p class="note legend">
-    <span><i class="rebuild"></i>"You rebuild"</span>
+    if bench.scenario.shares_updates {
+      <span><i class="rebuild"></i>"An update ships"</span>
+      <span><i class="rebuild several">"2"</i>"It carries this many events"</span>
+    } else {
+      <span><i class="rebuild"></i>"You rebuild"</span>
+    }
     <span><i class="wait"></i>"Users wait this many days"</span>
     if bench.scenario.has_critical_fix() {
       <span>
@@ -93,27 +99,49 @@ view CriticalMark() {
 
 view Effects(outcome: Outcome) {
   option = outcome.option
+  is_shared = bench.scenario.shares_updates
 
   <div class="lane option-{option.letter.name}">
     <span class="heading">
       <span class="letter">{option.letter.label}</span><span class="name">{option.name}</span>
     </span>
-    <div class="track" aria-hidden="true">
-      for line in outcome.lines key line.event.id {
-        (start, days) = (line.event.day, line.amount(:waiting) / 10)
-        if line.amount(:rebuilds) > 0 {
-          <i class="rebuild" style.left="{percent_of_year(start)}%"></i>
-        }
-        if days > 0 {
-          <i
-            class="wait"
-            style.left="{percent_of_year(start)}%"
-            style.width="{span_width(start, days)}%"
-          >
-            <small>"{days}"</small>
-          </i>
-        }
-      }
+    <div class="track" class.shared={is_shared} aria-hidden="true">
+      <Rebuilds marks={effects.marks(outcome.lines, is_shared)}/>
+      <Waits waits={effects.waits(outcome.lines, is_shared)}/>
     </div>
+  </div>
+}
+
+view Rebuilds(marks: List<Mark>) {
+  rows = (marks.map(mark => mark.row).max() else 0) + 1
+  row_height = if marks.any(mark => mark.events > 1) { 20 } else { 10 }
+
+  <div class="rebuilds" style.height="{rows * row_height + 4}px">
+    for mark in marks {
+      <i
+        class="rebuild"
+        class.several={mark.events > 1}
+        style.left="{percent_of_year(mark.day)}%"
+        style.bottom="{mark.row * row_height}px"
+      >
+        if mark.events > 1 { "{mark.events}" }
+      </i>
+    }
+  </div>
+}
+
+view Waits(waits: List<Wait>) {
+  rows = (waits.map(wait => wait.row).max() else 0) + 1
+
+  <div class="waits" style.height="{rows * 12 + 18}px">
+    for wait in waits {
+      <i
+        class="wait"
+        style.left="{percent_of_year(wait.start)}%"
+        style.width="{span_width(wait.start, wait.days)}%"
+      >
+        <small style.top="{wait.row * 12 + 13}px">"{wait.days}"</small>
+      </i>
+    }
   </div>
 }

@@ -1,4 +1,6 @@
-import test_tabs { BrowserTab, css, open_tab, role, wait }
+import json
+import test_tabs { BoundingBox, BrowserTab, css, open_tab, role, wait }
+import ../example
 
 with test_tabs
 
@@ -97,4 +99,30 @@ test "a dragged event lands under the pointer, however the year has moved meanwh
   tab.point_at("System upgrade, Oct 14", 12.0, 12.0)
   tab.pointer_up()
   expect tab.name_of(css(".marker.release:first-child")) == "Release, Oct 14"
+}
+
+fn are_apart(one: BoundingBox, other: BoundingBox) -> Bool {
+  max(one.x, other.x) >= min(one.x + one.width, other.x + other.width)
+    or max(one.y, other.y) >= min(one.y + one.height, other.y + other.height)
+}
+
+test "with sharing on, no mark or number hides another, even on a phone" {
+  set_time_limit(120s)
+  var given = example.first_study()
+  given.scenario.shares_updates = true
+  given.option(:b).hold = 90
+  for day in [0, 0, 1, 2, 2, 8, 14, 100, 101, 101, 361, 362, 363, 363, 364] {
+    given.scenario.add_event(day, :fix(3), is_critical: true)
+  }
+
+  for day in 240..252 { given.scenario.add_event(day, :fix(3)) }
+  tab = open_tab("/")
+  tab.store(:local, "study", json.encode(given))
+  for width in [360, 760, 1280] {
+    tab.resize(width, 800)
+    expect not tab.overflows_horizontally(css("html"))
+    boxes = tab.bounding_boxes(css(".effects .rebuild, .effects .wait small"))
+    expect boxes.size > 100
+    for at, box in boxes { expect boxes[..at].all(other => are_apart(box, other)) }
+  }
 }
