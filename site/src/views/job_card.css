@@ -13,6 +13,10 @@ h2 { flex: 1; min-width: 0; margin: 0; font-size: 1.4rem; overflow-wrap: anywher
 /* The table would cut off whatever doesn't fit a column that has a width. */
 .events :global(:is(.card-top, .wrap)) { white-space: normal; overflow-wrap: anywhere; }
 
+/* Where rows are drawn as cards, a note on shipping wraps between the date and the cost. */
+.events:has(.shipping) :global(td:nth-child(1)) { flex: 0 0 3.2rem; }
+.events:has(.shipping) :global(td:nth-child(2)) { flex: 1 1 0; }
+
 @media (max-width: 46rem) {
   .sums li { grid-template-columns: 1fr auto; gap: 0; }
   .sums li > :nth-child(2) { grid-area: 2 / 1 / 3 / 3; font-size: 0.8rem; }
