@@ -40,6 +40,19 @@ test "the method tells of the days to publish, and of time away at the year's en
   expect rules[5].ends_with("Time away past December 31 doesn't cover January.")
 }
 
+test "the method gives the rules for sharing" {
+  rules = open_tab("/").texts(css("#chapter-4 h3 + dl dd"))
+  topics = [
+    "ready on its own day",
+    "first release",
+    "isn't critical",
+    "earliest day",
+    "charged once",
+    "Days held",
+  ]
+  for at, topic in topics { expect rules[at].contains(topic) }
+}
+
 // Every list is full, the estimates are huge, and the maintainer is away all year.
 fn largest_study() -> Study {
   var given = example.first_study()

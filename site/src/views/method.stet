@@ -28,11 +28,42 @@ pub view Method() {
       </Rule>
       <Rule title="What's counted">
         "Download is one user's updates, each rounded up to a tenth of a megabyte, without the first install. "
-        "Each event is costed by itself, so two waits that overlap both count in full. "
+        "Unless you share updates, each event pays for its own rebuild. Two waits that overlap both count in full. "
         "Time away past December 31 doesn't cover January."
       </Rule>
     </dl>
+    <SharingRules/>
   </Chapter>
+}
+
+view SharingRules() {
+  <h3>"With “Share updates” on"</h3>
+  <dl>
+    <Rule title="When work is ready">
+      "An option's work is the events that make it rebuild. A release is ready on its own day, even if you're away. "
+      "Other work is ready once your days to rebuild, and any days away, have passed."
+    </Rule>
+    <Rule title="When it's due">
+      "Work is due on the day it's ready, unless it's held for the first release on or after that day. "
+      "If the year has no release left, nothing is held."
+    </Rule>
+    <Rule title="What's held">
+      "A fix that isn't critical is held if that release is at most the option's hold after it's ready. "
+      "A move to a new runtime is held however far off the release is, unless the same upgrade breaks one of the option's system libraries."
+    </Rule>
+    <Rule title="When an update ships">
+      "It ships on the earliest day that unshipped work is due, and carries all that's ready by then, so held work may leave early. "
+      "This repeats until none is left, past December 31 if need be."
+    </Rule>
+    <Rule title="Which event pays">
+      "An update's builds, building hours and package download are charged once: to its release, or else to its earliest event. "
+      "Between equals, it's the one added first. Every event keeps its other labor and downloads."
+    </Rule>
+    <Rule title="How long users wait">
+      "They wait for the same events, from the event's day to the update's, and then for the days to publish. "
+      "Days held count toward “No wait over”. A fix from the system or the runtime is unchanged, critical or not."
+    </Rule>
+  </dl>
 }
 
 view Rule(title: Str, children: view()) {
