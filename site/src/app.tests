@@ -83,10 +83,23 @@ test "the largest study can be shown and changed" {
   expect tab.is_visible("Bundle everything wins")
 }
 
+// She's back on day 450, and needs 90 more. So all but the four releases ship together.
+test "the largest study can share its updates" {
+  set_time_limit(120s)
+  tab = open_tab("/")
+  tab.store(:local, "study", json.encode(largest_study()))
+  tab.click("Share updates")
+  expect tab.texts(css(".cost.rebuilds b")) == List.filled(6, Text("100"))
+  expect tab.texts(css(".effects .several")) == ["102", "8", "102", "102", "102", "102"]
+  tab.click(css(".option-a .score"))
+  expect tab.is_visible("Ships Jun 25 of the next year, and carries 101 others")
+}
+
 test "no cell of a card is cut off, even with the longest names and the largest figures" {
   set_time_limit(5m)
   var given = largest_study()
   given.scenario.events.truncate(25)
+  given.scenario.shares_updates = each(false, true)
   for edit library in given.scenario.libraries { library.name = "W".repeat(40) }
   tab = open_tab("/")
   tab.store(:local, "study", json.encode(given))

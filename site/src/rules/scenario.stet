@@ -194,8 +194,14 @@ fn Happening.libraries(self) -> List<Int> {
   }
 }
 
-fn Scenario.is_away(self, day: Int) -> Bool {
-  @events.any(event => event.what is :away(days) and event.day <= day < event.day + days)
+// The day that she leaves and the day that she's back, for each time away. They may overlap.
+fn Scenario.absences(self) -> List<(Int, Int)> {
+  var found = List<(Int, Int)>()
+  for event in @events {
+    if event.what is :away(days) { found.push((event.day, event.day + days)) }
+  }
+
+  found.sorted_by(absence => absence.0)
 }
 
 spec fn Scenario.is_day_off(self, day: Int) -> Bool {
@@ -209,11 +215,14 @@ pub fn Scenario.days_held_up(self, start: Day) -> Int {
   claim result == range_list(start, end).count(day => @is_day_off(day))
   claim not @is_day_off(end - 1)
 
-  var worked = 0, away = 0
-  while worked < @estimates.response {
-    invariant away == range_list(start, start + worked + away).count(day => @is_day_off(day))
-
-    if @is_away(start + worked + away) { away += 1 } else { worked += 1 }
+  // `away` counts the days off from `start` up to `back`.
+  var away = 0, back: Int = start
+  for (from, to) in @absences() {
+    if from >= start + @estimates.response + away { break }
+    if to > back {
+      away += to - max(from, back)
+      back = to
+    }
   }
 
   away
