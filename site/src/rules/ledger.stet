@@ -4,6 +4,7 @@ import ./packaging { Option, Source }
 import ./prices { price }
 import ./scenario { Event, Hours, Library, Scenario, Upgrade }
 import ./shipping { Shipment }
+import ./timetable
 
 // No charge is negative. The fields' limits keep each far below this, which keeps it from
 // overflowing.
@@ -59,6 +60,7 @@ pub fn run_year(scenario: Scenario, option: Option) -> List<Line> {
   // No event is skipped, repeated or altered, whatever the option.
   claim result.size == scenario.events.size
   claim every i in 0..result.size { result[i].event == scenario.events[i] }
+  claim timetable.is_kept(scenario, option, result.map(line => line.shipment))
   claim every line in result {
     every measure: Measure {
       line.amount(measure) == price(scenario, option, line.event, line.shipment, measure)
@@ -66,10 +68,13 @@ pub fn run_year(scenario: Scenario, option: Option) -> List<Line> {
   }
 
   shipments = shipping.plan(scenario, option)
-  List.filled_by(scenario.events.size, at => {
+  lines = List.filled_by(scenario.events.size, at => {
     (event, shipment) = (scenario.events[at], shipments[at])
     Line { event, shipment, charges: charges_for(scenario, option, event, shipment) }
   })
+
+  prove lines.map(line => line.shipment) == shipments
+  lines
 }
 
 pub fn totals(lines: [Line]) -> Each<Int> {

@@ -8,6 +8,7 @@ import ./scenario { Event, Scenario }
 import ./scoring { Outcome, Weight, Weights, exact_score }
 import ./shipping { Shipment }
 import ./study { Study }
+import ./timetable
 import ./tipping { Sweep, winners_at }
 
 pub proof fn all_face_the_same_year(given: Study) {
@@ -37,6 +38,12 @@ pub proof fn nothing_comes_free(year: Scenario, option: Option, event: Event, sh
 pub proof fn every_cost_is_the_sum_of_its_events(given: Study, measure: Measure) {
   claim every outcome in given.outcomes() {
     outcome.costs.get(measure) == outcome.lines.sum(line => line.amount(measure))
+  }
+}
+
+pub proof fn every_option_keeps_the_timetable(given: Study) {
+  claim every outcome in given.outcomes() {
+    timetable.is_kept(given.scenario, outcome.option, outcome.lines.map(line => line.shipment))
   }
 }
 

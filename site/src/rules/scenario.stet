@@ -3,6 +3,8 @@ import fields
 import json { Json }
 import ./calendar { Day }
 
+part proofs/scenario
+
 pub const max_libraries = 12
 pub const max_events = 120
 
@@ -194,8 +196,42 @@ fn Happening.libraries(self) -> List<Int> {
   }
 }
 
+// The day of the first release that's on or after `from`.
+pub fn Scenario.next_release(self, from: Int) -> Day? {
+  claim if result is some(day) {
+    day >= from and any event in @events { event.what is :release and event.day == day }
+  }
+
+  claim every event in @events {
+    if event.what is :release and event.day >= from { result is some(day) and day <= event.day }
+  }
+
+  var first: Day? = none
+  for event in @events {
+    if event.what is :release and event.day >= from { first = min(first else event.day, event.day) }
+  }
+
+  first
+}
+
 // The day that she leaves and the day that she's back, for each time away. They may overlap.
 fn Scenario.absences(self) -> List<(Int, Int)> {
+  claim every later in 0..result.size {
+    every earlier in 0..later { result[earlier].0 <= result[later].0 }
+  }
+
+  claim every it in result {
+    any event in @events {
+      event.what is :away(days) and it.0 == event.day and it.1 == event.day + days
+    }
+  }
+
+  claim every event in @events {
+    if event.what is :away(days) {
+      any it in result { it.0 == event.day and it.1 == event.day + days }
+    }
+  }
+
   var found = List<(Int, Int)>()
   for event in @events {
     if event.what is :away(days) { found.push((event.day, event.day + days)) }
@@ -217,13 +253,24 @@ pub fn Scenario.days_held_up(self, start: Day) -> Int {
 
   // `away` counts the days off from `start` up to `back`.
   var away = 0, back: Int = start
-  for (from, to) in @absences() {
+  absences = @absences()
+  for at, (from, to) in absences {
+    invariant start <= back < start + @estimates.response + away
+    invariant away == range_list(start, back).count(day => @is_day_off(day))
+    invariant every earlier in 0..at { absences[earlier].1 <= back }
+
+    prove every day in back..from { not @is_day_off(day) }
+    prove every day in from..to { @is_day_off(day) }
     if from >= start + @estimates.response + away { break }
     if to > back {
+      proof count_goes_on(self, start, back, max(from, back), false)
+      proof count_goes_on(self, start, max(from, back), to, true)
       away += to - max(from, back)
       back = to
     }
   }
 
+  prove every day in back..start + @estimates.response + away { not @is_day_off(day) }
+  proof count_goes_on(self, start, back, start + @estimates.response + away, false)
   away
 }

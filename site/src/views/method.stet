@@ -1,4 +1,5 @@
-// The chapter that says how the costs are worked out. It has to agree with rules/prices.stet.
+// The chapter that says how the costs are worked out. It has to agree with rules/prices.stet and
+// rules/timetable.stet.
 import ./chapter { Chapter }
 
 pub view Method() {
