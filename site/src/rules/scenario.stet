@@ -251,12 +251,16 @@ pub fn Scenario.days_held_up(self, start: Day) -> Int {
   claim result == range_list(start, end).count(day => @is_day_off(day))
   claim not @is_day_off(end - 1)
 
+  // So no work is ready later than the next year.
+  claim 0 <= result and end < 2 * calendar.days_in_year
+
   // `away` counts the days off from `start` up to `back`.
   var away = 0, back: Int = start
   absences = @absences()
   for at, (from, to) in absences {
     invariant start <= back < start + @estimates.response + away
     invariant away == range_list(start, back).count(day => @is_day_off(day))
+    invariant 0 <= away <= back - start and back <= 364 + 90
     invariant every earlier in 0..at { absences[earlier].1 <= back }
 
     prove every day in back..from { not @is_day_off(day) }
