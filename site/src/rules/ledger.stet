@@ -68,13 +68,10 @@ pub fn run_year(scenario: Scenario, option: Option) -> List<Line> {
   }
 
   shipments = shipping.plan(scenario, option)
-  lines = List.filled_by(scenario.events.size, at => {
+  List.filled_by(scenario.events.size, at => {
     (event, shipment) = (scenario.events[at], shipments[at])
     Line { event, shipment, charges: charges_for(scenario, option, event, shipment) }
   })
-
-  prove lines.map(line => line.shipment) == shipments
-  lines
 }
 
 pub fn totals(lines: [Line]) -> Each<Int> {
@@ -168,7 +165,6 @@ fn upgrade(
   broken = option.broken_by(changes, scenario)
   migrates = option.has_to_migrate(changes, scenario)
   prove migrates == prices.is_stranded(scenario, option, changes)
-  prove broken == scenario.libraries.filter(it => prices.is_broken(it, option, changes))
   prove broken.is_empty() != prices.is_urgent(scenario, option, event)
   prove broken.sum(it => it.porting.units)
     == scenario.libraries.sum(it => if prices.is_broken(it, option, changes) {

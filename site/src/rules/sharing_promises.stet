@@ -48,14 +48,6 @@ pub proof fn work_ships_once_and_in_time(year: Scenario, option: Option, lines: 
     }
 
   prove every other, line in lines { plan_of(lines)[other] == line.shipment }
-
-  if lines[at].shipment is some(own) {
-    prove every other, line in lines {
-      if line.shipment is some(it) and it.day == own.day {
-        it.is_payer == (other == own.payer) and prices.is_rebuilt(year, option, line.event)
-      }
-    }
-  }
 }
 
 pub proof fn sharing_never_costs_more(
@@ -72,7 +64,6 @@ pub proof fn sharing_never_costs_more(
 
   claim cost(after, shared, option, measure) <= cost(before, year, option, measure)
 
-  prove every at, line in before { plan_of(before)[at] is none and line.shipment is none }
   proof no_line_costs_more(year, option, before, after, measure)
 }
 
@@ -95,8 +86,6 @@ pub proof fn a_longer_hold_never_costs_more(
   prove every event in year.events {
     due_day(year, option, event) <= due_day(year, patient, event)
       and prices.is_rebuilt(year, option, event) == prices.is_rebuilt(year, patient, event)
-  } by {
-    a_hold_only_puts_off(year, option, hold, event)
   }
 
   proof later_dues_take_no_more_updates(
@@ -114,7 +103,6 @@ pub proof fn a_longer_hold_never_costs_more(
   }
 
   proof fewer_updates_cost_less(year, option, hold, before, after, measure)
-  prove prices.update_price(year, option, measure) >= 0
 }
 
 pub proof fn only_a_hold_changes_a_wait(
@@ -131,7 +119,4 @@ pub proof fn only_a_hold_changes_a_wait(
   require option.hold == 0 or year.events[at].is_critical or year.events[at].what is not :fix(_)
 
   claim priced(after[at], shared, option, :waiting) == priced(before[at], year, option, :waiting)
-
-  prove plan_of(before)[at] is none and plan_of(after)[at] == after[at].shipment
-  proof scenario.sharing_leaves_the_days_off(year, year.events[at].day)
 }

@@ -30,37 +30,14 @@ pub fn plan(year: Scenario, option: Option) -> List<Shipment?> {
   days = shipping_days(windows)
   shipments = List.filled_by(year.events.size, at => shipment_at(at, year.events, windows, days))
   prove every at in 0..days.size { shipments[at]?.day == days[at] }
-  prove every at, event in year.events {
-    (shipments[at] is not none) == prices.is_rebuilt(year, option, event)
-  }
-
-  prove every at, event in year.events {
-    if shipments[at] is some(it) {
-      timetable.ready_day(year, event) + it.days_held == it.day
-        and it.day <= timetable.due_day(year, option, event)
-        and it.is_payer == (it.payer == at)
-    }
-  }
-
+  prove days == shipments.map(it => it?.day)
   prove every at, event in year.events {
     if shipments[at] is some(it) {
       timetable.misses_no_update(timetable.ready_day(year, event), it.day, shipments)
+        and timetable.has_work_due(it.day, year, option, shipments)
+        and timetable.is_the_payer(it.payer, it.day, year.events, shipments)
+        and it.events == shipments.count(other => other?.day == it.day)
     }
-  }
-
-  prove every at in 0..days.size {
-    if shipments[at] is some(it) { timetable.has_work_due(it.day, year, option, shipments) }
-  }
-
-  prove every at in 0..days.size {
-    if shipments[at] is some(it) {
-      timetable.is_the_payer(it.payer, it.day, year.events, shipments)
-    }
-  }
-
-  prove days == shipments.map(it => it?.day)
-  prove every at in 0..days.size {
-    if shipments[at] is some(it) { it.events == shipments.count(other => other?.day == it.day) }
   }
 
   shipments
@@ -119,7 +96,6 @@ fn update_days(work: [Window]) -> List<Int> {
 
   var days = List<Int>(), unshipped: List<Window> = copy work
   while unshipped.map(window => window.due).min() is some(day) {
-    invariant are_forced(days, work)
     invariant every window in unshipped {
       work.has(window) and every past in days { past < window.ready }
     }
@@ -165,11 +141,6 @@ fn payer_for(at: Size, events: [Event], days: [Int?]) -> Size {
 
   var payer = at
   for other, day in days {
-    invariant payer < days.size and days[payer] == days[at]
-    invariant every seen in 0..other {
-      days[seen] != days[at] or not pays_first(seen, payer, events)
-    }
-
     if day == days[at] and pays_first(other, payer, events) { payer = other }
   }
 

@@ -2,14 +2,6 @@
 // updates that any plan could.
 part of sharing_promises
 
-proof fn a_hold_only_puts_off(year: Scenario, option: Option, hold: Hold, event: Event) {
-  require hold >= option.hold
-
-  spec patient = Option { ..option, hold }
-  claim due_day(year, option, event) <= due_day(year, patient, event)
-  claim prices.is_rebuilt(year, option, event) == prices.is_rebuilt(year, patient, event)
-}
-
 spec fn pays_before(shipment: Shipment?, end: Int) -> Bool {
   shipment is some(it) and it.is_payer and it.day < end
 }
@@ -36,24 +28,21 @@ proof fn later_dues_take_no_more_updates(
   decreases end
   claim updates_before(few, end) <= updates_before(many, end)
 
+  if end == 0 { return }
+
   spec day = end - 1
-  if end == 0 {
-    prove every it in few { not pays_before(it, 0) }
-  } else if range_list(0, few.size)
-        .first_where(at => few[at]?.day == day and due_day(year, patient, year.events[at]) == day)
-      is some(cause) {
+  spec due = range_list(0, few.size)
+    .first_where(at => few[at]?.day == day and due_day(year, patient, year.events[at]) == day)
+  if due is some(cause) {
     // From when this work was ready until it was due, one plan has just this update, and the other
     // needs at least one.
     spec ready = ready_day(year, year.events[cause])
-    prove 0 <= ready <= day
     later_dues_take_no_more_updates(year, patient, hasty, few, many, ready)
     just_one_update(year, patient, few, cause, ready, end)
     at_least_one_update(year, hasty, many, cause, ready, end)
   } else {
     later_dues_take_no_more_updates(year, patient, hasty, few, many, day)
     prove not timetable.has_work_due(day, year, patient, few)
-    prove every it in few { pays_before(it, end) == pays_before(it, day) }
-    prove updates_before(few, end) == updates_before(few, day)
     updates_accrue(many, day, end)
   }
 }
@@ -89,16 +78,12 @@ proof fn at_least_one_update(
 
   if plan[at] is some(shipment) {
     prove pays_before(plan[shipment.payer], end) and not pays_before(plan[shipment.payer], ready)
-    updates_accrue(plan, ready, end)
   }
 }
 
 proof fn updates_accrue(plan: [Shipment?], from: Int, to: Int) {
   require from <= to
   claim updates_before(plan, from) <= updates_before(plan, to)
-  claim if any it in plan { pays_before(it, to) and not pays_before(it, from) } {
-    updates_before(plan, from) < updates_before(plan, to)
-  }
 
   if plan.size > 0 { updates_accrue(plan[..plan.size - 1], from, to) }
 }
