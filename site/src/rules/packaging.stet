@@ -46,6 +46,8 @@ pub data Option {
   is_sandboxed: Bool,
   // The most days that a finished fix may wait for a release, if updates are shared.
   hold: Hold = 0,
+  // Whether "Best" is ticked, so that the page picks the hold.
+  wants_best_hold: Bool = false,
 }
 
 pub Option is Json

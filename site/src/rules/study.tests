@@ -79,3 +79,13 @@ test "sharing, a hold and a critical mark read back, but a hold of 91 doesn't" {
   expect parse(json.encode(given)) == given
   expect parse(json.encode(given).replace(`"hold":90`, `"hold":91`)) is none
 }
+
+test "a tick for the best hold reads back, with the hold as it was, and a copy keeps both" {
+  var given = one_fix()
+  given.scenario.shares_updates = true
+  given.option(:a).wants_best_hold = true
+  given.option(:a).hold = 7
+  expect parse(json.encode(given)) == given
+  given.add_option(copy given.option(:a))
+  expect given.option(:d).wants_best_hold and given.option(:d).hold == 7
+}

@@ -206,9 +206,14 @@ test "nothing is replaced if another tab saves what this one can't read while it
 }
 
 // The page exported this before it had sharing, holds or critical fixes.
-const older_example: [u8] = embed "../golden/example_before_sharing.json"
+const before_sharing: [u8] = embed "../golden/example_before_sharing.json"
 
-test "the example from before sharing opens as the example, from a save or a file" {
+// And this before it could pick a hold.
+const before_best: [u8] = embed "../golden/example_before_best.json"
+
+test "the example from an earlier version opens as the example, from a save or a file" {
+  set_time_limit(120s)
+  older_example = each(before_sharing, before_best)
   tab = open_tab("/")
   if each(true, false) {
     tab.store(:local, "study", older_example.utf8_lossy())
