@@ -87,6 +87,17 @@ pub fn totals(lines: [Line]) -> Each<Int> {
   }
 }
 
+// What one update costs, however many events it carries.
+pub fn update_costs(scenario: Scenario, option: Option) -> Each<Int> {
+  charges = rebuild(scenario, option, none)
+  Each {
+    rebuilds: charges.sum(charge => charge.amount(:rebuilds)),
+    labor: charges.sum(charge => charge.amount(:labor)),
+    download: charges.sum(charge => charge.amount(:download)),
+    waiting: 0,
+  }
+}
+
 spec fn total(charges: [Charge], measure: Measure) -> Int {
   charges.sum(charge => charge.amount(measure))
 }

@@ -28,6 +28,8 @@ pub table Letter | label: Str {
   f              | "F"
 }
 
+pub const max_hold = 90
+
 pub type Targets = Int where 1 <= it <= 20, "Enter 1 to 20 builds."
 pub type Percent = Int where 1 <= it <= 100, "Enter 1 to 100 percent."
 pub type Hold = Int where 0 <= it <= 90, "Enter 0 to 90 days."

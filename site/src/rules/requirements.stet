@@ -134,4 +134,4 @@ fn wait_breach(limit: Limit, line: Line) -> Breach? {
   if limit.is_passed_by(wait) { some(:too_slow(line.event, wait, limit.most)) } else { none }
 }
 
-fn Limit.is_passed_by(self, tenths: Int) -> Bool { @is_on and tenths > @most * 10 }
+pub fn Limit.is_passed_by(self, tenths: Int) -> Bool { @is_on and tenths > @most * 10 }

@@ -74,6 +74,10 @@ pub fn Outcome.is_eligible(self) -> Bool { @breaches.is_empty() }
 // The weighted sum of the points' parts. Options are compared by this, and the lowest is the best.
 pub fn Outcome.burden(self, weights: Weights) -> i128 { @points.weigh(weights) }
 
+pub fn burden_of(costs: Each<Int>, budgets: Each<Budget>, weights: Weights) -> i128 {
+  points_of(costs, budgets).weigh(weights)
+}
+
 fn Points.weigh(self, weights: Weights) -> i128 {
   claim never panics
 
