@@ -1,0 +1,31 @@
+// When the page picks a hold, and for which options.
+import ./holds
+import ./packaging { Option }
+import ./study { Study }
+
+pub fn is_picked(given: Study, option: Option) -> Bool {
+  option.wants_best_hold and given.scenario.shares_updates
+}
+
+// What she gets when an edit turns `before` into `edited`.
+pub fn after_edit(before: Study, edited: Study) -> Study {
+  options = edited.options.map(option => {
+    if is_touched(before, edited, option) { with_pick(edited, option) } else { option }
+  })
+
+  Study { ..edited, options }
+}
+
+// The weights are left out, since they have to leave the costs alone. So a hold may have stopped
+// being the best, and picking it when another option comes, goes or changes could reorder the rest.
+fn is_touched(before: Study, edited: Study, option: Option) -> Bool {
+  edited.scenario != before.scenario
+    or edited.requirements != before.requirements
+    or edited.budgets != before.budgets
+    or before.options.any(it => it.letter == option.letter and it != option)
+}
+
+fn with_pick(given: Study, option: Option) -> Option {
+  if not is_picked(given, option) { return option }
+  Option { ..option, hold: holds.best(given, option) }
+}
