@@ -5,6 +5,8 @@ import extra/undo
 import widgets/toasts
 import ./example
 import ./rules/measures { Each, Measure }
+import ./rules/packaging { Option }
+import ./rules/picking
 import ./rules/ranking
 import ./rules/scenario as scenarios { OutOfDate }
 import ./rules/scoring { Weight }
@@ -51,13 +53,18 @@ pub live can_undo = @history.can_undo()
 pub live can_redo = @history.can_redo()
 
 // A form can be out of date, as when another tab has removed a library that it names. `news` is
-// shown unless the change is refused.
-pub fn change(make_change: fn(edit Study) fails OutOfDate, news: Str? = none) {
+// shown unless the change is refused. The holds that it picks are part of the same step to undo.
+pub fn change(
+  make_change: fn(edit Study) fails OutOfDate,
+  news: Str? = none,
+  picks_holds: Bool = true,
+) {
   seen = copy @saved.value
   before = newest()
 
   // Controls name a library by its id and an option by its letter, and both are used again.
-  if before.scenario.libraries != seen.scenario.libraries or before.options != seen.options {
+  if before.scenario.libraries != seen.scenario.libraries
+      or as_entered(before) != as_entered(seen) {
     return refuse(out_of_date)
   }
 
@@ -67,7 +74,12 @@ pub fn change(make_change: fn(edit Study) fails OutOfDate, news: Str? = none) {
   if news is some(text) { toasts.show(text) }
   if next == before { return }
   @history.record(before)
-  save(next)
+  save(if picks_holds { picking.after_edit(before, next) } else { next })
+}
+
+// A picked hold follows the rest of the study, so it's no sign that the options have been edited.
+fn as_entered(given: Study) -> List<Option> {
+  given.options.map(it => if it.wants_best_hold { Option { ..it, hold: 0 } } else { it })
 }
 
 pub fn refuse(reason: Str) { toasts.show("Nothing was changed. {reason}", kind: :error) }

@@ -2,6 +2,7 @@
 import extra/data_table { column }
 import ../bench
 import ../rules/packaging { Letter, Option }
+import ../rules/picking
 import ./fields { NumberField }
 import ./sharing { NoEffect }
 
@@ -25,7 +26,8 @@ pub view OptionTable() {
     <header>
       <h3>"Shipping an update"</h3>
       <p class="note">
-        "An update takes one build for each system that needs its own package. A hold is the most days that a finished fix may wait for a release."
+        "An update takes one build for each system that needs its own package. A hold is the most days that a finished fix may wait for a release. "
+        "Tick “Best” to have it picked for you."
       </p>
     </header>
     <data_table.Table
@@ -39,6 +41,7 @@ pub view OptionTable() {
       }
     </data_table.Table>
     <NoEffect setting="A hold"/>
+    if bench.study.options.any(option => option.wants_best_hold) { <NoEffect setting="“Best”"/> }
   </div>
 }
 
@@ -81,14 +84,7 @@ view Cell(option: Option, field: Str) {
       value={option.publishing}
       on.change={revise(letter, it => it.publishing = value)}
     />
-    "hold" => <NumberField
-      label="Hold of {letter.label}"
-      unit="days"
-      allowed={:hold}
-      class="short"
-      value={option.hold}
-      on.change={revise(letter, it => it.hold = value)}
-    />
+    "hold" => <HoldField option={option}/>
     "update_share" => <NumberField
       label="Download of {letter.label}"
       unit="% of it"
@@ -104,4 +100,32 @@ view Cell(option: Option, field: Str) {
       on.change={revise(letter, it => it.is_sandboxed = checked)}
     />
   }
+}
+
+view HoldField(option: Option) {
+  letter = option.letter
+  is_picked = picking.is_picked(bench.study, option)
+
+  <span class="hold">
+    // The key clears any text that was refused, which she could no longer mend.
+    <NumberField
+      key={is_picked}
+      label="Hold of {letter.label}"
+      unit="days"
+      allowed={:hold}
+      class="short"
+      readonly={is_picked}
+      value={option.hold}
+      on.change={revise(letter, it => it.hold = value)}
+    />
+    <label>
+      <input
+        type="checkbox"
+        aria-label="Best hold for {letter.label}"
+        checked={option.wants_best_hold}
+        on.change={revise(letter, it => it.wants_best_hold = checked)}
+      />
+      "Best"
+    </label>
+  </span>
 }

@@ -47,7 +47,9 @@ fn is_unchanged(seen: Study, unread: Text?) -> Bool {
 
 fn replace_study(present: Study, next: Study, origin: Origin) {
   comfort = if next == present { "" } else { " Undo brings back what you had." }
-  bench.change(it => it = next, news: "{origin.news}{comfort}")
+
+  // A file has to give the costs that she exported, even if she had moved a weight since a pick.
+  bench.change(it => it = next, news: "{origin.news}{comfort}", picks_holds: false)
 }
 
 fn ask(origin: Origin) -> Answer {

@@ -226,6 +226,7 @@ test "the example from an earlier version opens as the example, from a save or a
 
   expect tab.count(css(".alert")) == 0 and tab.texts(css(".score b")) == ["55.0", "57.9", "52.5"]
   expect not tab.is_checked("Share updates")
+  expect not ["A", "B", "C"].any(letter => tab.is_checked("Best hold for {letter}"))
   tab.click("Reset")
   expect tab.count(css("dialog")) == 0 and tab.screen().contains("This is the example.")
 }

@@ -1,0 +1,168 @@
+// The cases of the ticket that added "Best", as she'd go through them.
+import json
+import test_tabs { BrowserTab, css, open_tab, role }
+import ../example
+
+with test_tabs
+
+fn enter(tab: BrowserTab, field: Str, number: Int) {
+  tab.type(field, "{number}")
+  tab.press("enter")
+}
+
+fn set_budget(tab: BrowserTab, days: Int) { enter(tab, "Waiting budget, in days", days) }
+
+// Opens the example with sharing on, sets any Waiting budget, and ticks B's box.
+fn open_ticked(budget: Int? = none) -> BrowserTab {
+  tab = open_tab("/")
+  tab.click("Share updates")
+  if budget is some(days) { set_budget(tab, days) }
+  tab.click("Best hold for B")
+  tab
+}
+
+// An option's hold and score.
+fn standing(tab: BrowserTab, letter: Str = "b") -> Text {
+  hold = tab.value("Hold of {letter.upper_ascii()}, in days")
+  score = tab.texts(css(".option-{letter} .score b"))[0]
+  is_out = tab.count(css(".option-{letter} .rejected")) > 0
+  "{hold}: {score}{if is_out { ", ruled out" } else { "" }}"
+}
+
+fn costs(tab: BrowserTab) -> Text { tab.texts(css(".option-b .cost b")).join(" ") }
+
+fn is_locked(tab: BrowserTab, letter: Str) -> Bool {
+  tab.attribute("Hold of {letter}, in days", "readonly") is not none
+}
+
+test "ticking the box picks a hold, and the two are one step to undo" {
+  set_time_limit(120s)
+  tab = open_tab("/")
+  tab.click("Share updates")
+  tab.click("Sketch a year")
+  tab.type("How many releases?", "12")
+  tab.type("How many urgent fixes?", "20")
+  tab.type("How many system upgrades?", "2")
+  tab.click("Replace the year")
+  expect standing(tab) == "0: 148.6"
+
+  tab.click("Best hold for B")
+  expect standing(tab) == "4: 145.8" and costs(tab) == "28 100 2,856 67" and is_locked(tab, "B")
+  tab.click("Undo")
+  expect standing(tab) == "0: 148.6" and not tab.is_checked("Best hold for B")
+  tab.click("Redo")
+  tab.reload()
+  expect standing(tab) == "4: 145.8" and tab.is_checked("Best hold for B")
+}
+
+test "the hold follows a budget, and is the shortest of those that score the same" {
+  set_time_limit(120s)
+  tab = open_ticked()
+  expect standing(tab) == "0: 57.9"
+  set_budget(tab, 200)
+  expect standing(tab) == "13: 48.6"
+  set_budget(tab, 365)
+  expect standing(tab) == "19: 43.6" and costs(tab) == "9 35.5 918 73"
+  tab.click("Undo")
+  expect tab.value("Waiting budget, in days") == "200" and standing(tab) == "13: 48.6"
+}
+
+test "the hold follows the year" {
+  set_time_limit(120s)
+  tab = open_ticked()
+  tab.click("Release, Aug 24")
+  tab.type("Day", "15")
+  tab.click("Save")
+  expect standing(tab) == "4: 57.2" and costs(tab) == "11 38.5 1,122 27"
+  tab.click("Fix to TLS, Aug 2")
+  tab.click(role(:checkbox, "Critical"))
+  tab.click("Save")
+  expect standing(tab) == "0: 57.9"
+}
+
+test "a limit on waits shortens the hold, unless no hold would help" {
+  set_time_limit(120s)
+  tab = open_ticked(budget: 365)
+  tab.click("No wait over")
+  for (days, expected) in [(22, "19: 43.6"), (21, "0: 47.7"), (7, "19: 43.6, ruled out")] {
+    enter(tab, "No wait over, in days", days)
+    expect standing(tab) == expected
+  }
+}
+
+test "a limit on labor lengthens the hold, though that scores worse" {
+  set_time_limit(120s)
+  tab = open_ticked()
+  tab.click("Labor up to")
+  for (hours, expected) in [(39, "13: 62.0"), (36, "19: 76.1")] {
+    enter(tab, "Labor up to, in hours", hours)
+    expect standing(tab) == expected
+  }
+}
+
+test "a copy keeps the tick, and unticking keeps the number and lets her type" {
+  set_time_limit(120s)
+  tab = open_ticked(budget: 365)
+  tab.click("More for option B")
+  tab.click(role(:menuitem, "Copy, to try a variation"))
+  expect tab.is_checked("Best hold for D") and standing(tab, letter: "d") == "19: 43.6"
+  tab.click("Best hold for D")
+  expect standing(tab, letter: "d") == "19: 43.6" and not is_locked(tab, "D")
+  set_budget(tab, 200)
+  expect standing(tab) == "13: 48.6" and standing(tab, letter: "d") == "19: 48.9"
+  enter(tab, "Hold of D, in days", 14)
+  expect standing(tab, letter: "d") == "14: 48.6"
+}
+
+test "with sharing off nothing is picked, and the tick is kept, marked and exported" {
+  set_time_limit(120s)
+  home = open_ticked(budget: 365)
+  note = "“Best” has no effect while “Share updates” is off."
+  expect not home.is_visible(note)
+  home.click("Share updates")
+  set_budget(home, 200)
+  expect home.value("Hold of B, in days") == "19" and home.is_checked("Best hold for B")
+  expect home.is_visible(note) and not is_locked(home, "B")
+  home.click("Export")
+
+  away = open_tab("/", browser: "phone")
+  away.add_file("study.json", "application/json", home.downloads()[0].body)
+  away.type(css("input[type=file]"), "study.json")
+  away.click("Share updates")
+  expect away.is_checked("Best hold for B") and standing(away) == "13: 48.6"
+}
+
+test "ticking the box clears a hold that was refused" {
+  set_time_limit(120s)
+  tab = open_tab("/")
+  tab.click("Share updates")
+  enter(tab, "Hold of B, in days", 91)
+  tab.click("Best hold for B")
+  expect standing(tab) == "0: 57.9"
+}
+
+test "an edit builds on another tab's, though that picked a hold that this tab hasn't heard of" {
+  set_time_limit(120s)
+  tab = open_ticked()
+  var theirs = example.first_study()
+  theirs.scenario.shares_updates = true
+  theirs.budgets.waiting = 365
+  theirs.option(:b).wants_best_hold = true
+  theirs.option(:b).hold = 19
+  tab.store(:local, "study", json.encode(theirs), is_heard: false)
+  tab.click("Offline install")
+  expect tab.is_checked("Offline install") and standing(tab) == "19: 43.6"
+}
+
+test "the box and its label are beside the hold and uncut, at any width" {
+  set_time_limit(120s)
+  tab = open_ticked()
+  for width in [320, 360, 820, 836, 880, 1140, 1220, 1280] {
+    tab.resize(width, 800)
+    expect not tab.overflows_horizontally(css("html"))
+    expect not tab.overflows_horizontally(css(".options"))
+    expect not tab.overflows_horizontally(css(".options td"))
+    (field, box) = (tab.bounding_box("Hold of B, in days"), tab.bounding_box("Best hold for B"))
+    expect box.x > field.x + field.width and field.y <= box.y <= field.y + field.height
+  }
+}
