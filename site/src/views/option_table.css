@@ -1,5 +1,8 @@
-/* Seven columns have to fit the narrowest table that isn't drawn as cards. */
-.options :global(table :is(th, td)) { padding-inline: 0 0.45rem; }
+/* Seven columns have to fit the narrowest table that isn't drawn as cards. A card keeps its padding,
+   which is where its labels go. */
+@container (width > 48rem) {
+  .options :global(table :is(th, td)) { padding-inline: 0 0.45rem; }
+}
 .options :global(.number-field .short) { width: 3.4ch; }
 .options .named input { min-width: 7.5rem; }
 

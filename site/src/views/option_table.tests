@@ -166,3 +166,10 @@ test "the box and its label are beside the hold and uncut, at any width" {
     expect box.x > field.x + field.width and field.y <= box.y <= field.y + field.height
   }
 }
+
+test "on a phone, a card leaves room for each field's label" {
+  set_time_limit(120s)
+  tab = open_tab("/")
+  tab.resize(360, 800)
+  expect tab.bounding_box("Hold of B, in days").x > tab.bounding_box(css(".options")).x + 80.0
+}
