@@ -1,6 +1,7 @@
 // When the page picks a hold, and for which options.
 import ./holds
-import ./packaging { Option }
+import ./packaging { Option, Source }
+import ./scoring { Outcome }
 import ./study { Study }
 
 pub fn is_picked(given: Study, option: Option) -> Bool {
@@ -9,11 +10,18 @@ pub fn is_picked(given: Study, option: Option) -> Bool {
 
 // What she gets when an edit turns `before` into `edited`.
 pub fn after_edit(before: Study, edited: Study) -> Study {
-  options = edited.options.map(option => {
-    if is_touched(before, edited, option) { with_pick(edited, option) } else { option }
-  })
+  Study { ..edited, options: edited.options.map(it => option_after_edit(before, edited, it)) }
+}
 
-  Study { ..edited, options }
+// How the option would fare after a library's move, with any hold that the move would pick.
+pub fn after_move(given: Study, option: Option, library: Int, to: Source) -> Outcome {
+  var moved = copy option
+  moved.move(library, to)
+  given.assess(option_after_edit(given, given, moved))
+}
+
+fn option_after_edit(before: Study, edited: Study, option: Option) -> Option {
+  if is_touched(before, edited, option) { with_pick(edited, option) } else { option }
 }
 
 // The weights are left out, since they have to leave the costs alone. So a hold may have stopped

@@ -4,6 +4,7 @@ import page
 import extra/sortable/dragging
 import ../bench
 import ../rules/calendar { Day, days_in_year }
+import ../rules/picking
 import ../rules/scenario { Event }
 import ../rules/study { Study }
 
@@ -65,10 +66,11 @@ fn put_down() {
   bench.change(it => it.scenario.change_event(seen, moved.day, seen.what, seen.is_critical))
 }
 
-fn with_move(take given: Study, gripped: Event?, to: Day?) -> Study {
+fn with_move(given: Study, gripped: Event?, to: Day?) -> Study {
   (some(seen), some(day)) = (gripped, to) else return given
 
   // Undo may have taken the event away since she picked it up.
-  given.scenario.change_event(seen, day, seen.what, seen.is_critical) catch _ {}
-  given
+  var moved = copy given
+  moved.scenario.change_event(seen, day, seen.what, seen.is_critical) catch _ {}
+  picking.after_edit(given, moved)
 }

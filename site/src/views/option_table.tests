@@ -100,6 +100,32 @@ test "a limit on labor lengthens the hold, though that scores worse" {
   }
 }
 
+test "a score that's offered for a move has the hold that the move picks" {
+  set_time_limit(120s)
+  tab = open_ticked(budget: 150)
+  expect standing(tab) == "13: 50.5"
+  tab.click("Move UI toolkit in option B")
+  offers = tab.texts(css(".forecast"))
+  expect (offers[0], offers[2]) == ("50.5 points", "51.0 points")
+  tab.click(css(".to-system"))
+  expect standing(tab) == "0: 51.0" and costs(tab) == "13 48.5 832 25"
+}
+
+// With the release on Aug 15, a hold of 4 is picked, and the release carries the fix of Aug 2.
+test "the timeline shows the hold that dropping an event would pick" {
+  set_time_limit(120s)
+  tab = open_ticked()
+  tab.resize(1440, 1600)
+  day_width = tab.bounding_box(css("#months")).width / 365.0
+  tab.point_at(css(".lane-release .track"), 235.0 * day_width, 18.0)
+  tab.pointer_down()
+  tab.point_at(css(".lane-release .track"), 226.0 * day_width, 18.0)
+  waits = tab.texts(css(".option-b .wait"))
+  expect waits == ["2", "2", "2", "2", "13", "2", "2", "2"] and standing(tab) == "0: 57.9"
+  tab.pointer_up()
+  expect tab.texts(css(".option-b .wait")) == waits and standing(tab) == "4: 57.2"
+}
+
 test "a copy keeps the tick, and unticking keeps the number and lets her type" {
   set_time_limit(120s)
   tab = open_ticked(budget: 365)

@@ -4,6 +4,7 @@ import widgets/menus
 import ../bench
 import ../drawing/stack { Part }
 import ../rules/packaging { Letter, Option, Source }
+import ../rules/picking
 import ../rules/study { Study }
 import ../wording
 
@@ -39,9 +40,7 @@ pub view PartMenu(option: Option, part: Part) {
 
 // What the option would score after the move.
 fn forecast(given: Study, option: Option, library: Int, to: Source) -> Text {
-  var moved = copy option
-  moved.move(library, to)
-  outcome = given.assess(moved)
+  outcome = picking.after_move(given, option, library, to)
   if outcome.is_eligible() {
     "{wording.points(outcome.score(given.weights))} points"
   } else {
