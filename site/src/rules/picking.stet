@@ -1,6 +1,6 @@
 // When the page picks a hold, and for which options.
 import ./holds
-import ./packaging { Option, Source }
+import ./packaging { Letter, Option, Source }
 import ./scoring { Outcome }
 import ./study { Study }
 
@@ -18,6 +18,15 @@ pub fn after_move(given: Study, option: Option, library: Int, to: Source) -> Out
   var moved = copy option
   moved.move(library, to)
   given.assess(option_after_edit(given, given, moved))
+}
+
+// The ticked options that have a better hold than their own, as they may once a weight has moved.
+pub fn overdue(given: Study) -> List<Letter> {
+  given.options.filter(it => with_pick(given, it).hold != it.hold).map(it => it.letter)
+}
+
+pub fn pick_again(edit given: Study) {
+  given.options = given.options.map(option => with_pick(given, option))
 }
 
 fn option_after_edit(before: Study, edited: Study, option: Option) -> Option {

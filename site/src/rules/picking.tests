@@ -2,7 +2,7 @@ import ./fixtures { codec, one_fix, option_with, weights_of, year_of }
 import ./scenario { Scenario }
 
 // All three options do best with a hold of 5, and have 40. B's box isn't ticked.
-fn overdue() -> Study {
+fn all_at_40() -> Study {
   year = Scenario { ..year_of([(93, :fix(codec)), (100, :release)]), shares_updates: true }
   var given = Study { ..one_fix(), scenario: year }
   for edit option in given.options {
@@ -14,9 +14,9 @@ fn overdue() -> Study {
 }
 
 fn holds_after(make_change: fn(edit Study)) -> List<Int> {
-  var edited = overdue()
+  var edited = all_at_40()
   make_change(edit edited)
-  after_edit(overdue(), edited).options.map(option => Int(option.hold))
+  after_edit(all_at_40(), edited).options.map(option => Int(option.hold))
 }
 
 test "a change to what all the options face picks every ticked hold" {
@@ -36,8 +36,20 @@ test "a change to one option picks for no other" {
 
 test "nothing is picked by a weight, a copy, a removal, unticking, or with sharing off" {
   expect holds_after(it => it.weights = weights_of(0, 0, 0, 1)) == [40, 40, 40]
-  expect holds_after(it => it.add_option(overdue().option(:a))) == [40, 40, 40, 40]
+  expect holds_after(it => it.add_option(all_at_40().option(:a))) == [40, 40, 40, 40]
   expect holds_after(it => it.remove_option(:a)) == [40, 40]
   expect holds_after(it => it.option(:a).wants_best_hold = false) == [40, 40, 40]
   expect holds_after(it => it.scenario.shares_updates = false) == [40, 40, 40]
+}
+
+test "picking again mends just the ticked holds that aren't the best" {
+  var given = all_at_40()
+  given.option(:a).hold = 5
+  expect overdue(given) == [:c]
+  pick_again(edit given)
+  expect given.options.map(option => Int(option.hold)) == [5, 40, 5] and overdue(given) == []
+
+  given = all_at_40()
+  given.scenario.shares_updates = false
+  expect overdue(given) == []
 }

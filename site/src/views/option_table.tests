@@ -158,6 +158,47 @@ test "with sharing off nothing is picked, and the tick is kept, marked and expor
   expect away.is_checked("Best hold for B") and standing(away) == "13: 48.6"
 }
 
+test "a weight leaves a picked hold and its costs alone, and she can have it picked again" {
+  set_time_limit(120s)
+  tab = open_ticked()
+  before = tab.texts(css(".cost b"))
+  tab.type("Waiting weight", "30")
+  expect tab.count(css(".overdue p")) == 0
+  tab.type("Waiting weight", "0")
+  expect standing(tab) == "0: 67.1" and tab.texts(css(".cost b")) == before
+  expect tab.texts(css(".overdue p"))
+    == ["At these weights, another hold is best for B. Moving a weight never changes a hold."]
+
+  // The fix of May 28 is ready 86 days before the next release.
+  tab.click("Pick again")
+  expect tab.value("Hold of B, in days") == "86" and tab.count(css(".overdue p")) == 0
+  tab.click("Undo")
+  expect standing(tab) == "0: 67.1" and tab.value("Waiting weight") == "0"
+  set_budget(tab, 61)
+  expect tab.value("Hold of B, in days") == "86" and tab.count(css(".overdue p")) == 0
+}
+
+test "after a weight has moved, other options' edits, a reload and a file leave the hold alone" {
+  set_time_limit(120s)
+  home = open_ticked()
+  home.type("Waiting weight", "0")
+  enter(home, "Hold of C, in days", 5)
+  home.click("More for option B")
+  home.click(role(:menuitem, "Copy, to try a variation"))
+  home.click("More for option A")
+  home.click(role(:menuitem, "Remove"))
+  home.reload()
+  home.click("Export")
+
+  away = open_tab("/", browser: "phone")
+  away.add_file("study.json", "application/json", home.downloads()[0].body)
+  away.type(css("input[type=file]"), "study.json")
+  for tab in [home, away] {
+    expect standing(tab) == "0: 67.1" and standing(tab, letter: "d") == "0: 67.1"
+    expect tab.has_text(css(".overdue p"), "best for B and D.")
+  }
+}
+
 test "ticking the box clears a hold that was refused" {
   set_time_limit(120s)
   tab = open_tab("/")

@@ -1,6 +1,7 @@
 // A slider for each weight, over a band that shows who'd win at each of its settings.
 import ../bench
 import ../rules/measures { Measure }
+import ../rules/picking
 import ../rules/scoring { Weight, max_weight }
 import ../rules/tipping { Band, Sweep, max_trial }
 import ../wording
@@ -10,7 +11,23 @@ pub view WeightSliders() {
     <h2 id="weights">"What matters to you"</h2>
     <p class="note">"A track shows who'd win at each of its settings."</p>
     for measure in Measure.all { <WeightSlider measure={measure}/> }
+    <OverdueHolds/>
   </section>
+}
+
+// This is under the sliders, so that it doesn't move the one that she's holding.
+view OverdueHolds() {
+  letters = picking.overdue(bench.study).map(letter => Text(letter.label))
+  if letters.is_empty() { return }
+
+  <div class="overdue">
+    <p class="note">
+      "At these weights, another hold is best for {wording.listed(letters)}. Moving a weight never changes a hold."
+    </p>
+    <button class="small" on.click={bench.change(it => picking.pick_again(edit it))}>
+      "Pick again"
+    </button>
+  </div>
 }
 
 view WeightSlider(measure: Measure) {
