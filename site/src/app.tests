@@ -49,6 +49,8 @@ test "the method gives the rules for sharing" {
     "earliest day",
     "charged once",
     "Days held",
+    "lowest exact score",
+    "tick the box",
   ]
   for at, topic in topics { expect rules[at].contains(topic) }
 }
@@ -93,6 +95,31 @@ test "the largest study can share its updates" {
   expect tab.texts(css(".effects .several")) == ["102", "8", "102", "102", "102", "102"]
   tab.click(css(".option-a .score"))
   expect tab.is_visible("Ships Jun 25 of the next year, and carries 101 others")
+}
+
+// A fix every third day, with nothing to weigh against sparing its update but the limit on waits.
+test "a full study can have every hold picked" {
+  set_time_limit(120s)
+  var given = example.first_study()
+  given.options = [copy given.option(:b)]
+  given.options[0].wants_best_hold = true
+  while given.free_letter() is not none { given.add_option(copy given.options[0]) }
+  for at in 0..6 { given.options[at].publishing = at }
+  given.weights.waiting = 0
+  given.requirements.wait_days.is_on = true
+  given.requirements.wait_days.most = 92
+
+  edit year = given.scenario
+  while year.libraries.size < max_libraries { year.add_library() }
+  year.events.clear()
+  year.add_event(359, :release)
+  for turn in 0..max_events - 1 { year.add_event(turn * 3, :fix(turn % max_libraries + 1)) }
+
+  tab = open_tab("/")
+  tab.store(:local, "study", json.encode(given))
+  tab.click("Share updates")
+  expect given.options.map(it => tab.value("Hold of {it.letter.label}, in days"))
+    == ["90", "87", "87", "87", "84", "84"]
 }
 
 test "no cell of a card is cut off, even with the longest names and the largest figures" {

@@ -1,5 +1,5 @@
-// The chapter that says how the costs are worked out. It has to agree with rules/prices.stet and
-// rules/timetable.stet.
+// The chapter that says how the costs are worked out. It has to agree with rules/prices.stet,
+// rules/timetable.stet and rules/picking.stet.
 import ./chapter { Chapter }
 
 pub view Method() {
@@ -63,6 +63,14 @@ view SharingRules() {
     <Rule title="How long users wait">
       "They wait for the same events, from the event's day to the update's, and then for the days to publish. "
       "Days held count toward “No wait over”. A fix from the system or the runtime is unchanged, critical or not."
+    </Rule>
+    <Rule title="The best hold">
+      "With “Best” ticked, an option's hold is the whole number from 0 to 90 that gives it the lowest exact score. "
+      "Only holds that leave it allowed count, unless none does, and then all count. Between equals, it's the shortest."
+    </Rule>
+    <Rule title="When it's picked">
+      "It's picked when you tick the box, and again when you change that option, the year, the libraries, the estimates, the budgets or the requirements. "
+      "Weights leave the costs alone, so moving one picks nothing. If another hold is then the best, the page offers to pick again."
     </Rule>
   </dl>
 }

@@ -18,6 +18,7 @@ pub view WeightSliders() {
 // This is under the sliders, so that it doesn't move the one that she's holding.
 view OverdueHolds() {
   letters = picking.overdue(bench.study).map(letter => Text(letter.label))
+
   if letters.is_empty() { return }
 
   <div class="overdue">
