@@ -1,6 +1,5 @@
 import ./fixtures { codec, no_requirements, one_fix, option_with, toolkit, weights_of, year_of }
 import ./packaging { Source }
-import ./requirements { Limit }
 import ./scenario { Event, Happening, Upgrade }
 import ./scoring { Weights }
 

@@ -89,6 +89,10 @@ pub fn totals(lines: [Line]) -> Each<Int> {
 
 // What one update costs, however many events it carries.
 pub fn update_costs(scenario: Scenario, option: Option) -> Each<Int> {
+  claim every measure: Measure {
+    result.get(measure) == prices.update_price(scenario, option, measure)
+  }
+
   charges = rebuild(scenario, option, none)
   Each {
     rebuilds: charges.sum(charge => charge.amount(:rebuilds)),

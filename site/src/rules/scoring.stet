@@ -75,6 +75,8 @@ pub fn Outcome.is_eligible(self) -> Bool { @breaches.is_empty() }
 pub fn Outcome.burden(self, weights: Weights) -> i128 { @points.weigh(weights) }
 
 pub fn burden_of(costs: Each<Int>, budgets: Each<Budget>, weights: Weights) -> i128 {
+  claim result == exact_score(costs, budgets, weights)
+
   points_of(costs, budgets).weigh(weights)
 }
 

@@ -19,18 +19,18 @@ pub proof fn these_cover_every_outcome(given: Study, measure: Measure) {
   }
 }
 
-spec fn is_the_year(lines: [Line], year: Scenario, option: Option) -> Bool {
+pub spec fn is_the_year(lines: [Line], year: Scenario, option: Option) -> Bool {
   timetable.is_kept(year, option, plan_of(lines))
     and every at, line in lines { line.event == year.events[at] }
 }
 
-spec fn plan_of(lines: [Line]) -> [Shipment?] { lines.map(line => line.shipment) }
+pub spec fn plan_of(lines: [Line]) -> [Shipment?] { lines.map(line => line.shipment) }
 
-spec fn priced(line: Line, year: Scenario, option: Option, measure: Measure) -> Int {
+pub spec fn priced(line: Line, year: Scenario, option: Option, measure: Measure) -> Int {
   price(year, option, line.event, line.shipment, measure)
 }
 
-spec fn cost(lines: [Line], year: Scenario, option: Option, measure: Measure) -> Int {
+pub spec fn cost(lines: [Line], year: Scenario, option: Option, measure: Measure) -> Int {
   lines.sum(line => priced(line, year, option, measure))
 }
 

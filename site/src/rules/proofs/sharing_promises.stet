@@ -2,11 +2,11 @@
 // updates that any plan could.
 part of sharing_promises
 
-spec fn pays_before(shipment: Shipment?, end: Int) -> Bool {
+pub spec fn pays_before(shipment: Shipment?, end: Int) -> Bool {
   shipment is some(it) and it.is_payer and it.day < end
 }
 
-spec fn updates_before(plan: [Shipment?], end: Int) -> Int {
+pub spec fn updates_before(plan: [Shipment?], end: Int) -> Int {
   plan.count(it => pays_before(it, end))
 }
 
@@ -109,7 +109,7 @@ proof fn only_the_update_moves(
     == price(year, option, event, before, measure) - paid(before, each)
 }
 
-proof fn fewer_updates_cost_less(
+pub proof fn fewer_updates_cost_less(
   year: Scenario,
   option: Option,
   hold: Hold,

@@ -1,0 +1,32 @@
+// What picking a hold must do for her, and must never do, proved for every study.
+import ./holds
+import ./packaging { Hold, Option }
+import ./scoring { exact_score }
+import ./study { Study }
+
+// `picked` and `rival` are what the page shows with the hold that it picks, and with any other.
+pub proof fn no_hold_that_counts_is_better(given: Study, option: Option, other: Hold) {
+  spec hold = holds.best(given, option)
+  claim if given.assess(Option { ..option, hold }) returns picked
+      and given.assess(Option { ..option, hold: other }) returns rival {
+    spec score = exact_score(picked.costs, given.budgets, given.weights)
+    spec rival_score = exact_score(rival.costs, given.budgets, given.weights)
+    if rival.is_eligible() or not picked.is_eligible() {
+      score < rival_score or (score == rival_score and hold <= other)
+    }
+  }
+
+  proof holds.an_assessment_is_a_run(given, option, hold)
+  proof holds.an_assessment_is_a_run(given, option, other)
+}
+
+pub proof fn a_pick_never_rules_out_needlessly(given: Study, option: Option, other: Hold) {
+  spec hold = holds.best(given, option)
+  claim if given.assess(Option { ..option, hold }) returns picked
+      and given.assess(Option { ..option, hold: other }) returns rival {
+    picked.is_eligible() or not rival.is_eligible()
+  }
+
+  proof holds.an_assessment_is_a_run(given, option, hold)
+  proof holds.an_assessment_is_a_run(given, option, other)
+}
