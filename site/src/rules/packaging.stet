@@ -68,6 +68,12 @@ pub fn Option.move(edit self, library: Int, to: Source) {
   if @source(library) != to { @sources[library] = to }
 }
 
+pub fn Option.moved(self, library: Int, to: Source) -> Option {
+  var moved = copy self
+  moved.move(library, to)
+  moved
+}
+
 pub fn Option.libraries_from(self, source: Source, scenario: Scenario) -> List<Library> {
   scenario.libraries.filter(library => @source(library.id) == source)
 }

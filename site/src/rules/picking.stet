@@ -10,22 +10,50 @@ pub fn is_picked(given: Study, option: Option) -> Bool {
 
 // What she gets when an edit turns `before` into `edited`.
 pub fn after_edit(before: Study, edited: Study) -> Study {
+  claim is_same_but_for_picks(result, edited)
+
+  // She needn't pick again herself, whatever she changes but a weight or another option. Those pick
+  // nothing, so they leave an option's costs alone. A new option, such as a copy, comes as it's
+  // made.
+  spec is_rest_same = Study { ..edited, weights: before.weights, options: before.options } == before
+  claim every at, option in edited.options {
+    if is_rest_same and every it in before.options { it.letter != option.letter or it == option } {
+      identical(result.options[at], option)
+    } else if option.wants_best_hold and edited.scenario.shares_updates {
+      result.options[at].hold == holds.best(edited, option)
+    }
+  }
+
   Study { ..edited, options: edited.options.map(it => option_after_edit(before, edited, it)) }
 }
 
 // How the option would fare after a library's move, with any hold that the move would pick.
 pub fn after_move(given: Study, option: Option, library: Int, to: Source) -> Outcome {
-  var moved = copy option
-  moved.move(library, to)
-  given.assess(option_after_edit(given, given, moved))
+  given.assess(option_after_edit(given, given, option.moved(library, to)))
 }
 
 // The ticked options that have a better hold than their own, as they may once a weight has moved.
 pub fn overdue(given: Study) -> List<Letter> {
+  claim every letter: Letter {
+    result.has(letter) == any it in given.options {
+      it.letter == letter
+        and it.wants_best_hold
+        and given.scenario.shares_updates
+        and it.hold != holds.best(given, it)
+    }
+  }
+
   given.options.filter(it => with_pick(given, it).hold != it.hold).map(it => it.letter)
 }
 
 pub fn pick_again(edit given: Study) {
+  claim is_same_but_for_picks(given, old given)
+  claim every at, it in (old given).options {
+    if it.wants_best_hold and given.scenario.shares_updates {
+      given.options[at].hold == holds.best(old given, it)
+    }
+  }
+
   given.options = given.options.map(option => with_pick(given, option))
 }
 
@@ -45,4 +73,16 @@ fn is_touched(before: Study, edited: Study, option: Option) -> Bool {
 fn with_pick(given: Study, option: Option) -> Option {
   if not is_picked(given, option) { return option }
   Option { ..option, hold: holds.best(given, option) }
+}
+
+// Nothing changes but a hold whose box is ticked, while sharing is on, and that only to the best.
+spec fn is_same_but_for_picks(after: Study, given: Study) -> Bool {
+  identical(after, Study { ..given, options: after.options })
+    and after.options.size == given.options.size
+    and every at, option in given.options {
+      identical(after.options[at], option)
+        or (option.wants_best_hold
+          and given.scenario.shares_updates
+          and identical(after.options[at], Option { ..option, hold: holds.best(given, option) }))
+    }
 }

@@ -1,6 +1,7 @@
 // What picking a hold must do for her, and must never do, proved for every study.
 import ./holds
-import ./packaging { Hold, Option }
+import ./packaging { Hold, Option, Source }
+import ./picking
 import ./scoring { exact_score }
 import ./study { Study }
 
@@ -29,4 +30,24 @@ pub proof fn a_pick_never_rules_out_needlessly(given: Study, option: Option, oth
 
   proof holds.an_assessment_is_a_run(given, option, hold)
   proof holds.an_assessment_is_a_run(given, option, other)
+}
+
+pub proof fn an_offered_move_is_what_she_gets(
+  before: Study,
+  edited: Study,
+  at: Size,
+  library: Int,
+  to: Source,
+) {
+  require at < before.options.size and edited.options.size == before.options.size
+
+  spec option = before.options[at]
+
+  require identical(edited, Study { ..before, options: edited.options })
+  require identical(edited.options[at], option.moved(library, to))
+
+  claim if picking.after_move(before, option, library, to) returns offer
+      and picking.after_edit(before, edited) returns after {
+    identical(offer, after.assess(after.options[at]))
+  }
 }
