@@ -114,6 +114,7 @@ fn trials(given: Study, option: Option) -> List<Trial> {
 
 // Whatever rules the option out comes after whatever doesn't.
 pub fn best(given: Study, option: Option) -> Hold {
+  // picking_promises.stet says this of what the page shows. A shorter hold has to score worse.
   claim every hold: Hold {
     every picked: Outcome {
       every rival: Outcome {

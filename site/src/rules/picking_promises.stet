@@ -17,7 +17,10 @@ pub proof fn no_hold_that_counts_is_better(given: Study, option: Option, other: 
     }
   }
 
+  // The search's claim is about any two runs of the year. This is one.
   proof holds.an_assessment_is_a_run(given, option, hold)
+
+  // And this is the other.
   proof holds.an_assessment_is_a_run(given, option, other)
 }
 
@@ -28,7 +31,10 @@ pub proof fn a_pick_never_rules_out_needlessly(given: Study, option: Option, oth
     picked.is_eligible() or not rival.is_eligible()
   }
 
+  // The search's claim is about any two runs of the year. This is one.
   proof holds.an_assessment_is_a_run(given, option, hold)
+
+  // And this is the other.
   proof holds.an_assessment_is_a_run(given, option, other)
 }
 

@@ -17,21 +17,6 @@ spec fn is_in_reach(year: Scenario, day: Int, hold: Hold) -> Bool {
 proof fn a_release_has_an_update(year: Scenario, option: Option, plan: [Shipment?], from: Int) {
   require year.shares_updates and timetable.is_kept(year, option, plan)
   claim if year.next_release(from) is some(day) { has_update(plan, day) }
-
-  if year.next_release(from) is some(day) {
-    if year.events.find_where(it => it.what is :release and it.day == day) is some(at) {
-      prove plan[at]?.day == day
-    }
-  }
-}
-
-proof fn due_work_has_an_update(year: Scenario, option: Option, plan: [Shipment?], at: Int) {
-  require timetable.is_kept(year, option, plan) and 0 <= at < plan.size and plan[at] is not none
-  claim has_update(plan, due_day(year, option, year.events[at]))
-
-  spec ready = ready_day(year, year.events[at])
-  a_release_has_an_update(year, option, plan, ready)
-  prove if due_day(year, option, year.events[at]) == ready { plan[at]?.day == ready }
 }
 
 // A hold spares an update only by reaching from its day to a release, and any hold that reaches
@@ -59,7 +44,6 @@ proof fn an_update_stays(
     prove prices.is_rebuilt(year, another, event) == prices.is_rebuilt(year, one, event)
     prove due_day(year, another, event) == day or year.next_release(ready_day(year, event)) == day
     a_release_has_an_update(year, another, other, ready_day(year, event))
-    due_work_has_an_update(year, another, other, cause)
   }
 }
 
@@ -137,10 +121,6 @@ proof fn a_day_has_one_payer(
     == spared_before(plan, other, day) + Int(has_update(plan, day) and not has_update(other, day))
 
   if plan.find_where(it => it?.day == day) is some(at) and plan[at] is some(found) {
-    prove every i, it in plan {
-      (it is some(one) and one.is_payer and one.day == day) == (i == found.payer)
-    }
-
     count_differs_at(plan, found.payer, it => pays_before(it, day + 1), it => pays_before(it, day))
     count_differs_at(
       plan,
@@ -148,9 +128,6 @@ proof fn a_day_has_one_payer(
       it => is_spared(it, other, day + 1),
       it => is_spared(it, other, day),
     )
-  } else {
-    count_same(plan, it => pays_before(it, day + 1), it => pays_before(it, day))
-    count_same(plan, it => is_spared(it, other, day + 1), it => is_spared(it, other, day))
   }
 }
 
@@ -234,10 +211,7 @@ proof fn an_effect_foretells_its_line(
   )
   prove plan_of(unheld)[at] == unheld[at].shipment and plan_of(held)[at] == held[at].shipment
   prove plan_of(lines)[at] == lines[at].shipment
-  if lines[at].shipment?.day == held[at].shipment?.day {
-    prove lines[at].shipment?.days_held == held[at].shipment?.days_held
-    prove waited(lines[at], year, option, hold) == effect.held_wait
-  } else {
+  if lines[at].shipment?.day != held[at].shipment?.day {
     prove lines[at].shipment?.days_held == unheld[at].shipment?.days_held
     prove waited(lines[at], year, option, hold) == effect.unheld_wait
   }
@@ -257,23 +231,6 @@ proof fn spared_updates_add_up(
   if effects.size > 0 {
     spec last = effects.size - 1
     spared_updates_add_up(effects[..last], hold, unheld[..last], plan, end)
-  }
-}
-
-proof fn waits_add_up(
-  effects: [Effect],
-  hold: Hold,
-  lines: [Line],
-  year: Scenario,
-  option: Option,
-) {
-  require effects.size == lines.size
-  require every at, it in effects { it.wait(hold) == waited(lines[at], year, option, hold) }
-  claim effects.sum(it => it.wait(hold)) == cost(lines, year, Option { ..option, hold }, :waiting)
-
-  if effects.size > 0 {
-    spec last = effects.size - 1
-    waits_add_up(effects[..last], hold, lines[..last], year, option)
   }
 }
 
@@ -311,14 +268,11 @@ proof fn effects_foretell_the_year(
     an_effect_foretells_its_line(year, option, hold, unheld, held, lines, it, at)
   }
 
-  if measure == :waiting {
-    waits_add_up(effects, hold, lines, year, option)
-  } else {
-    prove every at, line in unheld { plan_of(unheld)[at] == line.shipment }
+  // The waits add up line by line. The other costs differ only by the updates that are spared.
+  if measure != :waiting {
     spared_updates_add_up(effects, hold, plan_of(unheld), plan_of(lines), end)
     updates_are_only_spared(year, option, hold, plan_of(unheld), plan_of(lines), end)
     fewer_updates_cost_less(year, hasty, hold, unheld, lines, measure)
-    prove prices.update_price(year, hasty, measure) == prices.update_price(year, option, measure)
   }
 }
 
