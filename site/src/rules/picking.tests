@@ -1,5 +1,10 @@
+import ../example
 import ./fixtures { codec, one_fix, option_with, weights_of, year_of }
-import ./scenario { Scenario }
+import ./measures { Each }
+import ./packaging { Hold }
+import ./requirements { Requirements }
+import ./scenario { Name, Scenario }
+import ./scoring { Weights }
 
 // All three options do best with a hold of 5, and have 40. B's box isn't ticked.
 fn all_at_40() -> Study {
@@ -52,4 +57,36 @@ test "picking again mends just the ticked holds that aren't the best" {
   given = all_at_40()
   given.scenario.shares_updates = false
   expect overdue(given) == []
+}
+
+// Each hold, cost, score and ruling, in the order of the options.
+fn figures(given: Study) -> List<(Int, Each<Int>, F64, Bool)> {
+  given.outcomes()
+    .map(it => (Int(it.option.hold), it.costs, it.score(given.weights), it.is_eligible()))
+}
+
+test "whatever is renamed, every hold, cost and score stays as it was" (
+  holds: (Hold, Hold, Hold),
+  weights: Weights,
+  wanted: Requirements?,
+  names: List<(u8, Name)>,
+) {
+  var given = Study { ..example.first_study(), weights }
+  given.scenario.shares_updates = true
+  if wanted is some(chosen) { given.requirements = chosen }
+  for at, hold in [holds.0, holds.1, holds.2] {
+    (given.options[at].hold, given.options[at].wants_best_hold) = (hold, true)
+  }
+
+  var edited = copy given
+  for (pick, name) in names {
+    at = pick % 9
+    if at < 3 {
+      edited.options[at].name = name
+    } else {
+      edited.scenario.libraries[at - 3].name = name
+    }
+  }
+
+  expect figures(after_edit(given, edited)) == figures(given)
 }

@@ -2,6 +2,7 @@
 import ./holds
 import ./packaging { Hold, Option, Source }
 import ./picking
+import ./scenario { Library, Scenario }
 import ./scoring { exact_score }
 import ./study { Study }
 
@@ -56,4 +57,27 @@ pub proof fn an_offered_move_is_what_she_gets(
       and picking.after_edit(before, edited) returns after {
     identical(offer, after.assess(after.options[at]))
   }
+}
+
+// Any number of libraries and options may have new names.
+spec fn is_renamed(before: Study, edited: Study) -> Bool {
+  scenario = Scenario { ..before.scenario, libraries: edited.scenario.libraries }
+  identical(edited, Study { ..before, scenario, options: edited.options })
+    and scenario.libraries.size == before.scenario.libraries.size
+    and edited.options.size == before.options.size
+    and (every at, it in scenario.libraries {
+      it == Library { ..before.scenario.libraries[at], name: it.name }
+    })
+    and every at, it in edited.options {
+      identical(it, Option { ..before.options[at], name: it.name })
+    }
+}
+
+pub proof fn a_name_changes_no_hold(before: Study, edited: Study) {
+  require is_renamed(before, edited)
+  require every at, it in before.options {
+    every other, rival in before.options { at == other or it.letter != rival.letter }
+  }
+
+  claim if picking.after_edit(before, edited) returns after { identical(after, edited) }
 }
