@@ -1,6 +1,7 @@
 // When the page picks a hold, and for which options.
 import ./holds
 import ./packaging { Letter, Option, Source }
+import ./scenario { Library, Scenario }
 import ./scoring { Outcome }
 import ./study { Study }
 
@@ -12,12 +13,21 @@ pub fn is_picked(given: Study, option: Option) -> Bool {
 pub fn after_edit(before: Study, edited: Study) -> Study {
   claim is_same_but_for_picks(result, edited)
 
-  // She needn't pick again herself, whatever she changes but a weight or another option. Those pick
-  // nothing, so they leave an option's costs alone. A new option, such as a copy, comes as it's
-  // made.
-  spec is_rest_same = Study { ..edited, weights: before.weights, options: before.options } == before
+  // She needn't pick again herself, whatever she changes but a weight, a name or another option.
+  // Those pick nothing, so they leave an option's costs alone. A new option, such as a copy, comes
+  // as it's made.
+  spec is_rest_same = is_same_but_for_names(edited.scenario, before.scenario)
+    and Study {
+      ..edited,
+      scenario: before.scenario,
+      weights: before.weights,
+      options: before.options,
+    } == before
+
   claim every at, option in edited.options {
-    if is_rest_same and every it in before.options { it.letter != option.letter or it == option } {
+    if is_rest_same and every it in before.options {
+      it.letter != option.letter or Option { ..it, name: option.name } == option
+    } {
       identical(result.options[at], option)
     } else if option.wants_best_hold and edited.scenario.shares_updates {
       result.options[at].hold == holds.best(edited, option)
@@ -64,10 +74,23 @@ fn option_after_edit(before: Study, edited: Study, option: Option) -> Option {
 // The weights are left out, since they have to leave the costs alone. So a hold may have stopped
 // being the best, and picking it when another option comes, goes or changes could reorder the rest.
 fn is_touched(before: Study, edited: Study, option: Option) -> Bool {
-  edited.scenario != before.scenario
+  unnamed(edited.scenario) != unnamed(before.scenario)
     or edited.requirements != before.requirements
     or edited.budgets != before.budgets
-    or before.options.any(it => it.letter == option.letter and it != option)
+    or before.options.any(
+      it => it.letter == option.letter and Option { ..it, name: option.name } != option
+    )
+}
+
+// Gives every library the same name, so that a comparison sees only the rest.
+fn unnamed(year: Scenario) -> Scenario {
+  Scenario { ..year, libraries: year.libraries.map(it => Library { ..it, name: "Library" }) }
+}
+
+pub spec fn is_same_but_for_names(one: Scenario, other: Scenario) -> Bool {
+  Scenario { ..one, libraries: other.libraries } == other
+    and one.libraries.size == other.libraries.size
+    and every at, it in other.libraries { Library { ..one.libraries[at], name: it.name } == it }
 }
 
 fn with_pick(given: Study, option: Option) -> Option {

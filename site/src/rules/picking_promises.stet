@@ -2,7 +2,6 @@
 import ./holds
 import ./packaging { Hold, Option, Source }
 import ./picking
-import ./scenario { Library, Scenario }
 import ./scoring { exact_score }
 import ./study { Study }
 
@@ -61,13 +60,9 @@ pub proof fn an_offered_move_is_what_she_gets(
 
 // Any number of libraries and options may have new names.
 spec fn is_renamed(before: Study, edited: Study) -> Bool {
-  scenario = Scenario { ..before.scenario, libraries: edited.scenario.libraries }
-  identical(edited, Study { ..before, scenario, options: edited.options })
-    and scenario.libraries.size == before.scenario.libraries.size
+  identical(edited, Study { ..before, scenario: edited.scenario, options: edited.options })
+    and picking.is_same_but_for_names(edited.scenario, before.scenario)
     and edited.options.size == before.options.size
-    and (every at, it in scenario.libraries {
-      it == Library { ..before.scenario.libraries[at], name: it.name }
-    })
     and every at, it in edited.options {
       identical(it, Option { ..before.options[at], name: it.name })
     }
@@ -75,6 +70,8 @@ spec fn is_renamed(before: Study, edited: Study) -> Bool {
 
 pub proof fn a_name_changes_no_hold(before: Study, edited: Study) {
   require is_renamed(before, edited)
+
+  // A sound study repeats no letter.
   require every at, it in before.options {
     every other, rival in before.options { at == other or it.letter != rival.letter }
   }

@@ -70,6 +70,7 @@ view SharingRules() {
     </Rule>
     <Rule title="When it's picked">
       "It's picked when you tick the box, and again when you change that option, the year, the libraries, the estimates, the budgets or the requirements. "
+      "Renaming a library or an option picks nothing. "
       "Weights leave the costs alone, so moving one picks nothing. If another hold is then the best, the page offers to pick again."
     </Rule>
   </dl>
