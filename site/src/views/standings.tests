@@ -1,5 +1,5 @@
 // Who's said to win once a weight has left a ticked hold behind.
-import test_tabs { BrowserTab, css, open_tab, role }
+import test_tabs { BrowserTab, css, open_tab, role, wait }
 
 with test_tabs
 
@@ -38,4 +38,58 @@ test "a new name picks nothing, and a new budget still does" {
 
   enter(tab, "Waiting budget, in days", "200")
   expect figures(tab) == "86 | 5 29.5 510 344 | 43.3 38.0" and tab.is_visible("Static wins")
+}
+
+fn warning(tab: BrowserTab) -> List<Text> { tab.texts(css(".verdict .repick p")) }
+
+test "the verdict warns that picking again would change the winner, and its button does that" {
+  set_time_limit(120s)
+  tab = open_ticked()
+  tab.type("Waiting weight", "0")
+  for _ in 0..2 {
+    expect tab.is_visible("System libraries wins")
+    expect figures(tab) == "0 | 12 40 1,224 23 | 43.3 67.1"
+    expect warning(tab) == ["Bundle everything would win if the holds were picked again."]
+    expect tab.has_text(css(".margin"), "another hold is best for B.")
+
+    tab.click(css(".verdict button", text: "Pick again"))
+    expect figures(tab) == "86 | 5 29.5 510 344 | 43.3 38.0"
+    expect tab.is_visible("Bundle everything wins") and warning(tab) == []
+    expect tab.count(css(".verdict button")) == 0
+    tab.click("Undo")
+  }
+
+  enter(tab, "Name of option B", "Static")
+  expect warning(tab) == ["Static would win if the holds were picked again."]
+}
+
+test "the verdict has no warning if the same option would win" {
+  set_time_limit(120s)
+  (keeps_c, weight, headline) =
+    each((false, 1, "System libraries wins"), (true, 0, "Shared runtime wins"))
+  tab = open_ticked(keeps_c: keeps_c)
+  tab.type("Waiting weight", "{weight}")
+  expect tab.is_visible(headline) and warning(tab) == [] and tab.count(css(".verdict button")) == 0
+  if not keeps_c { expect tab.texts(css(".score b")) == ["43.7", "66.8"] }
+
+  tab.click("Pick again")
+  expect tab.is_visible(headline)
+  if not keeps_c { expect tab.texts(css(".score b")) == ["43.7", "44.3"] }
+}
+
+test "the warning is in sight on a small laptop, wherever the margin is scrolled to" {
+  set_time_limit(120s)
+  tab = open_ticked()
+  tab.resize(1366, 650)
+  tab.type("Waiting weight", "0")
+  for scrolled in [0.0, 900.0] {
+    tab.reload()
+    tab.scroll_by(css(".margin"), 0.0, scrolled)
+    wait(1s)
+    top = max(tab.bounding_box(css(".margin")).y, 0.0)
+    for part in ["p", "button"] {
+      box = tab.bounding_box(css(".verdict .repick {part}"))
+      expect top <= box.y and box.y + box.height <= 650.0
+    }
+  }
 }
