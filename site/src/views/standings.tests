@@ -1,5 +1,9 @@
 // Who's said to win once a weight has left a ticked hold behind.
+import json
+import random
 import test_tabs { BrowserTab, css, open_tab, role, wait }
+import ../example
+import ../rules/study { Study }
 
 with test_tabs
 
@@ -92,4 +96,56 @@ test "the warning is in sight on a small laptop, wherever the margin is scrolled
       expect top <= box.y and box.y + box.height <= 650.0
     }
   }
+}
+
+// The names on the plates that are stamped as winning or tying.
+fn stamped(tab: BrowserTab) -> List<Text> {
+  var names = List<Text>()
+  places = tab.texts(css(".plate .place"))
+  for at, name in tab.texts(css(".plate h3")) {
+    if places[at] == "Winner" or places[at] == "Tied first" { names.push(name) }
+  }
+
+  names
+}
+
+// Copies tie unless their holds differ, and a limit on waits rules out some holds.
+fn drawn_study(seed: Int) -> Study {
+  var rng = random.new(seed), given = example.first_study()
+  given.scenario.shares_updates = rng.below(8) > 0
+  for _ in 0..rng.below(3) { given.add_option(copy given.option(:b)) }
+  if rng.below(3) > 0 { given.remove_option(:c) }
+  if rng.below(3) == 0 { given.remove_option(:a) }
+  for edit option in given.options {
+    (option.hold, option.wants_best_hold) = ([0, 13, 86][rng.below(3)], rng.below(4) > 0)
+  }
+
+  for measure in Measure.all { given.weights.set(measure, [0, 1, 20, 100][rng.below(4)]) }
+  given.requirements.wait_days.is_on = rng.below(3) == 0
+  given.requirements.wait_days.most = 21
+  given
+}
+
+test "the verdict warns just when picking again changes who wins, and names who then does" {
+  set_time_limit(5m)
+  tab = open_tab("/")
+  var warnings = List<Text>(), quiet_picks = 0
+  for seed in 0..40 {
+    tab.store(:local, "study", json.encode(drawn_study(seed)))
+    (before, said) = (stamped(tab), warning(tab))
+    if tab.count(css(".overdue button")) > 0 {
+      tab.click(css(".overdue button"))
+      if said.is_empty() { quiet_picks += 1 }
+    }
+
+    after = stamped(tab)
+    verb = if after.size == 1 { "win" } else { "tie" }
+    foretold: Text = "{wording.listed(after)} would {verb} if the holds were picked again."
+    expect (seed, said) == (seed, if after == before { List<Text>() } else { [foretold] })
+    expect warning(tab) == []
+    warnings += said
+  }
+
+  expect quiet_picks > 0
+  for words in ["would win", "would tie"] { expect warnings.any(it => it.contains(words)) }
 }
