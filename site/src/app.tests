@@ -51,6 +51,7 @@ test "the method gives the rules for sharing" {
     "Days held",
     "lowest exact score",
     "tick the box",
+    "the verdict says so",
   ]
   for at, topic in topics { expect rules[at].contains(topic) }
 }

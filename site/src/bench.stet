@@ -48,6 +48,8 @@ live unweighted = Study {
 
 pub live outcomes = @unweighted.outcomes()
 pub live winners = ranking.winners(@outcomes, @weights)
+pub live picks_any_hold = @study.options.any(option => picking.is_picked(@study, option))
+pub live forecast = picking.forecast(@study, @winners)
 
 pub live can_undo = @history.can_undo()
 pub live can_redo = @history.can_redo()

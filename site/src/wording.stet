@@ -81,6 +81,15 @@ pub fn verdict(outcomes: [Outcome], weights: Weights) -> (Text, Text) {
   ("{names} wins", "It leads {name_of(field[1].option, options)} by {margin} points.")
 }
 
+pub fn if_picked_again(winners: [Letter], options: [Option]) -> Text {
+  verb = if winners.size == 1 { "win" } else { "tie" }
+  "{names_of(winners, options)} would {verb} if the holds were picked again."
+}
+
+pub fn overdue_holds(letters: [Letter]) -> Text {
+  "At these weights, another hold is best for {listed(letters.map(it => Text(it.label)))}. Moving a weight never changes a hold."
+}
+
 pub fn tipping_point(now: Weight, then: TrialWeight, winners: [Letter], options: [Option]) -> Text {
   shift = "{if then > now { "Up" } else { "Down" }} {(then - now).abs().with_commas()}"
   setting = "{then.with_commas()}{if then > max_weight { " (off the scale)" } else { "" }}"

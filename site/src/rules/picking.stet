@@ -1,6 +1,7 @@
 // When the page picks a hold, and for which options.
 import ./holds
 import ./packaging { Letter, Option, Source }
+import ./ranking
 import ./scenario { Library, Scenario }
 import ./scoring { Outcome }
 import ./study { Study }
@@ -42,10 +43,30 @@ pub fn after_move(given: Study, option: Option, library: Int, to: Source) -> Out
   given.assess(option_after_edit(given, given, option.moved(library, to)))
 }
 
-// The ticked options that have a better hold than their own, as they may once a weight has moved.
-pub fn overdue(given: Study) -> List<Letter> {
+// What "Pick again" does.
+pub fn picked_again(given: Study) -> Study {
+  claim is_same_but_for_picks(result, given)
+  claim every at, it in given.options {
+    if it.wants_best_hold and given.scenario.shares_updates {
+      result.options[at].hold == holds.best(given, it)
+    }
+  }
+
+  Study { ..given, options: given.options.map(option => with_pick(given, option)) }
+}
+
+// What "Pick again" would change.
+pub data Forecast {
+  // The ticked options that have a better hold than their own, as they may once a weight has moved.
+  overdue: List<Letter>,
+  // This is none if the same options would win.
+  new_winners: List<Letter>?,
+}
+
+// This runs at every step of a slider, so it's told the present `winners`, and searches only once.
+pub fn forecast(given: Study, winners: [Letter]) -> Forecast {
   claim every letter: Letter {
-    result.has(letter) == any it in given.options {
+    result.overdue.has(letter) == any it in given.options {
       it.letter == letter
         and it.wants_best_hold
         and given.scenario.shares_updates
@@ -53,18 +74,22 @@ pub fn overdue(given: Study) -> List<Letter> {
     }
   }
 
-  given.options.filter(it => with_pick(given, it).hold != it.hold).map(it => it.letter)
-}
-
-pub fn pick_again(edit given: Study) {
-  claim is_same_but_for_picks(given, old given)
-  claim every at, it in (old given).options {
-    if it.wants_best_hold and given.scenario.shares_updates {
-      given.options[at].hold == holds.best(old given, it)
-    }
+  // She's warned just when picking again would change who wins, and is told who then does.
+  spec then = ranking.winners(picked_again(given).outcomes(), given.weights)
+  claim if winners == ranking.winners(given.outcomes(), given.weights) {
+    if then == winners { result.new_winners is none } else { result.new_winners == then }
   }
 
-  given.options = given.options.map(option => with_pick(given, option))
+  picked = picked_again(given)
+  var overdue = List<Letter>()
+  for at, option in given.options {
+    if picked.options[at].hold != option.hold { overdue.push(option.letter) }
+  }
+
+  if overdue.is_empty() { return Forecast { overdue, new_winners: none } }
+
+  new_winners = ranking.winners(picked.outcomes(), picked.weights)
+  Forecast { overdue, new_winners: if new_winners == winners { none } else { new_winners } }
 }
 
 fn option_after_edit(before: Study, edited: Study, option: Option) -> Option {

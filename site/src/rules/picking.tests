@@ -47,11 +47,15 @@ test "nothing is picked by a weight, a copy, a removal, unticking, or with shari
   expect holds_after(it => it.scenario.shares_updates = false) == [40, 40, 40]
 }
 
+fn overdue(given: Study) -> List<Letter> {
+  forecast(given, ranking.winners(given.outcomes(), given.weights)).overdue
+}
+
 test "picking again mends just the ticked holds that aren't the best" {
   var given = all_at_40()
   given.option(:a).hold = 5
   expect overdue(given) == [:c]
-  pick_again(edit given)
+  given = picked_again(given)
   expect given.options.map(option => Int(option.hold)) == [5, 40, 5] and overdue(given) == []
 
   given = all_at_40()

@@ -73,6 +73,10 @@ view SharingRules() {
       "Renaming a library or an option picks nothing. "
       "Weights leave the costs alone, so moving one picks nothing. If another hold is then the best, the page offers to pick again."
     </Rule>
+    <Rule title="Until it's picked again">
+      "The winner, the bands and the tipping points are for the present holds. "
+      "If picking again would change who wins, the verdict says so, and names who would win or tie."
+    </Rule>
   </dl>
 }
 

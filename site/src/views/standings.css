@@ -2,6 +2,11 @@
 .verdict h2 { margin: 0; font-size: 1.45rem; line-height: 1.2; }
 .verdict p { margin: 0; line-height: 1.3; }
 
+/* A warning stays in sight when the margin is scrolled down to the last slider. */
+@media screen and (width > 70rem) {
+  .pinned { position: sticky; top: 0; z-index: 1; margin-inline: -0.3rem; padding-inline: 0.3rem; background: var(--sheet); }
+}
+
 ol { margin: 0 -0.3rem; padding: 0; list-style: none; }
 li { margin: 0; }
 

@@ -5,15 +5,17 @@ import ../rules/ranking
 import ../rules/scoring { Outcome }
 import ../wording
 import ./job_card
+import ./repick { Repick }
 
 pub view Standings() {
   (headline, reason) = wording.verdict(bench.outcomes, bench.weights)
   highest = max(bench.outcomes.map(it => it.score(bench.weights)).max() else 0.0, 1.0)
 
   <section class="standings" aria-label="Standings">
-    <div class="verdict" role="status">
+    <div class="verdict" class.pinned={bench.picks_any_hold} role="status">
       <h2>{headline}</h2>
       <p>{reason}</p>
+      <Warning/>
     </div>
     <ol>
       for outcome in ranking.ranked(bench.outcomes, bench.weights) key outcome.option.letter {
@@ -22,6 +24,16 @@ pub view Standings() {
     </ol>
     <p class="note">"Points measure upkeep, so the fewest win."</p>
   </section>
+}
+
+view Warning() {
+  options = bench.study.options
+
+  <Repick
+    class="danger"
+    reason={bench.forecast.new_winners.map(letters => wording.if_picked_again(letters, options))}
+    longest={wording.if_picked_again(options.map(option => option.letter), options)}
+  />
 }
 
 view Standing(outcome: Outcome, highest: F64) {

@@ -149,3 +149,54 @@ test "the verdict warns just when picking again changes who wins, and names who 
   expect quiet_picks > 0
   for words in ["would win", "would tie"] { expect warnings.any(it => it.contains(words)) }
 }
+
+test "the page says that bands are for the present holds, while a box is ticked and sharing is on" {
+  set_time_limit(120s)
+  note = "Bands and tipping points are for the present holds."
+  tab = open_ticked()
+  for box in ["Share updates", "Best hold for B"] {
+    expect tab.has_text(css(".margin"), note)
+    tab.click(box)
+    expect not tab.has_text(css(".margin"), note) and tab.count(css(".repick")) == 0
+    tab.click(box)
+  }
+}
+
+// System libraries wins throughout. Waiting at 1 brings the note, and at 0 the warning too.
+test "no offer shifts the slider that she's holding, or spills over, however long it is" {
+  set_time_limit(5m)
+  (width, copies) = (each(1366, 390), each(0, 4))
+  var given = example.first_study().with_weight(:waiting, 0)
+  given.scenario.shares_updates = true
+  given.remove_option(:c)
+  given.option(:b).wants_best_hold = true
+  if copies > 0 {
+    given.option(:b).name = "Bundle everything in one large container"
+  }
+
+  for _ in 0..copies { given.add_option(copy given.option(:b)) }
+
+  tab = open_tab("/")
+  tab.resize(width, 650)
+  tab.store(:local, "study", json.encode(given))
+  for part in [".verdict", ".overdue"] {
+    (room, text) = (tab.bounding_box(css(part)), tab.bounding_box(css("{part} .offer p")))
+    expect text.y + text.height <= room.y + room.height + 0.5
+  }
+
+  tab.scroll_by(css("html"), 0.0, tab.bounding_box("Waiting weight").y - 300.0)
+  if width > 390 { tab.scroll_by(css(".margin"), 0.0, 900.0) }
+  wait(1s)
+  tab.point_at("Waiting weight", 6.0, 10.0)
+  tab.pointer_down()
+  track = tab.bounding_box("Waiting weight")
+  heights = [".standings", ".overdue"].map(it => tab.bounding_box(css(it)).height)
+  for (setting, offers) in [(1, 1), (30, 0), (0, 2)] {
+    tab.point_at("Waiting weight", 6.0 + (track.width - 12.0) * F64(setting) / 100.0, 10.0)
+    expect tab.value("Waiting weight") == "{setting}" and tab.count(css(".offer")) == offers
+    expect [".standings", ".overdue"].map(it => tab.bounding_box(css(it)).height) == heights
+
+    // With the long names, the tipping points above it wrap differently from weight to weight.
+    if copies == 0 { expect tab.bounding_box("Waiting weight") == track }
+  }
+}

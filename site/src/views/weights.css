@@ -5,9 +5,6 @@ h2 { margin: 0; font-size: 1.15rem; }
 .swatch { --option: var(--ink); width: 1.1rem; height: 0.75rem; border: 1px solid var(--ink); }
 output { margin-inline-start: auto; font-weight: 700; font-variant-numeric: tabular-nums; }
 
-.overdue { display: flex; align-items: center; gap: 0.75rem; margin-top: 0.5rem; }
-.overdue button { flex: none; }
-
 /* The bands are inset by about half a thumb, so that the thumb's middle is over its setting. */
 .gauge { position: relative; height: 1.75rem; }
 .bands { position: absolute; inset: 0.35rem 4.5px; display: flex; }

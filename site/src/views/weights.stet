@@ -1,34 +1,31 @@
 // A slider for each weight, over a band that shows who'd win at each of its settings.
 import ../bench
 import ../rules/measures { Measure }
-import ../rules/picking
 import ../rules/scoring { Weight, max_weight }
 import ../rules/tipping { Band, Sweep, max_trial }
 import ../wording
+import ./repick { Repick }
 
 pub view WeightSliders() {
   <section aria-labelledby="weights">
     <h2 id="weights">"What matters to you"</h2>
-    <p class="note">"A track shows who'd win at each of its settings."</p>
+    <p class="note">
+      "A track shows who'd win at each of its settings."
+      if bench.picks_any_hold { " Bands and tipping points are for the present holds." }
+    </p>
     for measure in Measure.all { <WeightSlider measure={measure}/> }
     <OverdueHolds/>
   </section>
 }
 
-// This is under the sliders, so that it doesn't move the one that she's holding.
 view OverdueHolds() {
-  letters = picking.overdue(bench.study).map(letter => Text(letter.label))
+  letters = bench.forecast.overdue
 
-  if letters.is_empty() { return }
-
-  <div class="overdue">
-    <p class="note">
-      "At these weights, another hold is best for {wording.listed(letters)}. Moving a weight never changes a hold."
-    </p>
-    <button class="small" on.click={bench.change(it => picking.pick_again(edit it))}>
-      "Pick again"
-    </button>
-  </div>
+  <Repick
+    class="overdue note"
+    reason={if letters.is_empty() { none } else { wording.overdue_holds(letters) }}
+    longest={wording.overdue_holds(bench.study.options.map(option => option.letter))}
+  />
 }
 
 view WeightSlider(measure: Measure) {
