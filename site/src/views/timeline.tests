@@ -1,6 +1,7 @@
 import json
 import test_tabs { BoundingBox, BrowserTab, css, open_tab, role, wait }
 import ../example
+import ../rules/calendar
 
 with test_tabs
 
@@ -125,4 +126,66 @@ test "with sharing on, no mark or number hides another, even on a phone" {
     expect boxes.size > 100
     for at, box in boxes { expect boxes[..at].all(other => are_apart(box, other)) }
   }
+}
+
+fn widened(box: BoundingBox, by: F64) -> BoundingBox {
+  BoundingBox { ..box, x: box.x - by / 2.0, width: box.width + by }
+}
+
+// Two numbers on a line need about a digit's width between them, and bars and marks a sliver.
+fn expect_all_readable(tab: BrowserTab) {
+  boxes = tab.bounding_boxes(css(".effects .wait small")).map(box => widened(box, 6.0))
+    + tab.bounding_boxes(css(".effects .wait, .effects .rebuild")).map(box => widened(box, 2.0))
+  for at, box in boxes {
+    expect (box, boxes[..at].first_where(other => not are_apart(box, other))) == (box, none)
+  }
+}
+
+// The date at `part` of the way across each match, and its text, in the order of the year.
+fn dated(tab: BrowserTab, selector: Str, part: F64) -> List<Text> {
+  year = tab.bounding_box(css("#months"))
+  texts = tab.texts(css(selector))
+  var found = List<(Int, Text)>()
+  for at, box in tab.bounding_boxes(css(selector)) {
+    day = ((box.x + box.width * part - year.x) * 365.0 / year.width).round().to_int() else -1
+    found.push((day, "{calendar.label(day)} {texts[at]}".trim()))
+  }
+
+  found.sorted().map(it => it.1)
+}
+
+fn in_march(tab: BrowserTab, selector: Str, part: F64) -> List<Text> {
+  dated(tab, selector, part).filter(it => it.starts_with("Mar"))
+}
+
+test "with sharing off, fixes that are days apart, or on one day, have a wait and a mark each" {
+  set_time_limit(120s)
+  tab = open_tab("/")
+  tab.resize(each(1366, 390), 800)
+  tab.click("Add an event")
+  tab.click(role(:menuitem, "Urgent fix"))
+  tab.type("Month", "Mar")
+  for date in [15, 12] {
+    tab.type("Day", "{date}")
+    tab.click("Save")
+    expect tab.texts(css(".score b")) == ["58.2", "62.3", "57.2"]
+    for (letter, days) in [("a", 5), ("b", 2), ("c", 8)] {
+      expect in_march(tab, ".option-{letter} .wait", 0.0) == ["Mar 12 {days}", "Mar {date} {days}"]
+    }
+
+    expect in_march(tab, ".option-b .rebuild", 0.5) == ["Mar 12", "Mar {date}"]
+    expect_all_readable(tab)
+    tab.click("Fix to UI toolkit, Mar {date}")
+  }
+}
+
+test "with sharing off, a long wait doesn't run into the one that starts during it" {
+  set_time_limit(120s)
+  tab = open_tab("/")
+  tab.click("Sketch a year")
+  tab.type("How many urgent fixes?", "36")
+  tab.click("Replace the year")
+  waits = dated(tab, ".option-b .wait", 0.0)
+  expect waits.has("Jul 27 15") and waits.has("Aug 6 5")
+  expect_all_readable(tab)
 }
