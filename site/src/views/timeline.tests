@@ -1,7 +1,10 @@
 import json
+import random
 import test_tabs { BoundingBox, BrowserTab, css, open_tab, role, wait }
 import ../example
 import ../rules/calendar
+import ../rules/scenario { Upgrade }
+import ../rules/study { Study }
 
 with test_tabs
 
@@ -188,4 +191,51 @@ test "with sharing off, a long wait doesn't run into the one that starts during 
   waits = dated(tab, ".option-b .wait", 0.0)
   expect waits.has("Jul 27 15") and waits.has("Aug 6 5")
   expect_all_readable(tab)
+}
+
+// Events bunch up at both ends of the year and in its middle, and waits have one to three digits.
+fn crowded_study(seed: Int) -> Study {
+  var rng = random.new(seed), given = example.first_study()
+  given.scenario.shares_updates = seed % 2 == 1
+  given.scenario.estimates.system_delay = [1, 5, 12, 120][rng.below(4)]
+  given.scenario.estimates.runtime_delay = 1 + rng.below(12)
+  given.option(:b).hold = [0, 13, 90][rng.below(3)]
+  for _ in 0..30 {
+    day = [0, 190, 325][rng.below(3)] + rng.below(40)
+    library = 1 + rng.below(6)
+    match rng.below(8) {
+      0 => given.scenario.add_event(day, :release)
+      1 => given.scenario.add_event(day, :upgrade(Upgrade {
+        changed: [library],
+        renews_runtime: true,
+      }))
+      else => given.scenario.add_event(day, :fix(library), is_critical: rng.below(3) == 0)
+    }
+  }
+
+  given
+}
+
+// The year is at its narrowest in a window of 760.
+test "in any year and at any width, every wait and rebuild is drawn, and is clear of the others" {
+  set_time_limit(5m)
+  tab = open_tab("/")
+  for seed in 0..12 {
+    given = crowded_study(seed)
+    tab.resize([760, 320, 1920][seed % 3], 800)
+    tab.store(:local, "study", json.encode(given))
+    expect_all_readable(tab)
+    for outcome in given.outcomes() {
+      lane = ".option-{outcome.option.letter.name}"
+      waits = outcome.lines.map(it => (Int(it.event.day), it.amount(:waiting) / 10))
+      expect dated(tab, "{lane} .wait", 0.0).sorted()
+        == waits.filter(it => it.1 > 0).map(it => "{calendar.label(it.0)} {it.1}").sorted()
+
+      rebuilds = outcome.lines.filter(it => it.amount(:rebuilds) > 0).map(it => it.event.day)
+      expect tab.count(css("{lane} .rebuild")) == rebuilds.size
+      if not given.scenario.shares_updates {
+        expect dated(tab, "{lane} .rebuild", 0.5) == rebuilds.sorted().map(it => calendar.label(it))
+      }
+    }
+  }
 }
