@@ -14,7 +14,7 @@ pub fn stacked(events: [Event]) -> List<Marker> {
   markers.sorted_by(marker => marker.event.id)
 }
 
-// Gives each span of days a row, so that those in one row don't overlap.
+// Gives each span a row, so that those in one row don't overlap.
 pub fn rows_for(spans: [(Int, Int)]) -> List<Int> {
   var rows = List.filled(spans.size, 0), free_from = List<Int>()
   for at in List.filled_by(spans.size, it => it).sorted_by(it => spans[it].0) {

@@ -42,11 +42,8 @@
 .rebuild.several { width: auto; height: 18px; padding-inline: 4px; color: var(--sheet); font-size: 0.7rem; font-style: normal; font-weight: 700; line-height: 13px; clip-path: polygon(0 0, 100% 0, 100% 13px, 50% 100%, 0 13px); }
 .wait { height: 11px; background: var(--option, var(--muted-foreground)); font-style: normal; }
 .track .rebuild { position: absolute; translate: -50%; }
-.track .wait { position: absolute; top: 0; }
-.wait small { position: absolute; left: 50%; translate: -50%; color: var(--option); font-size: 0.7rem; font-weight: 700; line-height: 1; }
-
-/* Held waits overlap, and the bar darkens where each begins. */
-.shared .wait { background: color-mix(in srgb, var(--option) 45%, transparent); box-shadow: inset 2px 0 var(--option); }
+.track .wait { position: absolute; }
+.wait small { position: absolute; top: 13px; left: 50%; translate: -50%; color: var(--option); font-size: 0.7rem; font-weight: 700; line-height: 1; }
 
 .legend { display: flex; flex-wrap: wrap; gap: 0.2rem 1.25rem; margin-top: 0.4rem; }
 .legend span { display: flex; align-items: center; gap: 0.35rem; }

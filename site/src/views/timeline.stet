@@ -99,15 +99,14 @@ view CriticalMark() {
 
 view Effects(outcome: Outcome) {
   option = outcome.option
-  is_shared = bench.scenario.shares_updates
 
   <div class="lane option-{option.letter.name}">
     <span class="heading">
       <span class="letter">{option.letter.label}</span><span class="name">{option.name}</span>
     </span>
-    <div class="track" class.shared={is_shared} aria-hidden="true">
-      <Rebuilds marks={effects.marks(outcome.lines, is_shared)}/>
-      <Waits waits={effects.waits(outcome.lines, is_shared)}/>
+    <div class="track" aria-hidden="true">
+      <Rebuilds marks={effects.marks(outcome.lines)}/>
+      <Waits waits={effects.waits(outcome.lines)}/>
     </div>
   </div>
 }
@@ -133,14 +132,15 @@ view Rebuilds(marks: List<Mark>) {
 view Waits(waits: List<Wait>) {
   rows = (waits.map(wait => wait.row).max() else 0) + 1
 
-  <div class="waits" style.height="{rows * 12 + 18}px">
+  <div class="waits" style.height="{rows * 28 + 2}px">
     for wait in waits {
       <i
         class="wait"
         style.left="{percent_of_year(wait.start)}%"
+        style.top="{wait.row * 28}px"
         style.width="{span_width(wait.start, wait.days)}%"
       >
-        <small style.top="{wait.row * 12 + 13}px">"{wait.days}"</small>
+        <small>"{wait.days}"</small>
       </i>
     }
   </div>
