@@ -1,6 +1,6 @@
 import json
 import random
-import test_tabs { BoundingBox, BrowserTab, css, open_tab }
+import test_tabs { BoundingBox, BrowserTab, css, open_blank_tab, open_tab, wait }
 import ../example
 
 with test_tabs
@@ -260,4 +260,52 @@ test "no handle covers a band's letter, wherever it is" {
     shown = tab.texts(letters).join("")
     expect shown == "BCA" or (setting <= 8 and shown == "CA")
   }
+}
+
+// There's nothing to undo, and a tick to redo.
+fn open_phone() -> BrowserTab {
+  tab = open_blank_tab()
+  tab.add_touch_screen()
+  tab.resize(390, 800)
+  tab.visit("/")
+  tab.click("Sandbox")
+  tab.click("Undo")
+  tab
+}
+
+fn scroll_to_middle(tab: BrowserTab, slider: Str) -> BoundingBox {
+  tab.scroll_by(css("html"), 0.0, tab.bounding_box(slider).y - 400.0)
+  wait(1s)
+  tab.bounding_box(slider)
+}
+
+test "a swipe up from a track only scrolls, and a tap and a sweep are a step each" {
+  set_time_limit(120s)
+  (tab, slider) = (open_phone(), "Download weight")
+  track = scroll_to_middle(tab, slider)
+  x = track.width * 0.8
+  tab.finger_down(slider, x, 14.0)
+  tab.finger_move(slider, x, -100.0)
+  tab.finger_up()
+  wait(1s)
+  expect tab.bounding_box(slider).y < track.y
+  expect tab.value(slider) == "25" and tab.is_visible("Shared runtime wins")
+  expect tab.is_disabled("Undo") and tab.is_enabled("Redo")
+  tab.reload()
+  expect tab.value(slider) == "25"
+
+  _ = scroll_to_middle(tab, slider)
+  tab.finger_down(slider, x, 14.0)
+  tab.finger_up()
+  expect tab.value(slider) == "81"
+  tab.finger_down(slider, x, 14.0)
+  tab.finger_move(slider, track.width * 0.5, 14.0)
+  expect tab.texts(css(".weight-download output")) == ["50"]
+  tab.finger_up()
+  for weight in ["50", "81"] {
+    expect tab.value(slider) == weight
+    tab.click("Undo")
+  }
+
+  expect tab.value(slider) == "25" and tab.is_disabled("Undo")
 }
