@@ -309,3 +309,66 @@ test "a swipe up from a track only scrolls, and a tap and a sweep are a step eac
 
   expect tab.value(slider) == "25" and tab.is_disabled("Undo")
 }
+
+// The save, the sliders, who wins, and whether she can undo and redo.
+fn all_she_has(tab: BrowserTab) -> (Text?, List<Text>, List<Text>, Bool, Bool) {
+  (
+    tab.stored(:local, "study"),
+    Measure.all.map(it => tab.value("{it.label} weight")),
+    tab.texts(css(".weight output, .verdict > *")),
+    tab.is_enabled("Undo"),
+    tab.is_enabled("Redo"),
+  )
+}
+
+// Each is the points that a finger goes through, from where it lands. The browser decides which of
+// them scroll.
+const strokes: List<List<(F64, F64)>> = [
+  [],
+  [(0.0, -90.0)],
+  [(60.0, 0.0)],
+  [(0.0, 90.0)],
+  [(-64.0, -64.0)],
+  [(-50.0, 20.0)],
+  [(20.0, 70.0), (-60.0, 70.0)],
+  [(-40.0, 0.0), (-40.0, -90.0)],
+  [(6.0, 0.0), (6.0, -90.0)],
+  [(63.0, 64.0)],
+]
+
+test "any touch on a track either scrolls and changes nothing, or sets the weight in one step" {
+  set_time_limit(5m)
+  tab = open_phone()
+  var rng = random.new(1), steps = List<List<Text>>(), scrolls = 0
+  for stroke in strokes + strokes.reversed() {
+    slider = "{Measure.all[rng.below(4)].label} weight"
+    track = scroll_to_middle(tab, slider)
+    before = all_she_has(tab)
+    x = 70.0 + rng.float() * (track.width - 140.0)
+    tab.finger_down(slider, x, 14.0)
+    expect (stroke, all_she_has(tab)) == (stroke, before)
+
+    for (right, down) in stroke { tab.finger_move(slider, x + right, 14.0 + down) }
+    tab.finger_up()
+    wait(1s)
+    after = all_she_has(tab)
+    if tab.bounding_box(slider).y != track.y {
+      expect (stroke, after) == (stroke, before)
+      scrolls += 1
+    } else {
+      lifted_at = (x + (stroke.last()?.0 else 0.0) - 6.0) * 100.0 / (track.width - 12.0)
+      weight = tab.value(slider).to_float() else -9.0
+      expect (stroke, (weight - lifted_at).abs() <= 1.0) == (stroke, true)
+      expect after.0 != before.0
+      steps.push(before.1)
+    }
+  }
+
+  expect scrolls >= 8 and steps.size >= 8
+  for weights in reverse steps {
+    tab.click("Undo")
+    expect all_she_has(tab).1 == weights
+  }
+
+  expect tab.is_disabled("Undo")
+}
