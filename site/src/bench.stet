@@ -36,7 +36,11 @@ var history = undo.History<Study>.new(max_steps: 200)
 // The slider that's being held. All of its moves are one step to undo.
 var sliding: Measure? = none
 
-pub live study = @saved.value
+// Where a finger has slid a weight. The page shows it, but it isn't saved until the finger lifts,
+// since the browser may yet take the touch for a scroll.
+var trials = Map<Measure, Weight>()
+
+pub live study = with_trials(@saved.value, @trials)
 pub live scenario = @study.scenario
 pub live weights = @study.weights
 
@@ -104,6 +108,19 @@ pub fn slide_weight(measure: Measure, weight: Weight) {
 }
 
 pub fn release_slider() { @sliding = none }
+
+pub fn try_weight(measure: Measure, weight: Weight) { @trials[measure] = weight }
+
+pub fn keep_trial(measure: Measure) {
+  if @trials.swap_remove(measure) is some(weight) { slide_weight(measure, weight) }
+}
+
+pub fn drop_trial(measure: Measure) { _ = @trials.swap_remove(measure) }
+
+fn with_trials(take given: Study, tried: Map<Measure, Weight>) -> Study {
+  for measure, weight in tried { given.weights.set(measure, weight) }
+  given
+}
 
 // Another tab may have saved since this one last heard.
 pub fn newest() -> Study {

@@ -52,7 +52,7 @@ pub fn picked_again(given: Study) -> Study {
     }
   }
 
-  Study { ..given, options: given.options.map(option => with_pick(given, option)) }
+  Study { ..copy given, options: given.options.map(option => with_pick(given, option)) }
 }
 
 // What "Pick again" would change.

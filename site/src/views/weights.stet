@@ -28,10 +28,35 @@ view OverdueHolds() {
   />
 }
 
+// The browser moves a slider as soon as a finger lands on it, even one that goes on to scroll. So
+// where it landed counts only if it lifts from there, as a tap.
+type Finger = absent | landed(Weight?) | moving | scrolling
+
 view WeightSlider(measure: Measure) {
+  var finger = Finger.absent
   live weight = bench.weights.get(measure)
   live sweep = Sweep(bench.outcomes, bench.weights, measure)
   live changes = [@sweep.change_below(@weight), @sweep.change_above(@weight)].filter_map(it => it)
+
+  fn slide(to: Weight) {
+    match @finger {
+      :absent => bench.slide_weight(measure, to)
+      :landed(_) => @finger = :landed(to)
+      :moving => bench.try_weight(measure, to)
+      :scrolling => {}
+    }
+  }
+
+  fn let_go() {
+    if @finger is :landed(some(tapped)) { bench.try_weight(measure, tapped) }
+    bench.keep_trial(measure)
+    bench.release_slider()
+  }
+
+  fn end_touch(next: Finger) {
+    bench.drop_trial(measure)
+    @finger = next
+  }
 
   <div class="weight weight-{measure.name}">
     <div class="title">
@@ -50,8 +75,13 @@ view WeightSlider(measure: Measure) {
         min="0"
         max={max_weight}
         value={@weight}
-        on.input={bench.slide_weight(measure, value)}
-        on.pointerup={bench.release_slider()}
+        on.input={slide(value)}
+        on.touchstart={@finger = :landed(none)}
+        on.touchmove={if @finger is :landed(_) { @finger = :moving }}
+        on.pointercancel={if @finger != :absent { end_touch(:scrolling) }}
+        on.touchend={end_touch(:absent)}
+        on.touchcancel={end_touch(:absent)}
+        on.pointerup={let_go()}
         on.keyup={bench.release_slider()}
         on.blur={bench.release_slider()}
       />

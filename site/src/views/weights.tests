@@ -372,3 +372,19 @@ test "any touch on a track either scrolls and changes nothing, or sets the weigh
 
   expect tab.is_disabled("Undo")
 }
+
+test "a sweep shows who'd win as it goes, and leaves nothing behind if it's interrupted" {
+  set_time_limit(120s)
+  (tab, slider) = (open_phone(), "Download weight")
+  track = scroll_to_middle(tab, slider)
+  before = all_she_has(tab)
+  tab.finger_down(slider, track.width * 0.25, 14.0)
+  tab.finger_move(slider, track.width * 0.8, 14.0)
+  expect tab.is_visible("System libraries wins")
+  tab.cancel_touch()
+  expect all_she_has(tab) == before
+
+  tab.press_in(slider, "right")
+  tab.reload()
+  expect tab.value(slider) == "26"
+}
