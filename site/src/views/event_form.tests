@@ -93,3 +93,28 @@ test "a form that was left open spares the event that another tab has added sinc
   expect second.is_visible("Away for 7 days, Jul 1")
   expect first.screen().contains("Nothing was changed.")
 }
+
+fn shown_date(tab: BrowserTab) -> Text { "{tab.value("Month")} {tab.value("Day")}" }
+
+test "the day outlasts a shorter month on the way, but not a save" {
+  set_time_limit(120s)
+  tab = open_tab("/")
+  tab.click("Fix to Media codecs, May 28")
+  tab.type("Day", "31")
+  tab.click("Save")
+
+  tab.click("Fix to Media codecs, May 31")
+  for date in ["june 30", "july 31"] {
+    tab.press_in("Month", "down")
+    expect shown_date(tab) == date
+  }
+
+  tab.click("Save")
+  tab.click("Fix to Media codecs, Jul 31")
+  tab.type("Month", "Feb")
+  expect shown_date(tab) == "february 28"
+  tab.click("Save")
+  tab.click("Fix to Media codecs, Feb 28")
+  tab.type("Month", "Mar")
+  expect shown_date(tab) == "march 28"
+}
