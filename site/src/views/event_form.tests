@@ -1,4 +1,7 @@
+import json
+import random
 import test_tabs { BrowserTab, css, open_tab, role }
+import ../example
 
 with test_tabs
 
@@ -117,4 +120,34 @@ test "the day outlasts a shorter month on the way, but not a save" {
   tab.click("Fix to Media codecs, Feb 28")
   tab.type("Month", "Mar")
   expect shown_date(tab) == "march 28"
+}
+
+test "after any choices, the form shows and saves her own day, or the last of a shorter month" {
+  set_time_limit(5m)
+  tab = open_tab("/")
+  var rng = random.new(1)
+  for _ in 0..12 {
+    var month = Month.all[rng.below(12)], given = example.first_study()
+    var hers = month.length - rng.below(2)
+    given.scenario.events.clear()
+    given.scenario.add_event(month.first_day() + hers - 1, :release)
+    tab.store(:local, "study", json.encode(given))
+    tab.click(css(".marker"))
+    for _ in 0..6 {
+      if rng.below(4) > 0 {
+        month = Month.all[rng.below(12)]
+        tab.type("Month", month.label)
+      } else {
+        // A select reports only a choice that differs from what it shows.
+        others = [1, month.length - 1, month.length].filter(it => it != min(hers, month.length))
+        hers = others[rng.below(others.size)]
+        tab.type("Day", "{hers}")
+      }
+
+      expect shown_date(tab) == "{month.name} {min(hers, month.length)}"
+    }
+
+    tab.click("Save")
+    expect tab.name_of(css(".marker")) == "Release, {month.label} {min(hers, month.length)}"
+  }
 }
