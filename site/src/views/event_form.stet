@@ -95,19 +95,26 @@ view EventForm(initial: Entry) {
 }
 
 view DateFields(edit day: Day) {
+  // A month that's too short for this shows its last day, and a longer one brings this back.
+  var chosen_date = calendar.date_of(@day)
   live month = calendar.month_of(@day)
   live date = calendar.date_of(@day)
+
+  fn choose_date(choice: Int) {
+    @chosen_date = choice
+    @day = @month.day(choice)
+  }
 
   <div class="row">
     <label>
       "Month"
-      <select value={@month} on.change={@day = value.day(@date)}>
+      <select value={@month} on.change={@day = value.day(@chosen_date)}>
         for choice in Month.all { <option value={choice.name}>{choice.label}</option> }
       </select>
     </label>
     <label>
       "Day"
-      <select value={@date} on.change={@day = @month.day(value)}>
+      <select value={@date} on.change={choose_date(value)}>
         for choice in 1..=@month.length { <option value={choice}>"{choice}"</option> }
       </select>
     </label>
