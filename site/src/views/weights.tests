@@ -242,6 +242,28 @@ test "options with the same name are told apart by their letters" {
     == ["Down 17, at 8: Bundle everything wins", "Up 12, at 37: Shared runtime (A) wins"]
 }
 
+test "a stray space doesn't hide who won, whether it's typed, saved or in a file" {
+  set_time_limit(120s)
+  home = open_tab("/")
+  home.type("Name of option A", each("Shared runtime ", "Shared  runtime"))
+  home.press("enter")
+  home.click("Export")
+
+  away = open_tab("/", browser: "phone")
+  away.add_file("study.json", "application/json", home.downloads()[0].body)
+  away.type(css("input[type=file]"), "study.json")
+  for tab in [home, away, open_tab("/")] {
+    expect tab.texts(css(".verdict > *"))
+      == ["Shared runtime (C) wins", "It leads Shared runtime (A) by 2.5 points."]
+    expect tab.texts(css(".weight-rebuilds li")) == ["Down 7, at 13: Shared runtime (A) wins"]
+  }
+
+  home.type("Name of option A", "shared runtime")
+  home.press("enter")
+  expect home.texts(css(".verdict > *"))
+    == ["Shared runtime wins", "It leads shared runtime by 2.5 points."]
+}
+
 test "no handle covers a band's letter, wherever it is" {
   set_time_limit(5m)
   tab = open_tab("/")
