@@ -45,8 +45,9 @@ pub fn listed(names: [Text]) -> Text {
 
 // `options` has to be all of them, since one that's ruled out can share a name too.
 fn name_of(option: Option, options: [Option]) -> Text {
-  is_shared = options.any(it => it.name == option.name and it.letter != option.letter)
-  if is_shared { "{option.name} ({option.letter.label})" } else { option.name }
+  name = option.tidy_name()
+  is_shared = options.any(it => it.letter != option.letter and it.tidy_name() == name)
+  if is_shared { "{name} ({option.letter.label})" } else { name }
 }
 
 fn names_of(letters: [Letter], options: [Option]) -> Text {

@@ -55,6 +55,12 @@ pub data Option {
 pub Option is Json
 pub Option is fields.Fields { skip sources }
 
+// Two options have the same name if this is the same. It has no spaces at its ends, and no runs of
+// them.
+pub fn Option.tidy_name(self) -> Text {
+  @name.split(' ').list().filter(word => not word.is_empty()).join(" ")
+}
+
 pub fn Option.source(self, library: Int) -> Source { @sources.get(library) else :bundled }
 
 pub fn Option.move(edit self, library: Int, to: Source) {

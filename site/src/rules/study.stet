@@ -63,7 +63,7 @@ pub fn Study.add_option(edit self, model: Option) {
   }
 
   letter = @free_letter() else return
-  is_name_taken = @options.any(option => option.name == model.name)
+  is_name_taken = @options.any(option => option.tidy_name() == model.tidy_name())
   name: Name = if is_name_taken {
     "{model.name.first_chars(36)} ({letter.label})"
   } else {
