@@ -1,6 +1,7 @@
 import json
 import test_tabs { css, open_tab, role, wait }
 import ./example
+import ./helpers { scores }
 import ./rules/measures { Measure }
 import ./rules/scenario { Upgrade, max_events, max_libraries }
 import ./rules/study { Study }
@@ -152,7 +153,7 @@ test "the largest budgets are scored exactly" {
   // The four costs add up to 280, 1,299 and 676.
   tab = open_tab("/")
   tab.store(:local, "study", json.encode(given))
-  expect tab.texts(css(".score b")) == ["0.1", "0.3", "0.2"]
+  expect scores(tab) == ["0.1", "0.3", "0.2"]
   expect tab.texts(css(".place")) == ["Winner", "3rd", "2nd"]
 }
 

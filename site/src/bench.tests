@@ -1,5 +1,6 @@
 import json
 import test_tabs { BrowserTab, css, open_blank_tab, open_tab, role }
+import ./helpers { choose_file, drag_event }
 import ./rules/salvage { Salvage }
 import ./rules/sketching
 
@@ -146,11 +147,7 @@ test "a form or a drag changes the event that she saw, or else nothing" {
   fate = each(Fate.all)
   tab = open_tab("/")
   if gesture == :drag {
-    tab.resize(1440, 1600)
-    day_width = tab.bounding_box(css("#months")).width / 365.0
-    tab.point_at(css(".lane-fix .track"), 343.0 * day_width, 18.0)
-    tab.pointer_down()
-    tab.point_at(css(".lane-fix .track"), 40.0 * day_width, 18.0)
+    drag_event(tab, "fix", 343, 40)
   } else {
     tab.press_in("Fix to Media codecs, Dec 10", "enter")
     tab.type("Month", "Feb")
@@ -244,8 +241,7 @@ fn carry_on(tab: BrowserTab, doing: Doing) {
     :undoing => for target in ["Sandbox", "Undo"] { tab.click(target) }
     :resetting => for target in ["Add a library", "Reset", "Replace", "Reset"] { tab.click(target) }
     :opening => {
-      tab.add_file("study.json", "application/json", good.bytes)
-      tab.type(css("input[type=file]"), "study.json")
+      choose_file(tab, good)
       if tab.count(css("dialog")) > 0 { tab.click("Replace") }
     }
     :reloading => tab.reload()

@@ -1,6 +1,7 @@
 import json
 import test_tabs { css, open_tab }
 import ../example
+import ../helpers { enter }
 
 with test_tabs
 
@@ -34,8 +35,7 @@ test "bundling what's missing brings an option back" {
 
 test "a limit counts only while it's ticked, and names the event that passes it" {
   tab = open_tab("/")
-  tab.type("No wait over, in days", "8")
-  tab.press("enter")
+  enter(tab, "No wait over, in days", "8")
   expect tab.count(css(".reasons")) == 0
   tab.click("No wait over")
   expect tab.texts(css(".reasons li"))

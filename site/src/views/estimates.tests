@@ -1,4 +1,5 @@
 import test_tabs { css, open_tab, role }
+import ../helpers { enter }
 
 with test_tabs
 
@@ -27,8 +28,7 @@ test "each estimate changes what it should" {
   set_time_limit(120s)
   tab = open_tab("/")
   for (field, typed, figures, expected) in trials {
-    tab.type(field, typed)
-    tab.press("enter")
+    enter(tab, field, typed)
     expect (field, tab.texts(css("{figures} b")).join(" ")) == (field, expected)
     tab.click("Undo")
   }
@@ -49,8 +49,7 @@ test "an option can be renamed, and given a sandbox" {
   tab.click("Sandbox")
   tab.click("C is sandboxed")
   tab.click("B is sandboxed")
-  tab.type("Name of option B", "One big file")
-  tab.press("enter")
+  enter(tab, "Name of option B", "One big file")
   expect tab.is_visible("One big file wins")
 }
 

@@ -2,19 +2,15 @@ import json
 import random
 import test_tabs { BrowserTab, css, open_tab, role }
 import ../example
+import ../helpers { begin_event }
 
 with test_tabs
-
-fn begin(tab: BrowserTab, kind: Str) {
-  tab.click("Add an event")
-  tab.click(role(:menuitem, kind))
-}
 
 fn cost(tab: BrowserTab, measure: Str) -> List<Text> { tab.texts(css(".cost.{measure} b")) }
 
 test "a new fix reaches every option" {
   tab = open_tab("/")
-  begin(tab, "Urgent fix")
+  begin_event(tab, "Urgent fix")
   tab.type("Library to fix", "PDF renderer")
   tab.click("Save")
   expect tab.is_visible("Fix to PDF renderer, Jul 1")
@@ -50,7 +46,7 @@ test "time away can be lengthened, but not to nonsense, and can be removed" {
 
 test "the 31st becomes the last day of a shorter month" {
   tab = open_tab("/")
-  begin(tab, "Release")
+  begin_event(tab, "Release")
   tab.type("Day", "31")
   tab.type("Month", "Feb")
   tab.click("Save")
@@ -89,7 +85,7 @@ test "a form that was left open spares the event that another tab has added sinc
   first.click("Fix to Media codecs, Dec 10")
   second.click("Fix to Media codecs, Dec 10")
   second.click("Remove")
-  begin(second, "Time away")
+  begin_event(second, "Time away")
   second.click("Save")
 
   first.click(each("Save", "Remove"))

@@ -1,8 +1,7 @@
-import test_tabs { BrowserTab, css, open_blank_tab, open_tab, wait }
+import test_tabs { BrowserTab, css, open_tab, wait }
+import ../helpers { costs, open_touch_screen, scores }
 
 with test_tabs
-
-fn costs_of_b(tab: BrowserTab) -> List<Text> { tab.texts(css(".option-b .cost b")) }
 
 // Picks up TLS in B's drawing, and holds it over the target.
 fn carry_tls_to(target: Str) -> BrowserTab {
@@ -22,8 +21,8 @@ test "the menu forecasts each move, and makes the one that's picked" {
   tab.click(css(".to-system"))
 
   // Two fixes leave her hands, and April's upgrade now needs a port.
-  expect costs_of_b(tab) == ["11", "37.5", "1,077", "24"]
-  expect tab.texts(css(".score b")) == ["55.0", "54.5", "52.5"]
+  expect costs(tab, :b) == "11 37.5 1,077 24"
+  expect scores(tab) == ["55.0", "54.5", "52.5"]
   expect tab.count(css(".option-b .part-4.system")) == 1
   expect tab.is_visible("97 MB, fixed by you")
 }
@@ -45,7 +44,7 @@ test "a library can be dragged out of the package" {
   tab = carry_tls_to(css(".option-b .zone.system"))
   expect tab.count(css(".option-b .zone.system.target")) == 1
   tab.pointer_up()
-  expect costs_of_b(tab) == ["11", "37.5", "1,077", "24"]
+  expect costs(tab, :b) == "11 37.5 1,077 24"
 }
 
 test "Escape ends a drag, and nothing moves" {
@@ -62,10 +61,7 @@ test "a library that's dropped on another option goes back" {
 }
 
 test "a finger lifts a library by resting on it, and an interrupted touch moves nothing" {
-  tab = open_blank_tab()
-  tab.add_touch_screen()
-  tab.resize(1440, 1100)
-  tab.visit("/")
+  tab = open_touch_screen(1440, 1100)
   for is_interrupted in [true, false] {
     tab.finger_down(css(".option-b .part-4 .grip"), 40.0, 20.0)
     wait(1s)

@@ -1,6 +1,7 @@
 import json
 import test_tabs { BrowserTab, css, open_tab, role }
 import ../example
+import ../helpers { enter, scores }
 import ../rules/scenario { Event, Happening, Upgrade }
 
 with test_tabs
@@ -151,9 +152,8 @@ test "a card shows the whole name of a library that's fixed" {
 
 test "points have thousands separators wherever they're shown" {
   tab = open_tab("/")
-  tab.type("Download budget, in MB", "10")
-  tab.press("enter")
-  expect tab.texts(css(".score b")) == ["424.5", "2,489.6", "1,232.5"]
+  enter(tab, "Download budget, in MB", "10")
+  expect scores(tab) == ["424.5", "2,489.6", "1,232.5"]
   expect tab.texts(css(".standing .points")) == ["424.5", "1,232.5", "2,489.6"]
   for (letter, total) in [("a", "424.5"), ("b", "2,489.6"), ("c", "1,232.5")] {
     tab.click(css(".option-{letter} .score"))
@@ -162,8 +162,7 @@ test "points have thousands separators wherever they're shown" {
   }
 
   // Now each megabyte is 20 points. C downloads 594, of which October's upgrade is 438.
-  tab.type("Download budget, in MB", "1")
-  tab.press("enter")
+  enter(tab, "Download budget, in MB", "1")
   expect tab.is_visible("It leads Shared runtime by 8,152.0 points.")
   tab.click("Move TLS in option C")
   expect tab.texts(css(".to-runtime .forecast")) == ["11,924.5 points"]

@@ -1,6 +1,7 @@
 import json
 import test_tabs { css, open_tab, role }
 import ../example
+import ../helpers { enter }
 
 with test_tabs
 
@@ -8,8 +9,7 @@ test "a library's name, size and porting reach the drawings, the year and the co
   tab = open_tab("/")
   tab.type("Size of TLS, in MB", "15")
   tab.type("Porting to a new TLS, in hours", "4.5")
-  tab.type("Name of TLS", "Crypto")
-  tab.press("enter")
+  enter(tab, "Name of TLS", "Crypto")
   expect tab.is_visible("Move Crypto in option A") and tab.is_visible("Fix to Crypto, Jan 19")
   expect tab.texts(css(".cost.download b")) == ["206", "1,344", "614"]
   expect tab.texts(css(".cost.labor b")) == ["29.5", "40", "17"]

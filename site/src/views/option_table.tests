@@ -1,35 +1,20 @@
 // The cases of the ticket that added "Best", as she'd go through them.
 import json
-import test_tabs { BrowserTab, css, open_tab, role }
+import test_tabs { BrowserTab, css, open_tab }
 import ../example
+import ../helpers {
+  copy_option, costs, drag_event, enter, export_to_another_browser, hold_of, open_shared,
+  open_ticked, remove_option, set_hold, set_waiting_budget, sketch, toggle_critical,
+}
 
 with test_tabs
 
-fn enter(tab: BrowserTab, field: Str, number: Int) {
-  tab.type(field, "{number}")
-  tab.press("enter")
-}
-
-fn set_budget(tab: BrowserTab, days: Int) { enter(tab, "Waiting budget, in days", days) }
-
-// Opens the example with sharing on, sets any Waiting budget, and ticks B's box.
-fn open_ticked(budget: Int? = none) -> BrowserTab {
-  tab = open_tab("/")
-  tab.click("Share updates")
-  if budget is some(days) { set_budget(tab, days) }
-  tab.click("Best hold for B")
-  tab
-}
-
 // An option's hold and score.
-fn standing(tab: BrowserTab, letter: Str = "b") -> Text {
-  hold = tab.value("Hold of {letter.upper_ascii()}, in days")
-  score = tab.texts(css(".option-{letter} .score b"))[0]
-  is_out = tab.count(css(".option-{letter} .rejected")) > 0
-  "{hold}: {score}{if is_out { ", ruled out" } else { "" }}"
+fn standing(tab: BrowserTab, letter: Letter = :b) -> Text {
+  score = tab.texts(css(".option-{letter.name} .score b"))[0]
+  is_out = tab.count(css(".option-{letter.name} .rejected")) > 0
+  "{hold_of(tab, letter)}: {score}{if is_out { ", ruled out" } else { "" }}"
 }
-
-fn costs(tab: BrowserTab) -> Text { tab.texts(css(".option-b .cost b")).join(" ") }
 
 fn is_locked(tab: BrowserTab, letter: Str) -> Bool {
   tab.attribute("Hold of {letter}, in days", "readonly") is not none
@@ -37,17 +22,12 @@ fn is_locked(tab: BrowserTab, letter: Str) -> Bool {
 
 test "ticking the box picks a hold, and the two are one step to undo" {
   set_time_limit(120s)
-  tab = open_tab("/")
-  tab.click("Share updates")
-  tab.click("Sketch a year")
-  tab.type("How many releases?", "12")
-  tab.type("How many urgent fixes?", "20")
-  tab.type("How many system upgrades?", "2")
-  tab.click("Replace the year")
+  tab = open_shared()
+  sketch(tab, "12", "20", "2")
   expect standing(tab) == "0: 148.6"
 
   tab.click("Best hold for B")
-  expect standing(tab) == "4: 145.8" and costs(tab) == "28 100 2,856 67" and is_locked(tab, "B")
+  expect standing(tab) == "4: 145.8" and costs(tab, :b) == "28 100 2,856 67" and is_locked(tab, "B")
   tab.click("Undo")
   expect standing(tab) == "0: 148.6" and not tab.is_checked("Best hold for B")
   tab.click("Redo")
@@ -59,10 +39,10 @@ test "the hold follows a budget, and is the shortest of those that score the sam
   set_time_limit(120s)
   tab = open_ticked()
   expect standing(tab) == "0: 57.9"
-  set_budget(tab, 200)
+  set_waiting_budget(tab, 200)
   expect standing(tab) == "13: 48.6"
-  set_budget(tab, 365)
-  expect standing(tab) == "19: 43.6" and costs(tab) == "9 35.5 918 73"
+  set_waiting_budget(tab, 365)
+  expect standing(tab) == "19: 43.6" and costs(tab, :b) == "9 35.5 918 73"
   tab.click("Undo")
   expect tab.value("Waiting budget, in days") == "200" and standing(tab) == "13: 48.6"
 }
@@ -73,10 +53,8 @@ test "the hold follows the year" {
   tab.click("Release, Aug 24")
   tab.type("Day", "15")
   tab.click("Save")
-  expect standing(tab) == "4: 57.2" and costs(tab) == "11 38.5 1,122 27"
-  tab.click("Fix to TLS, Aug 2")
-  tab.click(role(:checkbox, "Critical"))
-  tab.click("Save")
+  expect standing(tab) == "4: 57.2" and costs(tab, :b) == "11 38.5 1,122 27"
+  toggle_critical(tab, "Fix to TLS, Aug 2")
   expect standing(tab) == "0: 57.9"
 }
 
@@ -85,7 +63,7 @@ test "a limit on waits shortens the hold, unless no hold would help" {
   tab = open_ticked(budget: 365)
   tab.click("No wait over")
   for (days, expected) in [(22, "19: 43.6"), (21, "0: 47.7"), (7, "19: 43.6, ruled out")] {
-    enter(tab, "No wait over, in days", days)
+    enter(tab, "No wait over, in days", "{days}")
     expect standing(tab) == expected
   }
 }
@@ -95,7 +73,7 @@ test "a limit on labor lengthens the hold, though that scores worse" {
   tab = open_ticked()
   tab.click("Labor up to")
   for (hours, expected) in [(39, "13: 62.0"), (36, "19: 76.1")] {
-    enter(tab, "Labor up to, in hours", hours)
+    enter(tab, "Labor up to, in hours", "{hours}")
     expect standing(tab) == expected
   }
 }
@@ -108,18 +86,14 @@ test "a score that's offered for a move has the hold that the move picks" {
   offers = tab.texts(css(".forecast"))
   expect (offers[0], offers[2]) == ("50.5 points", "51.0 points")
   tab.click(css(".to-system"))
-  expect standing(tab) == "0: 51.0" and costs(tab) == "13 48.5 832 25"
+  expect standing(tab) == "0: 51.0" and costs(tab, :b) == "13 48.5 832 25"
 }
 
 // With the release on Aug 15, a hold of 4 is picked, and the release carries the fix of Aug 2.
 test "the timeline shows the hold that dropping an event would pick" {
   set_time_limit(120s)
   tab = open_ticked()
-  tab.resize(1440, 1600)
-  day_width = tab.bounding_box(css("#months")).width / 365.0
-  tab.point_at(css(".lane-release .track"), 235.0 * day_width, 18.0)
-  tab.pointer_down()
-  tab.point_at(css(".lane-release .track"), 226.0 * day_width, 18.0)
+  drag_event(tab, "release", 235, 226)
   waits = tab.texts(css(".option-b .wait"))
   expect waits == ["2", "2", "2", "2", "13", "2", "2", "2"] and standing(tab) == "0: 57.9"
   tab.pointer_up()
@@ -129,15 +103,14 @@ test "the timeline shows the hold that dropping an event would pick" {
 test "a copy keeps the tick, and unticking keeps the number and lets her type" {
   set_time_limit(120s)
   tab = open_ticked(budget: 365)
-  tab.click("More for option B")
-  tab.click(role(:menuitem, "Copy, to try a variation"))
-  expect tab.is_checked("Best hold for D") and standing(tab, letter: "d") == "19: 43.6"
+  copy_option(tab, :b)
+  expect tab.is_checked("Best hold for D") and standing(tab, letter: :d) == "19: 43.6"
   tab.click("Best hold for D")
-  expect standing(tab, letter: "d") == "19: 43.6" and not is_locked(tab, "D")
-  set_budget(tab, 200)
-  expect standing(tab) == "13: 48.6" and standing(tab, letter: "d") == "19: 48.9"
-  enter(tab, "Hold of D, in days", 14)
-  expect standing(tab, letter: "d") == "14: 48.6"
+  expect standing(tab, letter: :d) == "19: 43.6" and not is_locked(tab, "D")
+  set_waiting_budget(tab, 200)
+  expect standing(tab) == "13: 48.6" and standing(tab, letter: :d) == "19: 48.9"
+  set_hold(tab, :d, 14)
+  expect standing(tab, letter: :d) == "14: 48.6"
 }
 
 test "with sharing off nothing is picked, and the tick is kept, marked and exported" {
@@ -146,14 +119,11 @@ test "with sharing off nothing is picked, and the tick is kept, marked and expor
   note = "“Best” has no effect while “Share updates” is off."
   expect not home.is_visible(note)
   home.click("Share updates")
-  set_budget(home, 200)
-  expect home.value("Hold of B, in days") == "19" and home.is_checked("Best hold for B")
+  set_waiting_budget(home, 200)
+  expect hold_of(home, :b) == "19" and home.is_checked("Best hold for B")
   expect home.is_visible(note) and not is_locked(home, "B")
-  home.click("Export")
 
-  away = open_tab("/", browser: "phone")
-  away.add_file("study.json", "application/json", home.downloads()[0].body)
-  away.type(css("input[type=file]"), "study.json")
+  away = export_to_another_browser(home)
   away.click("Share updates")
   expect away.is_checked("Best hold for B") and standing(away) == "13: 48.6"
 }
@@ -171,39 +141,33 @@ test "a weight leaves a picked hold and its costs alone, and she can have it pic
 
   // The fix of May 28 is ready 86 days before the next release.
   tab.click("Pick again")
-  expect tab.value("Hold of B, in days") == "86" and tab.count(css(".overdue p")) == 0
+  expect hold_of(tab, :b) == "86" and tab.count(css(".overdue p")) == 0
   tab.click("Undo")
   expect standing(tab) == "0: 67.1" and tab.value("Waiting weight") == "0"
-  set_budget(tab, 61)
-  expect tab.value("Hold of B, in days") == "86" and tab.count(css(".overdue p")) == 0
+  set_waiting_budget(tab, 61)
+  expect hold_of(tab, :b) == "86" and tab.count(css(".overdue p")) == 0
 }
 
 test "after a weight has moved, other options' edits, a reload and a file leave the hold alone" {
   set_time_limit(120s)
   home = open_ticked()
   home.type("Waiting weight", "0")
-  enter(home, "Hold of C, in days", 5)
-  home.click("More for option B")
-  home.click(role(:menuitem, "Copy, to try a variation"))
-  home.click("More for option A")
-  home.click(role(:menuitem, "Remove"))
+  set_hold(home, :c, 5)
+  copy_option(home, :b)
+  remove_option(home, :a)
   home.reload()
-  home.click("Export")
 
-  away = open_tab("/", browser: "phone")
-  away.add_file("study.json", "application/json", home.downloads()[0].body)
-  away.type(css("input[type=file]"), "study.json")
+  away = export_to_another_browser(home)
   for tab in [home, away] {
-    expect standing(tab) == "0: 67.1" and standing(tab, letter: "d") == "0: 67.1"
+    expect standing(tab) == "0: 67.1" and standing(tab, letter: :d) == "0: 67.1"
     expect tab.has_text(css(".overdue p"), "best for B and D.")
   }
 }
 
 test "ticking the box clears a hold that was refused" {
   set_time_limit(120s)
-  tab = open_tab("/")
-  tab.click("Share updates")
-  enter(tab, "Hold of B, in days", 91)
+  tab = open_shared()
+  set_hold(tab, :b, 91)
   tab.click("Best hold for B")
   expect standing(tab) == "0: 57.9"
 }

@@ -1,63 +1,44 @@
 // Who's said to win once a weight has left a ticked hold behind.
 import json
 import random
-import test_tabs { BrowserTab, css, open_tab, role, wait }
+import test_tabs { BrowserTab, css, open_tab, wait }
 import ../example
+import ../helpers { costs, enter, hold_of, open_ticked, scores, set_waiting_budget }
 import ../rules/study { Study }
 
 with test_tabs
 
-fn enter(tab: BrowserTab, field: Str, text: Str) {
-  tab.type(field, text)
-  tab.press("enter")
-}
-
-// Opens the example with sharing on and B's box ticked, which picks a hold of 0.
-fn open_ticked(keeps_c: Bool = false) -> BrowserTab {
-  tab = open_tab("/")
-  if not keeps_c {
-    tab.click("More for option C")
-    tab.click(role(:menuitem, "Remove"))
-  }
-
-  tab.click("Share updates")
-  tab.click("Best hold for B")
-  tab
-}
-
-// B's hold and costs, and then every score.
-fn figures(tab: BrowserTab) -> Text {
-  costs = tab.texts(css(".option-b .cost b")).join(" ")
-  "{tab.value("Hold of B, in days")} | {costs} | {tab.texts(css(".score b")).join(" ")}"
-}
-
 test "a new name picks nothing, and a new budget still does" {
   set_time_limit(120s)
-  tab = open_ticked()
+  tab = open_ticked(has_c: false)
   tab.type("Waiting weight", "0")
   for (field, name) in [("Name of TLS", "OpenSSL"), ("Name of option B", "Static")] {
     enter(tab, field, name)
-    expect figures(tab) == "0 | 12 40 1,224 23 | 43.3 67.1"
+    expect hold_of(tab, :b) == "0" and costs(tab, :b) == "12 40 1,224 23"
+    expect scores(tab) == ["43.3", "67.1"]
   }
 
-  enter(tab, "Waiting budget, in days", "200")
-  expect figures(tab) == "86 | 5 29.5 510 344 | 43.3 38.0" and tab.is_visible("Static wins")
+  set_waiting_budget(tab, 200)
+  expect hold_of(tab, :b) == "86" and costs(tab, :b) == "5 29.5 510 344"
+  expect scores(tab) == ["43.3", "38.0"] and tab.is_visible("Static wins")
 }
 
 fn warning(tab: BrowserTab) -> List<Text> { tab.texts(css(".verdict .repick p")) }
 
 test "the verdict warns that picking again would change the winner, and its button does that" {
   set_time_limit(120s)
-  tab = open_ticked()
+  tab = open_ticked(has_c: false)
   tab.type("Waiting weight", "0")
   for _ in 0..2 {
     expect tab.is_visible("System libraries wins")
-    expect figures(tab) == "0 | 12 40 1,224 23 | 43.3 67.1"
+    expect hold_of(tab, :b) == "0" and costs(tab, :b) == "12 40 1,224 23"
+    expect scores(tab) == ["43.3", "67.1"]
     expect warning(tab) == ["Bundle everything would win if the holds were picked again."]
     expect tab.has_text(css(".margin"), "another hold is best for B.")
 
     tab.click(css(".verdict button", text: "Pick again"))
-    expect figures(tab) == "86 | 5 29.5 510 344 | 43.3 38.0"
+    expect hold_of(tab, :b) == "86" and costs(tab, :b) == "5 29.5 510 344"
+    expect scores(tab) == ["43.3", "38.0"]
     expect tab.is_visible("Bundle everything wins") and warning(tab) == []
     expect tab.count(css(".verdict button")) == 0
     tab.click("Undo")
@@ -69,21 +50,21 @@ test "the verdict warns that picking again would change the winner, and its butt
 
 test "the verdict has no warning if the same option would win" {
   set_time_limit(120s)
-  (keeps_c, weight, headline) =
+  (has_c, weight, headline) =
     each((false, 1, "System libraries wins"), (true, 0, "Shared runtime wins"))
-  tab = open_ticked(keeps_c: keeps_c)
+  tab = open_ticked(has_c: has_c)
   tab.type("Waiting weight", "{weight}")
   expect tab.is_visible(headline) and warning(tab) == [] and tab.count(css(".verdict button")) == 0
-  if not keeps_c { expect tab.texts(css(".score b")) == ["43.7", "66.8"] }
+  if not has_c { expect scores(tab) == ["43.7", "66.8"] }
 
   tab.click("Pick again")
   expect tab.is_visible(headline)
-  if not keeps_c { expect tab.texts(css(".score b")) == ["43.7", "44.3"] }
+  if not has_c { expect scores(tab) == ["43.7", "44.3"] }
 }
 
 test "the warning is in sight on a small laptop, wherever the margin is scrolled to" {
   set_time_limit(120s)
-  tab = open_ticked()
+  tab = open_ticked(has_c: false)
   tab.resize(1366, 650)
   tab.type("Waiting weight", "0")
   for scrolled in [0.0, 900.0] {
@@ -153,7 +134,7 @@ test "the verdict warns just when picking again changes who wins, and names who 
 test "the page says that bands are for the present holds, while a box is ticked and sharing is on" {
   set_time_limit(120s)
   note = "Bands and tipping points are for the present holds."
-  tab = open_ticked()
+  tab = open_ticked(has_c: false)
   for box in ["Share updates", "Best hold for B"] {
     expect tab.has_text(css(".margin"), note)
     tab.click(box)

@@ -1,8 +1,10 @@
 import json
 import random
-import test_tabs { BoundingBox, BrowserTab, css, open_tab, role, wait }
+import test_tabs { BoundingBox, BrowserTab, css, open_tab, wait }
 import ../example
+import ../helpers { begin_event, dated_marks, dated_waits, drag_event, scores }
 import ../rules/calendar
+import ../rules/packaging { Letter }
 import ../rules/scenario { Upgrade }
 import ../rules/study { Study }
 
@@ -30,18 +32,14 @@ test "a marker and its wait are drawn at their date, and to scale" {
 }
 
 // Picks up the fix that comes while she's away, and holds it that many days later.
-fn carry_august_fix(days: F64) -> BrowserTab {
+fn carry_august_fix(days: Int) -> BrowserTab {
   tab = open_tab("/")
-  tab.resize(1440, 1600)
-  day_width = tab.bounding_box(css("#months")).width / 365.0
-  tab.point_at(css(".lane-fix .track"), 213.0 * day_width, 18.0)
-  tab.pointer_down()
-  tab.point_at(css(".lane-fix .track"), (213.0 + days) * day_width, 18.0)
+  drag_event(tab, "fix", 213, 213 + days)
   tab
 }
 
 test "dragging a fix clear of the time away shortens the wait" {
-  tab = carry_august_fix(14.0)
+  tab = carry_august_fix(14)
   expect tab.texts(css(".marker .date")) == ["Aug 16"]
   expect tab.texts(css(".option-b .wait")).join(" ") == "2 2 2 2 2 2 2 2"
   tab.pointer_up()
@@ -54,14 +52,14 @@ test "dragging a fix clear of the time away shortens the wait" {
 }
 
 test "Escape puts a dragged event back" {
-  tab = carry_august_fix(14.0)
+  tab = carry_august_fix(14)
   tab.press("escape")
   tab.pointer_up()
   expect tab.is_visible("Fix to TLS, Aug 2") and tab.is_disabled("Undo")
 }
 
 test "an event stops at the end of the year, and its wait is counted in full but drawn to the edge" {
-  tab = carry_august_fix(154.0)
+  tab = carry_august_fix(154)
   tab.pointer_up()
   expect tab.is_visible("Fix to TLS, Dec 31")
   expect tab.texts(css(".cost.waiting b")) == ["48", "16", "59"]
@@ -76,8 +74,7 @@ test "an event that's undone while it's being dragged stays undone" {
   tab = open_tab("/")
   tab.resize(1440, 1600)
   tab.click("Add a library")
-  tab.click("Add an event")
-  tab.click(role(:menuitem, "Urgent fix"))
+  begin_event(tab, "Urgent fix")
   tab.type("Library to fix", "Library 7")
   tab.click("Save")
 
@@ -144,39 +141,23 @@ fn expect_all_readable(tab: BrowserTab) {
   }
 }
 
-// The date at `part` of the way across each match, and its text, in the order of the year.
-fn dated(tab: BrowserTab, selector: Str, part: F64) -> List<Text> {
-  year = tab.bounding_box(css("#months"))
-  texts = tab.texts(css(selector))
-  var found = List<(Int, Text)>()
-  for at, box in tab.bounding_boxes(css(selector)) {
-    day = ((box.x + box.width * part - year.x) * 365.0 / year.width).round().to_int() else -1
-    found.push((day, "{calendar.label(day)} {texts[at]}".trim()))
-  }
-
-  found.sorted().map(it => it.1)
-}
-
-fn in_march(tab: BrowserTab, selector: Str, part: F64) -> List<Text> {
-  dated(tab, selector, part).filter(it => it.starts_with("Mar"))
-}
+fn in_march(dated: [Text]) -> List<Text> { dated.filter(it => it.starts_with("Mar")) }
 
 test "with sharing off, fixes that are days apart, or on one day, have a wait and a mark each" {
   set_time_limit(120s)
   tab = open_tab("/")
   tab.resize(each(1366, 390), 800)
-  tab.click("Add an event")
-  tab.click(role(:menuitem, "Urgent fix"))
+  begin_event(tab, "Urgent fix")
   tab.type("Month", "Mar")
   for date in [15, 12] {
     tab.type("Day", "{date}")
     tab.click("Save")
-    expect tab.texts(css(".score b")) == ["58.2", "62.3", "57.2"]
-    for (letter, days) in [("a", 5), ("b", 2), ("c", 8)] {
-      expect in_march(tab, ".option-{letter} .wait", 0.0) == ["Mar 12 {days}", "Mar {date} {days}"]
+    expect scores(tab) == ["58.2", "62.3", "57.2"]
+    for (letter, days) in [(Letter.a, 5), (:b, 2), (:c, 8)] {
+      expect in_march(dated_waits(tab, letter)) == ["Mar 12: {days}", "Mar {date}: {days}"]
     }
 
-    expect in_march(tab, ".option-b .rebuild", 0.5) == ["Mar 12", "Mar {date}"]
+    expect in_march(dated_marks(tab, :b)) == ["Mar 12", "Mar {date}"]
     expect_all_readable(tab)
     tab.click("Fix to UI toolkit, Mar {date}")
   }
@@ -188,8 +169,8 @@ test "with sharing off, a long wait doesn't run into the one that starts during 
   tab.click("Sketch a year")
   tab.type("How many urgent fixes?", "36")
   tab.click("Replace the year")
-  waits = dated(tab, ".option-b .wait", 0.0)
-  expect waits.has("Jul 27 15") and waits.has("Aug 6 5")
+  waits = dated_waits(tab, :b)
+  expect waits.has("Jul 27: 15") and waits.has("Aug 6: 5")
   expect_all_readable(tab)
 }
 
@@ -226,15 +207,15 @@ test "in any year and at any width, every wait and rebuild is drawn, and is clea
     tab.store(:local, "study", json.encode(given))
     expect_all_readable(tab)
     for outcome in given.outcomes() {
-      lane = ".option-{outcome.option.letter.name}"
+      letter = outcome.option.letter
       waits = outcome.lines.map(it => (Int(it.event.day), it.amount(:waiting) / 10))
-      expect dated(tab, "{lane} .wait", 0.0).sorted()
-        == waits.filter(it => it.1 > 0).map(it => "{calendar.label(it.0)} {it.1}").sorted()
+      expect dated_waits(tab, letter).sorted()
+        == waits.filter(it => it.1 > 0).map(it => "{calendar.label(it.0)}: {it.1}").sorted()
 
       rebuilds = outcome.lines.filter(it => it.amount(:rebuilds) > 0).map(it => it.event.day)
-      expect tab.count(css("{lane} .rebuild")) == rebuilds.size
+      expect tab.count(css(".option-{letter.name} .rebuild")) == rebuilds.size
       if not given.scenario.shares_updates {
-        expect dated(tab, "{lane} .rebuild", 0.5) == rebuilds.sorted().map(it => calendar.label(it))
+        expect dated_marks(tab, letter) == rebuilds.sorted().map(it => calendar.label(it))
       }
     }
   }

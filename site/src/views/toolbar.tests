@@ -1,5 +1,6 @@
 import json
 import test_tabs { BrowserTab, css, open_tab, wait }
+import ../helpers { choose_file, export_to_another_browser, scores }
 import ../rules/scoring { Weight }
 import ../rules/study { Study }
 
@@ -8,18 +9,14 @@ with test_tabs
 test "an exported study opens in another browser" {
   home = open_tab("/")
   home.click("Offline install")
-  home.click("Export")
 
-  away = open_tab("/", browser: "phone")
-  away.add_file("study.json", "application/json", home.downloads()[0].body)
-  away.type(css("input[type=file]"), "study.json")
+  away = export_to_another_browser(home)
   expect away.is_checked("Offline install") and away.is_visible("Bundle everything wins")
 }
 
 test "a file that isn't a study is refused" {
   tab = open_tab("/")
-  tab.add_file("other.json", "application/json", "[1, 2]".bytes)
-  tab.type(css("input[type=file]"), "other.json")
+  choose_file(tab, "[1, 2]")
   expect tab.screen().contains("That file isn't a study") and tab.is_disabled("Undo")
 }
 
@@ -38,8 +35,7 @@ test "a file's source for a library that doesn't exist isn't handed to the next 
   var given = example.first_study()
   given.option(:a).move(7, :runtime)
   tab = open_tab("/")
-  tab.add_file("study.json", "application/json", json.encode(given).bytes)
-  tab.type(css("input[type=file]"), "study.json")
+  choose_file(tab, json.encode(given))
   expect tab.screen().contains("The file is open.")
 
   tab.click("Add a library")
@@ -56,11 +52,6 @@ test "a stray click on Reset, and then a reload, loses nothing" {
 }
 
 fn with_labor(labor: Weight) -> Study { example.first_study().with_weight(:labor, labor) }
-
-fn choose_file(tab: BrowserTab, text: Str) {
-  tab.add_file("study.json", "application/json", text.bytes)
-  tab.type(css("input[type=file]"), "study.json")
-}
 
 // Clicks Reset or opens a file, and returns the study that's coming in.
 fn begin_replacing(tab: BrowserTab, is_reset: Bool) -> Study {
@@ -224,7 +215,7 @@ test "the example from an earlier version opens as the example, from a save or a
     tab.click("Replace")
   }
 
-  expect tab.count(css(".alert")) == 0 and tab.texts(css(".score b")) == ["55.0", "57.9", "52.5"]
+  expect tab.count(css(".alert")) == 0 and scores(tab) == ["55.0", "57.9", "52.5"]
   expect not tab.is_checked("Share updates")
   expect not ["A", "B", "C"].any(letter => tab.is_checked("Best hold for {letter}"))
   tab.click("Reset")

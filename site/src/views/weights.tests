@@ -1,7 +1,8 @@
 import json
 import random
-import test_tabs { BoundingBox, BrowserTab, css, open_blank_tab, open_tab, wait }
+import test_tabs { BoundingBox, BrowserTab, css, open_tab, wait }
 import ../example
+import ../helpers { enter, export_to_another_browser, open_touch_screen, scores }
 
 with test_tabs
 
@@ -13,7 +14,7 @@ const example_costs: List<Text> = [
 test "the example's costs, scores and places" {
   tab = open_tab("/")
   expect tab.texts(css(".cost b")) == example_costs
-  expect tab.texts(css(".score b")) == ["55.0", "57.9", "52.5"]
+  expect scores(tab) == ["55.0", "57.9", "52.5"]
   expect tab.texts(css(".place")) == ["2nd", "3rd", "Winner"]
   expect tab.texts(css(".verdict > *"))
     == ["Shared runtime wins", "It leads System libraries by 2.5 points."]
@@ -226,16 +227,14 @@ test "the search includes a tie at 1,000, and stops there" {
     ("100", "Up 1,000, at 1,000 (off the scale): Bundle everything and Shared runtime tie"),
     ("101", no_change),
   ] {
-    tab.type("Rebuilds budget, in builds", budget)
-    tab.press("enter")
+    enter(tab, "Rebuilds budget, in builds", budget)
     expect tab.texts(css(".weight-rebuilds li")) == [expected]
   }
 }
 
 test "options with the same name are told apart by their letters" {
   tab = open_tab("/")
-  tab.type("Name of option A", "Shared runtime")
-  tab.press("enter")
+  enter(tab, "Name of option A", "Shared runtime")
   expect tab.texts(css(".verdict > *"))
     == ["Shared runtime (C) wins", "It leads Shared runtime (A) by 2.5 points."]
   expect tab.texts(css(".weight-download li"))
@@ -245,21 +244,16 @@ test "options with the same name are told apart by their letters" {
 test "a stray space doesn't hide who won, whether it's typed, saved or in a file" {
   set_time_limit(120s)
   home = open_tab("/")
-  home.type("Name of option A", each("Shared runtime ", "Shared  runtime"))
-  home.press("enter")
-  home.click("Export")
+  enter(home, "Name of option A", each("Shared runtime ", "Shared  runtime"))
 
-  away = open_tab("/", browser: "phone")
-  away.add_file("study.json", "application/json", home.downloads()[0].body)
-  away.type(css("input[type=file]"), "study.json")
+  away = export_to_another_browser(home)
   for tab in [home, away, open_tab("/")] {
     expect tab.texts(css(".verdict > *"))
       == ["Shared runtime (C) wins", "It leads Shared runtime (A) by 2.5 points."]
     expect tab.texts(css(".weight-rebuilds li")) == ["Down 7, at 13: Shared runtime (A) wins"]
   }
 
-  home.type("Name of option A", "shared runtime")
-  home.press("enter")
+  enter(home, "Name of option A", "shared runtime")
   expect home.texts(css(".verdict > *"))
     == ["Shared runtime wins", "It leads shared runtime by 2.5 points."]
 }
@@ -286,10 +280,7 @@ test "no handle covers a band's letter, wherever it is" {
 
 // There's nothing to undo, and a tick to redo.
 fn open_phone() -> BrowserTab {
-  tab = open_blank_tab()
-  tab.add_touch_screen()
-  tab.resize(390, 800)
-  tab.visit("/")
+  tab = open_touch_screen(390, 800)
   tab.click("Sandbox")
   tab.click("Undo")
   tab

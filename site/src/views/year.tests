@@ -1,14 +1,7 @@
-import test_tabs { BrowserTab, css, open_tab }
+import test_tabs { css, open_tab }
+import ../helpers { scores, sketch }
 
 with test_tabs
-
-fn sketch(tab: BrowserTab, releases: Str, fixes: Str, upgrades: Str) {
-  tab.click(css("button", text: "Sketch a year"))
-  tab.type("How many releases?", releases)
-  tab.type("How many urgent fixes?", fixes)
-  tab.type("How many system upgrades?", upgrades)
-  tab.click("Replace the year")
-}
 
 test "a sketched year replaces the old one for every option" {
   tab = open_tab("/")
@@ -20,7 +13,7 @@ test "a sketched year replaces the old one for every option" {
 test "a year in which nothing happens is a tie" {
   tab = open_tab("/")
   sketch(tab, "0", "0", "0")
-  expect tab.texts(css(".score b")) == ["0.0", "0.0", "0.0"]
+  expect scores(tab) == ["0.0", "0.0", "0.0"]
   expect tab.is_visible("It's a tie")
 }
 
