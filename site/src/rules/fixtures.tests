@@ -2,7 +2,7 @@
 import ./measures { Each }
 import ./packaging { Letter, Option, Source }
 import ./requirements { Limit, Requirements }
-import ./scenario { Estimates, Event, Happening, Library, Scenario }
+import ./scenario { Estimates, Event, Happening, Library, Scenario, Upgrade }
 import ./scoring { Weight, Weights }
 import ./study { Study }
 
@@ -92,4 +92,36 @@ pub fn one_fix() -> Study {
     budgets: Each { rebuilds: 10, labor: 10, download: 100, waiting: 10 },
     weights: weights_of(10, 10, 10, 10),
   }
+}
+
+// A diary is drawn at random. It's kept to a few weeks, so that its events often tie and meet, and
+// counts back from the year's last day, so that some work runs past it.
+pub type Few = Int where 0 <= it <= 24
+
+pub type Entry =
+  | release
+  | fix(is_codec: Bool, is_critical: Bool)
+  | upgrade(breaks: Bool, renews_runtime: Bool)
+  | away(Few)
+
+pub type Diary = List<(Few, Entry)>
+
+// An upgrade that breaks a library breaks `fragile`, and `spread` stretches the gaps between events.
+// The ids run backward, since no rule may go by them.
+pub fn year_from(diary: Diary, fragile: Int, spread: Int = 1) -> Scenario {
+  var year = year_of([])
+  for at, (days_left, entry) in diary {
+    what: Happening = match entry {
+      :release => :release
+      :fix(is_codec, _) => :fix(if is_codec { codec } else { toolkit })
+      :upgrade(breaks, renews_runtime) =>
+        :upgrade(Upgrade { changed: [fragile][..Int(breaks)], renews_runtime })
+      :away(days) => :away(days / 3 + 1)
+    }
+
+    is_critical = entry is :fix(_, true)
+    year.events.push(Event { id: 999 - at, day: 364 - days_left * spread, what, is_critical })
+  }
+
+  year
 }

@@ -1,6 +1,8 @@
-import ./fixtures { codec, no_requirements, one_fix, option_with, toolkit, weights_of, year_of }
+import ./fixtures {
+  Diary, Few, codec, one_fix, option_with, toolkit, weights_of, year_from, year_of,
+}
 import ./packaging { Source }
-import ./scenario { Event, Happening, Upgrade }
+import ./scenario { Happening }
 import ./scoring { Weights }
 
 const bundle = option_with(:bundled, :bundled)
@@ -50,13 +52,9 @@ test "only holds that leave the option allowed count, unless none does" {
   }
 }
 
-// Events are drawn close together, so that they often tie and meet, and may then be spread out
-// past the longest hold. They're at the end of the year, so that some work runs past it.
-type Few = Int where 0 <= it <= 24
-type Entry = release | fix(is_codec: Bool, is_critical: Bool) | upgrade(Bool, Bool) | away(Few)
-
 data Draw {
-  diary: List<(Few, Entry)>,
+  diary: Diary,
+  // Whether the events are spread out past the longest hold.
   is_spread: Bool,
   sources: (Source, Source),
   weights: Weights,
@@ -65,26 +63,19 @@ data Draw {
 }
 
 fn Draw.study(self) -> Study {
-  var given = Study { ..study_of([]), weights: @weights }
+  year = year_from(@diary, codec, spread: if @is_spread { 7 } else { 1 })
+  var given = Study {
+    ..one_fix(),
+    scenario: Scenario { ..year, shares_updates: true },
+    weights: @weights,
+  }
+
   if @wait_limit is some(n) {
     given.requirements.wait_days = Limit { is_on: true, most: n + 1 }
   }
 
   if @labor_limit is some(n) {
     given.requirements.labor_hours = Limit { is_on: true, most: 2 * n + 1 }
-  }
-
-  for (days_left, entry) in @diary {
-    what: Happening = match entry {
-      :release => :release
-      :fix(is_codec, _) => :fix(if is_codec { codec } else { toolkit })
-      :upgrade(breaks, renews_runtime) =>
-        :upgrade(Upgrade { changed: [codec][..Int(breaks)], renews_runtime })
-      :away(days) => :away(days / 3 + 1)
-    }
-
-    day = 364 - days_left * if @is_spread { 7 } else { 1 }
-    given.scenario.add_event(day, what, is_critical: entry is :fix(_, true))
   }
 
   given

@@ -1,4 +1,4 @@
-import ./fixtures { codec, option_with, toolkit, year_of }
+import ./fixtures { Diary, Few, codec, option_with, toolkit, year_from, year_of }
 import ./scenario { Happening }
 
 // The tenths of rebuilds, labor, download and waiting.
@@ -63,31 +63,15 @@ test "each update's download is rounded up to a tenth of a megabyte" {
   expect Charge.package_update(1, 1).amount(:download) == 1
 }
 
-// What's drawn is kept to a few weeks, so that events often tie and meet. They're at the end of
-// the year, so that some work runs past it.
-type Soon = Int where 0 <= it <= 24
-type Entry = release | fix(is_codec: Bool, is_critical: Bool) | upgrade(Bool, Bool) | away(Soon)
-data Trial { diary: List<(Soon, Entry)>, sources: (Source, Source), hold: Soon, is_slow: Bool }
+data Draw { diary: Diary, sources: (Source, Source), hold: Few, is_slow: Bool }
 
-fn Trial.year(self) -> Scenario {
-  var year = year_of([])
+fn Draw.year(self) -> Scenario {
+  var year = year_from(@diary, toolkit)
   year.estimates.response = if @is_slow { 4 } else { 1 }
-  for at, (days_left, entry) in @diary {
-    what: Happening = match entry {
-      :release => :release
-      :fix(is_codec, _) => :fix(if is_codec { codec } else { toolkit })
-      :upgrade(breaks, renews) => upgrade_of([toolkit][..Int(breaks)], renews_runtime: renews)
-      :away(days) => :away(days / 3 + 1)
-    }
-
-    is_critical = entry is :fix(_, true)
-    year.events.push(Event { id: 999 - at, day: 364 - days_left, what, is_critical })
-  }
-
   year
 }
 
-fn Trial.option(self) -> Option {
+fn Draw.option(self) -> Option {
   Option { ..option_with(@sources.0, @sources.1), hold: @hold }
 }
 
@@ -150,14 +134,14 @@ fn plain_sharing(year: Scenario, option: Option) -> List<(List<Int>, Shipment?)>
   rows
 }
 
-test "shared updates cost what a plain run through the days says" (trial: Trial) {
-  lines = run_year(Scenario { ..trial.year(), shares_updates: true }, trial.option())
-  expect lines.map(it => (figures(it), it.shipment)) == plain_sharing(trial.year(), trial.option())
+test "shared updates cost what a plain run through the days says" (draw: Draw) {
+  lines = run_year(Scenario { ..draw.year(), shares_updates: true }, draw.option())
+  expect lines.map(it => (figures(it), it.shipment)) == plain_sharing(draw.year(), draw.option())
 }
 
-test "with sharing off, a hold and a critical mark change nothing" (trial: Trial) {
-  var unmarked = trial.year()
+test "with sharing off, a hold and a critical mark change nothing" (draw: Draw) {
+  var unmarked = draw.year()
   for edit event in unmarked.events { event.is_critical = false }
-  expect run_year(trial.year(), trial.option()).map(figures)
-    == run_year(unmarked, Option { ..trial.option(), hold: 0 }).map(figures)
+  expect run_year(draw.year(), draw.option()).map(figures)
+    == run_year(unmarked, Option { ..draw.option(), hold: 0 }).map(figures)
 }
