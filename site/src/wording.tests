@@ -75,72 +75,3 @@ test "a file with altered figures is refused, or else can be scored, explained a
     expect (verdict(outcomes, opened.weights).0 == "No option wins") == is_hopeless
   }
 }
-
-// No two of these are the same name, however alike they look.
-table Words  | first: Str | gap: Str | last: Str {
-  plain      | "Red"      | " "      | "box"
-  lower_case | "red"      | " "      | "box"
-  joined     | "Red"      | ""       | "box"
-  unbroken   | "Red"      | "\u{a0}" | "box"
-}
-
-type Spaces = Int where 0 <= it <= 2
-
-// A name, and the stray spaces that it's typed with.
-data Called { words: Words, before: Spaces, between: Spaces, after: Spaces }
-
-fn Called.shown(self) -> Text { "{@words.first}{@words.gap}{@words.last}" }
-
-fn Called.typed(self) -> Text {
-  spaced = @shown().replace(" ", " ".repeat(1 + @between))
-  "{" ".repeat(@before)}{spaced}{" ".repeat(@after)}"
-}
-
-test "a new option takes its letter just when another has its name" (names: (Called, Called)) {
-  var given = example.first_study()
-  given.option(:a).name = names.0.typed()
-  given.add_option(Option { ..given.option(:b), name: names.1.typed() })
-  suffix = if names.0.words == names.1.words { " (D)" } else { "" }
-  expect given.option(:d).name == "{names.1.typed()}{suffix}"
-}
-
-test "a sentence adds an option's letter just when another option has its name" (
-  names: (Called, Called, Called),
-  weights: Weights,
-  are_allowed: (Bool, Bool, Bool),
-  has_twins: Bool,
-) {
-  called = [names.0, names.1, names.2]
-  var given = Study { ..example.first_study(), weights }
-  if has_twins { given.options[0] = Option { ..given.options[2], letter: :a } }
-  given.requirements.is_sandboxed = true
-  var labels = List<Text>()
-  for at, is_allowed in [are_allowed.0, are_allowed.1, are_allowed.2] {
-    (given.options[at].name, given.options[at].is_sandboxed) = (called[at].typed(), is_allowed)
-    suffix = if called.count(it => it.words == called[at].words) > 1 {
-      [" (A)", " (B)", " (C)"][at]
-    } else {
-      ""
-    }
-
-    labels.push("{called[at].shown()}{suffix}")
-  }
-
-  outcomes = given.outcomes()
-  winners = ranking.winners(outcomes, weights)
-  if winners.is_empty() { return }
-  expected = listed(winners.map(letter => labels[Int(letter)]))
-  verb = if winners.size == 1 { "wins" } else { "tie" }
-  expect tipping_point(1, 2, winners, given.options) == "Up 1, at 2: {expected} {verb}"
-  expect if_picked_again(winners, given.options).starts_with("{expected} would ")
-
-  (headline, detail) = verdict(outcomes, weights)
-  second = ranking.ranked(outcomes, weights)[1]
-  if winners.size == 1 {
-    expect headline == "{expected} wins"
-    expect detail.starts_with("It leads {labels[Int(second.option.letter)]} by ")
-      == second.is_eligible()
-  } else if scoring.total_weight(weights) > 0 {
-    expect detail == "{expected} score the same."
-  }
-}

@@ -106,8 +106,8 @@ pub type Entry =
 
 pub type Diary = List<(Few, Entry)>
 
-// An upgrade that breaks a library breaks `fragile`, and `spread` stretches the gaps between events.
-// The ids run backward, since no rule may go by them.
+// An upgrade that breaks a library breaks `fragile`, and `spread` stretches the gaps between
+// events. The ids run backward, since no rule may go by them.
 pub fn year_from(diary: Diary, fragile: Int, spread: Int = 1) -> Scenario {
   var year = year_of([])
   for at, (days_left, entry) in diary {

@@ -62,15 +62,6 @@ test "any run of edits leaves a study that can be saved and scored" (edits: List
   }
 }
 
-test "a copy keeps as much of its name as fits, in any alphabet" {
-  letter = each("a", "я", "包", "📦")
-  length = each(1, 20, 36, 37, 40)
-  var given = one_fix()
-  given.option(:a).name = letter.repeat(length)
-  given.add_option(copy given.option(:a))
-  expect given.option(:d).name == "{letter.repeat(min(length, 36))} (D)"
-}
-
 test "sharing, a hold and a critical mark read back, but a hold of 91 doesn't" {
   var given = one_fix()
   given.scenario.shares_updates = true

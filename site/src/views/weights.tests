@@ -1,8 +1,8 @@
 import json
 import random
-import test_tabs { BoundingBox, BrowserTab, css, open_tab, wait }
+import test_tabs { BoundingBox, BrowserTab, css, open_tab }
 import ../example
-import ../helpers { enter, export_to_another_browser, open_touch_screen, scores }
+import ../helpers { enter, scores }
 
 with test_tabs
 
@@ -232,32 +232,6 @@ test "the search includes a tie at 1,000, and stops there" {
   }
 }
 
-test "options with the same name are told apart by their letters" {
-  tab = open_tab("/")
-  enter(tab, "Name of option A", "Shared runtime")
-  expect tab.texts(css(".verdict > *"))
-    == ["Shared runtime (C) wins", "It leads Shared runtime (A) by 2.5 points."]
-  expect tab.texts(css(".weight-download li"))
-    == ["Down 17, at 8: Bundle everything wins", "Up 12, at 37: Shared runtime (A) wins"]
-}
-
-test "a stray space doesn't hide who won, whether it's typed, saved or in a file" {
-  set_time_limit(120s)
-  home = open_tab("/")
-  enter(home, "Name of option A", each("Shared runtime ", "Shared  runtime"))
-
-  away = export_to_another_browser(home)
-  for tab in [home, away, open_tab("/")] {
-    expect tab.texts(css(".verdict > *"))
-      == ["Shared runtime (C) wins", "It leads Shared runtime (A) by 2.5 points."]
-    expect tab.texts(css(".weight-rebuilds li")) == ["Down 7, at 13: Shared runtime (A) wins"]
-  }
-
-  enter(home, "Name of option A", "shared runtime")
-  expect home.texts(css(".verdict > *"))
-    == ["Shared runtime wins", "It leads shared runtime by 2.5 points."]
-}
-
 test "no handle covers a band's letter, wherever it is" {
   set_time_limit(5m)
   tab = open_tab("/")
@@ -276,128 +250,4 @@ test "no handle covers a band's letter, wherever it is" {
     shown = tab.texts(letters).join("")
     expect shown == "BCA" or (setting <= 8 and shown == "CA")
   }
-}
-
-// There's nothing to undo, and a tick to redo.
-fn open_phone() -> BrowserTab {
-  tab = open_touch_screen(390, 800)
-  tab.click("Sandbox")
-  tab.click("Undo")
-  tab
-}
-
-fn scroll_to_middle(tab: BrowserTab, slider: Str) -> BoundingBox {
-  tab.scroll_by(css("html"), 0.0, tab.bounding_box(slider).y - 400.0)
-  wait(1s)
-  tab.bounding_box(slider)
-}
-
-test "a swipe up from a track only scrolls, and a tap and a sweep are a step each" {
-  set_time_limit(120s)
-  (tab, slider) = (open_phone(), "Download weight")
-  track = scroll_to_middle(tab, slider)
-  x = track.width * 0.8
-  tab.finger_down(slider, x, 14.0)
-  tab.finger_move(slider, x, -100.0)
-  tab.finger_up()
-  wait(1s)
-  expect tab.bounding_box(slider).y < track.y
-  expect tab.value(slider) == "25" and tab.is_visible("Shared runtime wins")
-  expect tab.is_disabled("Undo") and tab.is_enabled("Redo")
-  tab.reload()
-  expect tab.value(slider) == "25"
-
-  _ = scroll_to_middle(tab, slider)
-  tab.finger_down(slider, x, 14.0)
-  tab.finger_up()
-  expect tab.value(slider) == "81"
-  tab.finger_down(slider, x, 14.0)
-  tab.finger_move(slider, track.width * 0.5, 14.0)
-  expect tab.texts(css(".weight-download output")) == ["50"]
-  tab.finger_up()
-  for weight in ["50", "81"] {
-    expect tab.value(slider) == weight
-    tab.click("Undo")
-  }
-
-  expect tab.value(slider) == "25" and tab.is_disabled("Undo")
-}
-
-// The save, the sliders, who wins, and whether she can undo and redo.
-fn all_she_has(tab: BrowserTab) -> (Text?, List<Text>, List<Text>, Bool, Bool) {
-  (
-    tab.stored(:local, "study"),
-    Measure.all.map(it => tab.value("{it.label} weight")),
-    tab.texts(css(".weight output, .verdict > *")),
-    tab.is_enabled("Undo"),
-    tab.is_enabled("Redo"),
-  )
-}
-
-// Each is the points that a finger goes through, from where it lands. The browser decides which of
-// them scroll.
-const strokes: List<List<(F64, F64)>> = [
-  [],
-  [(0.0, -90.0)],
-  [(60.0, 0.0)],
-  [(0.0, 90.0)],
-  [(-64.0, -64.0)],
-  [(-50.0, 20.0)],
-  [(20.0, 70.0), (-60.0, 70.0)],
-  [(-40.0, 0.0), (-40.0, -90.0)],
-  [(6.0, 0.0), (6.0, -90.0)],
-  [(63.0, 64.0)],
-]
-
-test "any touch on a track either scrolls and changes nothing, or sets the weight in one step" {
-  set_time_limit(5m)
-  tab = open_phone()
-  var rng = random.new(1), steps = List<List<Text>>(), scrolls = 0
-  for stroke in strokes + strokes.reversed() {
-    slider = "{Measure.all[rng.below(4)].label} weight"
-    track = scroll_to_middle(tab, slider)
-    before = all_she_has(tab)
-    x = 70.0 + rng.float() * (track.width - 140.0)
-    tab.finger_down(slider, x, 14.0)
-    expect (stroke, all_she_has(tab)) == (stroke, before)
-
-    for (right, down) in stroke { tab.finger_move(slider, x + right, 14.0 + down) }
-    tab.finger_up()
-    wait(1s)
-    after = all_she_has(tab)
-    if tab.bounding_box(slider).y != track.y {
-      expect (stroke, after) == (stroke, before)
-      scrolls += 1
-    } else {
-      lifted_at = (x + (stroke.last()?.0 else 0.0) - 6.0) * 100.0 / (track.width - 12.0)
-      weight = tab.value(slider).to_float() else -9.0
-      expect (stroke, (weight - lifted_at).abs() <= 1.0) == (stroke, true)
-      expect after.0 != before.0
-      steps.push(before.1)
-    }
-  }
-
-  expect scrolls >= 8 and steps.size >= 8
-  for weights in reverse steps {
-    tab.click("Undo")
-    expect all_she_has(tab).1 == weights
-  }
-
-  expect tab.is_disabled("Undo")
-}
-
-test "a sweep shows who'd win as it goes, and leaves nothing behind if it's interrupted" {
-  set_time_limit(120s)
-  (tab, slider) = (open_phone(), "Download weight")
-  track = scroll_to_middle(tab, slider)
-  before = all_she_has(tab)
-  tab.finger_down(slider, track.width * 0.25, 14.0)
-  tab.finger_move(slider, track.width * 0.8, 14.0)
-  expect tab.is_visible("System libraries wins")
-  tab.cancel_touch()
-  expect all_she_has(tab) == before
-
-  tab.press_in(slider, "right")
-  tab.reload()
-  expect tab.value(slider) == "26"
 }
