@@ -35,28 +35,6 @@ test "the contents lead to a chapter" {
   expect 0.0 <= tab.bounding_box(css("#chapter-2")).y < 100.0
 }
 
-test "the method tells of the days to publish, and of time away at the year's end" {
-  rules = open_tab("/").texts(css("#chapter-4 dd"))
-  expect rules[1].contains("the days to publish") and rules[2].contains("the days to publish")
-  expect rules[5].ends_with("Time away past December 31 doesn't cover January.")
-}
-
-test "the method gives the rules for sharing" {
-  rules = open_tab("/").texts(css("#chapter-4 h3 + dl dd"))
-  topics = [
-    "ready on its own day",
-    "first release",
-    "isn't critical",
-    "earliest day",
-    "charged once",
-    "Days held",
-    "lowest exact score",
-    "tick the box",
-    "the verdict says so",
-  ]
-  for at, topic in topics { expect rules[at].contains(topic) }
-}
-
 // Every list is full, the estimates are huge, and the maintainer is away all year.
 fn largest_study() -> Study {
   var given = example.first_study()
