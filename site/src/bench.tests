@@ -1,6 +1,6 @@
 import json
 import test_tabs { css, open_tab, role }
-import ./helpers { drag_event }
+import ./helpers { drag_event, hold_and_score, open_ticked }
 import ./rules/sketching
 
 with test_tabs
@@ -38,6 +38,19 @@ test "Undo doesn't erase a save that this tab hasn't heard of" {
   tab.store(:local, "study", json.encode(theirs), is_heard: false)
   tab.click("Undo")
   expect tab.stored(:local, "study") == json.encode(theirs)
+}
+
+test "an edit builds on another tab's, though that picked a hold that this tab hasn't heard of" {
+  set_time_limit(120s)
+  tab = open_ticked()
+  var theirs = example.first_study()
+  theirs.scenario.shares_updates = true
+  theirs.budgets.waiting = 365
+  theirs.option(:b).wants_best_hold = true
+  theirs.option(:b).hold = 19
+  tab.store(:local, "study", json.encode(theirs), is_heard: false)
+  tab.click("Offline install")
+  expect tab.is_checked("Offline install") and hold_and_score(tab, :b) == "19: 43.6"
 }
 
 test "the page goes on working when nothing can be saved" {

@@ -3,6 +3,11 @@ import test_tabs { BrowserTab, css, open_blank_tab, open_tab, role }
 import ./rules/calendar
 import ./rules/packaging { Letter }
 
+// These were worked out by hand from the example's year and estimates.
+pub const example_costs: List<Text> = [
+  "18", "28", "186", "48", "12", "40", "1,224", "23", "6", "17", "594", "59",
+]
+
 // Opens the example with sharing on.
 pub fn open_shared() -> BrowserTab {
   tab = open_tab("/")
@@ -116,6 +121,12 @@ pub fn scores(tab: BrowserTab) -> List<Text> { tab.texts(css(".score b")) }
 
 pub fn hold_of(tab: BrowserTab, letter: Letter) -> Text {
   tab.value("Hold of {letter.label}, in days")
+}
+
+pub fn hold_and_score(tab: BrowserTab, letter: Letter) -> Text {
+  score = tab.texts(css(".option-{letter.name} .score b"))[0]
+  is_out = tab.count(css(".option-{letter.name} .rejected")) > 0
+  "{hold_of(tab, letter)}: {score}{if is_out { ", ruled out" } else { "" }}"
 }
 
 // These two read an option's lane of the timeline.

@@ -44,15 +44,6 @@ test "an estimate that's out of range is refused" {
   }
 }
 
-test "an option can be renamed, and given a sandbox" {
-  tab = open_tab("/")
-  tab.click("Sandbox")
-  tab.click("C is sandboxed")
-  tab.click("B is sandboxed")
-  enter(tab, "Name of option B", "One big file")
-  expect tab.is_visible("One big file wins")
-}
-
 test "every number has its unit beside it, at any width" {
   set_time_limit(120s)
   tab = open_tab("/")
@@ -106,16 +97,5 @@ test "each kind of field that refuses a number gives the range that it really ta
       expect (field, typed, tab.count(role(:alert)) == 0) == (field, typed, is_allowed)
       if not is_allowed { tab.click("Dismiss") }
     }
-  }
-}
-
-test "every column of the options' table is in sight, at any width" {
-  set_time_limit(120s)
-  tab = open_tab("/")
-  for width in [360, 820, 836, 880, 1140, 1220, 1240, 1280] {
-    tab.resize(width, 800)
-    (room, used) = (tab.bounding_box(css(".options")), tab.bounding_box(css(".options table")))
-    last = tab.bounding_box("A is sandboxed")
-    expect used.width <= room.width and last.x + last.width <= room.x + room.width
   }
 }

@@ -1,7 +1,7 @@
 import json
 import test_tabs { BrowserTab, css, open_tab, role }
 import ../example
-import ../helpers { enter, scores }
+import ../helpers { enter, open_shared, scores }
 import ../rules/scenario { Event, Happening, Upgrade }
 
 with test_tabs
@@ -169,4 +169,16 @@ test "points have thousands separators wherever they're shown" {
   tab.press("escape")
   tab.click(css(".option-c .score"))
   expect tab.texts(css(".share"))[2] == "11,880.0 points" and column(tab, 7)[11] == "8,764.93"
+}
+
+test "on a phone, a card's events line up however long their notes on shipping are" {
+  set_time_limit(120s)
+  tab = open_shared()
+  tab.resize(360, 800)
+  tab.click(css(".option-c .score"))
+  for topic in ["Score", "Download"] {
+    tab.click(role(:tab, topic))
+    notes = tab.bounding_boxes(css(".shipping"))
+    expect notes.size == 6 and notes.all(it => it.x == notes[0].x and it.width > 140.0)
+  }
 }

@@ -1,4 +1,4 @@
-// The cases of the ticket that added sharing, as she'd go through them.
+// What sharing updates, a hold and a critical mark do to the costs, the cards and the timeline.
 import test_tabs { BrowserTab, css, role }
 import ../helpers {
   add_fix, copy_option, costs, dated_marks, export_to_another_browser, hold_of, open_shared,
@@ -198,16 +198,4 @@ test "a fix stays critical as it's dragged or edited, and a sketched one isn't" 
   tab.click("Sketch a year")
   tab.click("Replace the year")
   expect tab.count(css(".critical")) == 0 and tab.is_checked("Share updates")
-}
-
-test "on a phone, a card's events line up however long their notes on shipping are" {
-  set_time_limit(120s)
-  tab = open_shared()
-  tab.resize(360, 800)
-  tab.click(css(".option-c .score"))
-  for topic in ["Score", "Download"] {
-    tab.click(role(:tab, topic))
-    notes = tab.bounding_boxes(css(".shipping"))
-    expect notes.size == 6 and notes.all(it => it.x == notes[0].x and it.width > 140.0)
-  }
 }

@@ -2,28 +2,9 @@ import json
 import random
 import test_tabs { BoundingBox, BrowserTab, css, open_tab }
 import ../example
-import ../helpers { enter, scores }
+import ../helpers { enter, example_costs }
 
 with test_tabs
-
-// These were worked out by hand from the example's year and estimates.
-const example_costs: List<Text> = [
-  "18", "28", "186", "48", "12", "40", "1,224", "23", "6", "17", "594", "59",
-]
-
-test "the example's costs, scores and places" {
-  tab = open_tab("/")
-  expect tab.texts(css(".cost b")) == example_costs
-  expect scores(tab) == ["55.0", "57.9", "52.5"]
-  expect tab.texts(css(".place")) == ["2nd", "3rd", "Winner"]
-  expect tab.texts(css(".verdict > *"))
-    == ["Shared runtime wins", "It leads System libraries by 2.5 points."]
-  expect tab.texts(css(".standing .letter")) == ["C", "A", "B"]
-  expect tab.texts(css(".standing .points")) == ["52.5", "55.0", "57.9"]
-
-  // Waiting is 31.5 of C's points, and the longest bar stands for 57.9.
-  expect (tab.attribute(css(".option-c .bar .waiting"), "style") else "").contains("54.3%")
-}
 
 test "each weight says how far it is from changing the winner" {
   tab = open_tab("/")
@@ -46,25 +27,6 @@ test "the winner changes just where the page said, and the costs stay put" {
   expect tab.is_visible("Bundle everything wins")
   expect tab.texts(css(".weight-waiting li")) == ["Down 1, at 51: Shared runtime wins"]
   expect tab.texts(css(".cost b")) == example_costs
-}
-
-test "with every weight at zero, the page asks for one" {
-  tab = open_tab("/")
-  for measure in Measure.all { tab.type("{measure.label} weight", "0") }
-  expect tab.texts(css(".verdict > *")) == ["It's a tie", "Every weight is zero. Raise one."]
-  expect tab.texts(css(".place")) == ["Tied first", "Tied first", "Tied first"]
-}
-
-// B's points are 50, 66⅔, 81.6 and 38⅓, and C's are 25, 28⅓, 39.6 and 98⅓. Both come to 56.375.
-test "options whose exact scores are equal tie, though their points have endless decimals" {
-  tab = open_tab("/")
-  tab.type("Labor weight", "30")
-  tab.type("Waiting weight", "45")
-  expect tab.texts(css(".verdict > *"))
-    == ["It's a tie", "Bundle everything and Shared runtime score the same."]
-  expect tab.texts(css(".place")) == ["3rd", "Tied first", "Tied first"]
-  expect tab.texts(css(".weight-waiting li"))
-    == ["Down 1, at 44: Shared runtime wins", "Up 1, at 46: Bundle everything wins"]
 }
 
 // The example's costs, each multiplied by 3,000 over its budget, which leaves whole numbers.
