@@ -36,27 +36,6 @@ fn are_apart(one: BoundingBox, other: BoundingBox) -> Bool {
     or max(one.y, other.y) >= min(one.y + one.height, other.y + other.height)
 }
 
-test "with sharing on, no mark or number hides another, even on a phone" {
-  set_time_limit(120s)
-  var given = example.first_study()
-  given.scenario.shares_updates = true
-  given.option(:b).hold = 90
-  for day in [0, 0, 1, 2, 2, 8, 14, 100, 101, 101, 361, 362, 363, 363, 364] {
-    given.scenario.add_event(day, :fix(3), is_critical: true)
-  }
-
-  for day in 240..252 { given.scenario.add_event(day, :fix(3)) }
-  tab = open_tab("/")
-  tab.store(:local, "study", json.encode(given))
-  for width in [360, 760, 1280] {
-    tab.resize(width, 800)
-    expect not tab.overflows_horizontally(css("html"))
-    boxes = tab.bounding_boxes(css(".effects .rebuild, .effects .wait small"))
-    expect boxes.size > 100
-    for at, box in boxes { expect boxes[..at].all(other => are_apart(box, other)) }
-  }
-}
-
 fn widened(box: BoundingBox, by: F64) -> BoundingBox {
   BoundingBox { ..box, x: box.x - by / 2.0, width: box.width + by }
 }
@@ -126,26 +105,44 @@ fn crowded_study(seed: Int) -> Study {
   given
 }
 
+fn expect_drawn_clearly(tab: BrowserTab, given: Study, width: Int) {
+  tab.resize(width, 800)
+  tab.store(:local, "study", json.encode(given))
+  expect not tab.overflows_horizontally(css("html"))
+  expect_all_readable(tab)
+  for outcome in given.outcomes() {
+    letter = outcome.option.letter
+    waits = outcome.lines.map(it => (Int(it.event.day), it.amount(:waiting) / 10))
+    expect dated_waits(tab, letter).sorted()
+      == waits.filter(it => it.1 > 0).map(it => "{calendar.label(it.0)}: {it.1}").sorted()
+
+    rebuilds = outcome.lines.filter(it => it.amount(:rebuilds) > 0).map(it => it.event.day)
+    expect tab.count(css(".option-{letter.name} .rebuild")) == rebuilds.size
+    if not given.scenario.shares_updates {
+      expect dated_marks(tab, letter) == rebuilds.sorted().map(it => calendar.label(it))
+    }
+  }
+}
+
 // The year is at its narrowest in a window of 760.
 test "in any year and at any width, every wait and rebuild is drawn, and is clear of the others" {
   set_time_limit(5m)
   tab = open_tab("/")
   for seed in 0..12 {
-    given = crowded_study(seed)
-    tab.resize([760, 320, 1920][seed % 3], 800)
-    tab.store(:local, "study", json.encode(given))
-    expect_all_readable(tab)
-    for outcome in given.outcomes() {
-      letter = outcome.option.letter
-      waits = outcome.lines.map(it => (Int(it.event.day), it.amount(:waiting) / 10))
-      expect dated_waits(tab, letter).sorted()
-        == waits.filter(it => it.1 > 0).map(it => "{calendar.label(it.0)}: {it.1}").sorted()
+    expect_drawn_clearly(tab, crowded_study(seed), [760, 320, 1920][seed % 3])
+  }
 
-      rebuilds = outcome.lines.filter(it => it.amount(:rebuilds) > 0).map(it => it.event.day)
-      expect tab.count(css(".option-{letter.name} .rebuild")) == rebuilds.size
-      if not given.scenario.shares_updates {
-        expect dated_marks(tab, letter) == rebuilds.sorted().map(it => calendar.label(it))
-      }
-    }
+  // This one has critical fixes a day or less apart, and a run of fixes that one release carries.
+  var given = example.first_study()
+  given.scenario.shares_updates = true
+  given.option(:b).hold = 90
+  for day in [0, 0, 1, 2, 2, 8, 14, 100, 101, 101, 361, 362, 363, 363, 364] {
+    given.scenario.add_event(day, :fix(3), is_critical: true)
+  }
+
+  for day in 240..252 { given.scenario.add_event(day, :fix(3)) }
+  for width in [360, 760, 1280] {
+    expect_drawn_clearly(tab, given, width)
+    expect tab.count(css(".effects .rebuild, .effects .wait small")) > 100
   }
 }
