@@ -1,7 +1,7 @@
 import json
 import test_tabs { css, open_tab, role, wait }
 import ./example
-import ./helpers { scores }
+import ./helpers { costs, move_library, scores }
 import ./rules/measures { Measure }
 import ./rules/scenario { Upgrade, max_events, max_libraries }
 import ./rules/study { Study }
@@ -17,6 +17,32 @@ test "the first visit draws the three usual options" {
   expect tab.texts(css(".option-b .housing small"))[..2] == ["102 MB, fixed by you", "Not fitted"]
   expect tab.texts(css(".option-c .housing small"))[1] == "420 MB, fixed upstream"
   expect tab.texts(css(".option-c .callout small"))[..3] == ["18 MB", "38 MB", "24 MB"]
+}
+
+test "README.md's example runs as it's shown, and can be undone and redone by the keys" {
+  set_time_limit(120s)
+  tab = open_tab("/")
+  expect tab.is_visible("Shared runtime wins")
+  tab.click("Offline install")
+  expect tab.texts(css(".place")) == ["Ruled out", "Winner", "Ruled out"]
+  expect tab.is_visible("Bundle everything wins")
+  expect tab.is_visible(
+    "No offline install: the system has to fetch Media codecs and PDF renderer."
+  )
+
+  for library in ["Media codecs", "PDF renderer"] { move_library(tab, library, :a, "bundled") }
+  expect tab.texts(css(".place")) == ["2nd", "Winner", "Ruled out"]
+  expect costs(tab, :a) == "24 33 450 41" and scores(tab)[..2] == ["61.5", "57.9"]
+  expect tab.texts(css(".verdict > *"))
+    == ["Bundle everything wins", "It leads System libraries by 3.6 points."]
+  expect tab.texts(css(".weight-download li")) == ["Up 9, at 34: System libraries wins"]
+  expect tab.texts(css(".weight-labor li"))
+    == ["Up 38, at 78: System libraries and Bundle everything tie"]
+
+  for _ in 0..2 { tab.press("ctrl+z") }
+  expect costs(tab, :a) == "18 28 186 48" and tab.texts(css(".place"))[0] == "Ruled out"
+  for _ in 0..2 { tab.press("ctrl+shift+z") }
+  expect scores(tab)[0] == "61.5" and tab.is_disabled("Redo")
 }
 
 test "the page fits a phone, a tablet and a laptop" {

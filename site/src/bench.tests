@@ -13,6 +13,14 @@ test "changes outlast a reload" {
   expect tab.is_visible("Bundle everything wins")
 }
 
+test "Undo goes back just 200 changes" {
+  set_time_limit(5m)
+  tab = open_tab("/")
+  for _ in 0..201 { tab.click("Sandbox") }
+  for _ in 0..200 { tab.click("Undo") }
+  expect tab.is_disabled("Undo") and tab.is_checked("Sandbox")
+}
+
 test "two tabs share the study, and neither can undo the other's work" {
   (first, second) = (open_tab("/"), open_tab("/"))
   first.type("Labor weight", "1")

@@ -20,6 +20,19 @@ test "a file that isn't a study is refused" {
   expect tab.screen().contains("That file isn't a study") and tab.is_disabled("Undo")
 }
 
+test "a file of 1,000,000 bytes opens, and one that's a byte longer is refused" {
+  set_time_limit(120s)
+  tab = open_tab("/")
+  for target in ["Sandbox", "Export", "Undo"] { tab.click(target) }
+  exported = tab.downloads()[0].text()
+
+  choose_file(tab, exported.pad_end(1_000_001))
+  expect tab.screen().contains("That file isn't a study from this page. Nothing was changed.")
+  expect not tab.is_checked("Sandbox")
+  choose_file(tab, exported.pad_end(1_000_000))
+  expect tab.is_checked("Sandbox")
+}
+
 test "a file's source for a library that doesn't exist isn't handed to the next library" {
   var given = example.first_study()
   given.option(:a).move(7, :runtime)

@@ -69,6 +69,12 @@ pub fn remove_option(tab: BrowserTab, letter: Letter) {
   tab.click(role(:menuitem, "Remove"))
 }
 
+// `source` is "bundled", "runtime" or "system".
+pub fn move_library(tab: BrowserTab, library: Str, letter: Letter, source: Str) {
+  tab.click("Move {library} in option {letter.label}")
+  tab.click(css(".to-{source}"))
+}
+
 // Opens the form for a new event.
 pub fn begin_event(tab: BrowserTab, kind: Str) {
   tab.click("Add an event")
@@ -118,6 +124,9 @@ pub fn costs(tab: BrowserTab, letter: Letter) -> Text {
 }
 
 pub fn scores(tab: BrowserTab) -> List<Text> { tab.texts(css(".score b")) }
+
+// The verdict's warning, if it has one.
+pub fn warning(tab: BrowserTab) -> List<Text> { tab.texts(css(".verdict .repick p")) }
 
 pub fn hold_of(tab: BrowserTab, letter: Letter) -> Text {
   tab.value("Hold of {letter.label}, in days")

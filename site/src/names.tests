@@ -1,5 +1,5 @@
 // Options' names: how long one can be, and how two that are the same are told apart.
-import test_tabs { css, open_tab }
+import test_tabs { css, open_tab, role }
 import ./example
 import ./helpers { enter, export_to_another_browser }
 import ./rules/fixtures { one_fix }
@@ -8,6 +8,19 @@ import ./rules/ranking
 import ./rules/scoring { Weights }
 import ./rules/study { Study }
 import ./wording { if_picked_again, listed, tipping_point, verdict }
+
+test "a name of 40 letters is saved, and one of 41 is refused" with test_tabs {
+  set_time_limit(120s)
+  (tab, field, longest) = (open_tab("/"), "Name of option A", "a".repeat(40))
+  enter(tab, field, longest)
+  expect (tab.stored(:local, "study") else "").contains("\"{longest}\"")
+
+  tab.type(field, "b".repeat(41))
+  tab.press("tab")
+  expect tab.has_text(role(:alert), field) and tab.value(field) == longest
+  tab.click("Undo")
+  expect tab.value(field) == "System libraries" and tab.is_disabled("Undo")
+}
 
 test "a copy keeps as much of its name as fits, in any alphabet" {
   letter = each("a", "я", "包", "📦")

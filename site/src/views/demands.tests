@@ -1,7 +1,7 @@
 import json
 import test_tabs { css, open_tab }
 import ../example
-import ../helpers { enter }
+import ../helpers { enter, move_library }
 
 with test_tabs
 
@@ -26,8 +26,7 @@ test "bundling what's missing brings an option back" {
   tab.click("Offline install")
   for library in ["Media codecs", "PDF renderer"] {
     expect tab.is_visible(css(".option-a .reasons"))
-    tab.click("Move {library} in option A")
-    tab.click(css(".to-bundled"))
+    move_library(tab, library, :a, "bundled")
   }
 
   expect not tab.is_visible(css(".option-a .reasons"))

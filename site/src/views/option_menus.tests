@@ -1,5 +1,5 @@
 import test_tabs { BrowserTab, css, open_tab, role }
-import ../helpers { copy_option, remove_option }
+import ../helpers { copy_option, move_library, remove_option }
 import ../rules/packaging { Letter }
 
 with test_tabs
@@ -12,8 +12,7 @@ test "the others keep their scores and their order as options come and go" {
   tab = open_tab("/")
   copy_option(tab, :b)
   expect tab.texts(css(".option-d h3")) == ["Bundle everything (D)"]
-  tab.click("Move TLS in option D")
-  tab.click(css(".to-system"))
+  move_library(tab, "TLS", :d, "system")
   expect standings(tab) == "C 52.5 D 54.5 A 55.0 B 57.9"
   remove_option(tab, :c)
   expect standings(tab) == "D 54.5 A 55.0 B 57.9"

@@ -1,5 +1,5 @@
 import test_tabs { css, open_tab }
-import ../helpers { costs, scores }
+import ../helpers { costs, move_library, scores }
 
 with test_tabs
 
@@ -24,7 +24,6 @@ test "the menu warns of a place that doesn't have the library" {
 
 test "picking the place where a library is already changes nothing" {
   tab = open_tab("/")
-  tab.click("Move TLS in option B")
-  tab.click(css(".to-bundled"))
+  move_library(tab, "TLS", :b, "bundled")
   expect tab.is_disabled("Undo")
 }

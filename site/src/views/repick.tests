@@ -3,9 +3,12 @@ import json
 import random
 import test_tabs { BrowserTab, css, open_tab, wait }
 import ../example
-import ../helpers { costs, enter, hold_and_score, hold_of, open_ticked, scores, set_waiting_budget }
-import ../rules/study { Study }
+import ../helpers {
+  copy_option, costs, enter, hold_and_score, hold_of, open_ticked, scores, set_waiting_budget,
+  warning,
+}
 import ../rules/measures { Measure }
+import ../rules/study { Study }
 import ../wording
 
 with test_tabs
@@ -30,8 +33,6 @@ test "a weight leaves a picked hold and its costs alone, and she can have it pic
   expect hold_of(tab, :b) == "86" and tab.count(css(".overdue p")) == 0
 }
 
-fn warning(tab: BrowserTab) -> List<Text> { tab.texts(css(".verdict .repick p")) }
-
 test "the verdict warns that picking again would change the winner, and its button does that" {
   set_time_limit(120s)
   tab = open_ticked(has_c: false)
@@ -53,6 +54,22 @@ test "the verdict warns that picking again would change the winner, and its butt
 
   enter(tab, "Name of option B", "Static")
   expect warning(tab) == ["Static would win if the holds were picked again."]
+}
+
+test "the verdict warns of a tie between copies, and one Undo takes back both picks" {
+  set_time_limit(120s)
+  tab = open_ticked(has_c: false)
+  copy_option(tab, :b)
+  tab.type("Waiting weight", "0")
+  tie: Text =
+    "Bundle everything and Bundle everything (C) would tie if the holds were picked again."
+  expect warning(tab) == [tie]
+
+  tab.click(css(".verdict button"))
+  expect hold_and_score(tab, :b) == "86: 38.0" and hold_and_score(tab, :c) == "86: 38.0"
+  expect tab.texts(css(".place")) == ["3rd", "Tied first", "Tied first"]
+  tab.click("Undo")
+  expect hold_of(tab, :b) == "0" and hold_of(tab, :c) == "0" and warning(tab) == [tie]
 }
 
 test "the verdict has no warning if the same option would win" {

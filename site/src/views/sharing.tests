@@ -1,5 +1,5 @@
 // What sharing updates, a hold and a critical mark do to the costs, the cards and the timeline.
-import test_tabs { BrowserTab, css, role }
+import test_tabs { BrowserTab, css, open_tab, role }
 import ../helpers {
   add_fix, copy_option, costs, dated_marks, export_to_another_browser, hold_of, open_shared,
   save_on, scores, set_hold, toggle_critical,
@@ -147,6 +147,25 @@ test "the longest hold gathers fixes at the releases, and the last update ships 
   expect tab.texts(role(:alert))
     == ["Hold of B, in days: Enter a whole number from 0 to 90. Dismiss"]
   expect costs(tab, :b) == "6 33 612 348"
+}
+
+test "time away past the year's end delays a fix into the next year, and doesn't cover January" {
+  set_time_limit(120s)
+  tab = open_tab("/")
+  tab.click("Away for 14 days, Jul 26")
+  tab.type(css("dialog input"), "60")
+  save_on(tab, "Dec", 27)
+  add_fix(tab, "TLS", "Dec", 28)
+  expect costs(tab, :b) == "13 42.5 1,326 77"
+  expect rows_on(tab, :b, ["Jan 19", "Dec 28"]) == [
+    "Fix to TLS | 1 build | 2.5 hours | 102 MB | 2 days",
+    "Fix to TLS | 1 build | 2.5 hours | 102 MB | 61 days",
+  ]
+
+  tab.click("Share updates")
+  expect costs(tab, :b) == "13 42.5 1,326 77"
+  expect rows_on(tab, :b, ["Dec 28"])
+    == ["Fix to TLS Ships Feb 27 of the next year | 1 build | 2.5 hours | 102 MB | 61 days"]
 }
 
 test "with sharing off the other settings do nothing, and say so, and are exported" {

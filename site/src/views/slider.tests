@@ -1,8 +1,11 @@
 // Moving a slider by mouse, key or finger: what's shown, what's saved, and what Undo takes back.
+import json
 import random
 import test_tabs { BoundingBox, BrowserTab, css, open_blank_tab, open_tab, wait }
-import ../helpers { open_touch_screen }
+import ../example
+import ../helpers { hold_of, open_touch_screen, remove_option, warning }
 import ../rules/measures { Measure }
+import ../rules/study
 
 with test_tabs
 
@@ -67,6 +70,32 @@ test "each sweep of a slider is one step to undo, whatever it's made with" {
   expect tab.value("Labor weight") == between
   tab.press("ctrl+z")
   expect tab.value("Labor weight") == "40" and tab.is_disabled("Undo")
+}
+
+test "a change in the middle of a sweep, here or in another tab, begins a new step" {
+  set_time_limit(120s)
+  (tab, slider) = (open_tab("/"), "Labor weight")
+  tab.resize(1440, 900)
+  width = tab.bounding_box(slider).width
+  tab.point_at(slider, width * 0.5, 10.0)
+  tab.pointer_down()
+
+  // The keys stay down, since letting one go would end the sweep by itself.
+  is_here = each(true, false)
+  if is_here {
+    for key in ["ctrl", "z"] { tab.key_down(key) }
+  } else {
+    tab.store(:local, "study", json.encode(example.first_study().with_weight(:labor, 3)))
+  }
+
+  // The handle stays under the pointer, so the weight is read from its label.
+  between: Text = if is_here { "40" } else { "3" }
+  expect tab.texts(css(".weight-labor output")) == [between]
+  for part in [0.8, 0.995] { tab.point_at(slider, width * part, 10.0) }
+  tab.pointer_up()
+  expect tab.value(slider) == "100"
+  tab.click("Undo")
+  expect tab.value(slider) == between and tab.is_disabled("Undo")
 }
 
 // There's nothing to undo, and a tick to redo.
@@ -191,4 +220,32 @@ test "a sweep shows who'd win as it goes, and leaves nothing behind if it's inte
   tab.press_in(slider, "right")
   tab.reload()
   expect tab.value(slider) == "26"
+}
+
+fn saved_waiting(tab: BrowserTab) -> Int? {
+  saved = try study.parse(try tab.stored(:local, "study"))
+  saved.weights.waiting
+}
+
+test "a sweep brings the warning as it goes, and picks no hold even when the finger lifts" {
+  set_time_limit(120s)
+  (tab, slider) = (open_touch_screen(390, 800), "Waiting weight")
+  remove_option(tab, :c)
+  for box in ["Share updates", "Best hold for B"] { tab.click(box) }
+  expected: List<Text> = ["Bundle everything would win if the holds were picked again."]
+
+  for (is_interrupted, weight) in [(true, 40), (false, 0)] {
+    track = scroll_to_middle(tab, slider)
+    tab.finger_down(slider, track.width * 0.4, 14.0)
+    tab.finger_move(slider, 0.0, 14.0)
+    expect warning(tab) == expected and hold_of(tab, :b) == "0" and saved_waiting(tab) == 40
+
+    if is_interrupted { tab.cancel_touch() } else { tab.finger_up() }
+    expect tab.value(slider) == "{weight}" and saved_waiting(tab) == weight
+    expect warning(tab) == if is_interrupted { List<Text>() } else { expected }
+    expect hold_of(tab, :b) == "0"
+  }
+
+  tab.click("Undo")
+  expect tab.value(slider) == "40" and warning(tab) == []
 }
