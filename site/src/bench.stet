@@ -1,13 +1,12 @@
-// The study that's on the workbench, and what follows from it. It's saved in the browser, and
-// every change to it goes through this file, so that it can be undone.
+// The study that's on the workbench. It's saved in the browser, and every change to it goes
+// through this file, so that it can be undone.
 import storage
 import extra/undo
 import widgets/toasts
 import ./example
-import ./rules/measures { Each, Measure }
+import ./rules/measures { Measure }
 import ./rules/packaging { Option }
 import ./rules/picking
-import ./rules/ranking
 import ./rules/scenario as scenarios { OutOfDate }
 import ./rules/scoring { Weight }
 import ./rules/study as studies { Study }
@@ -41,19 +40,6 @@ var sliding: Measure? = none
 var trials = Map<Measure, Weight>()
 
 pub live study = with_trials(@saved.value, @trials)
-pub live scenario = @study.scenario
-pub live weights = @study.weights
-
-// Weights leave the costs alone, so they're left out here, and a slider doesn't run the year again.
-live unweighted = Study {
-  ..@study,
-  weights: Each { rebuilds: 0, labor: 0, download: 0, waiting: 0 },
-}
-
-pub live outcomes = @unweighted.outcomes()
-pub live winners = ranking.winners(@outcomes, @weights)
-pub live picks_any_hold = @study.options.any(option => picking.is_picked(@study, option))
-pub live forecast = picking.forecast(@study, @winners)
 
 pub live can_undo = @history.can_undo()
 pub live can_redo = @history.can_redo()

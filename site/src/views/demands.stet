@@ -4,9 +4,10 @@ import ../explaining
 import ../rules/requirements { Bound, Limit }
 import ../rules/scoring { Outcome }
 import ./fields { NumberField }
+import ./shown
 
 pub view Demands() {
-  wanted = bench.study.requirements
+  wanted = shown.study.requirements
 
   <section class="demands" aria-labelledby="demands">
     <h2 id="demands" class="caption">"Must have"</h2>
@@ -74,7 +75,7 @@ pub view Reasons(outcome: Outcome) {
   <div class="reasons">
     <b>"Can't win under any weighting"</b>
     <ul>
-      for index, reason in explaining.reasons(outcome.breaches, bench.scenario) key index {
+      for index, reason in explaining.reasons(outcome.breaches, shown.scenario) key index {
         <li>{reason}</li>
       }
     </ul>

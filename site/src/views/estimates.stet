@@ -6,6 +6,7 @@ import ./chapter { Chapter }
 import ./fields { Allowed, NumberField }
 import ./library_table { LibraryTable }
 import ./option_table { OptionTable }
+import ./shown
 
 pub view EstimatesChapter() {
   <Chapter
@@ -16,8 +17,8 @@ pub view EstimatesChapter() {
     <LibraryTable/>
     <OptionTable/>
     <div class="panels">
-      <OwnWork now={bench.scenario.estimates}/>
-      <Surroundings now={bench.scenario.estimates}/>
+      <OwnWork now={shown.scenario.estimates}/>
+      <Surroundings now={shown.scenario.estimates}/>
       <Budgets/>
     </div>
   </Chapter>
@@ -110,7 +111,7 @@ view Budgets() {
         label="{measure.label} budget"
         unit={measure.unit}
         allowed={:budget_or_bound}
-        value={bench.study.budgets.get(measure)}
+        value={shown.study.budgets.get(measure)}
         on.change={bench.change(it => it.budgets.set(measure, value))}
       />
     }

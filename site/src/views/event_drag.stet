@@ -7,6 +7,7 @@ import ../rules/calendar { Day, days_in_year }
 import ../rules/picking
 import ../rules/scenario { Event }
 import ../rules/study { Study }
+import ./shown
 
 // The event as it was pressed, and the day that the pointer was over then.
 data Grip { entry: Event, day: F64 }
@@ -24,7 +25,7 @@ live drag = dragging.drag<Grip>(
   on.cancel: @held = none,
 )
 
-pub live preview = with_move(bench.study, @grip?.entry, @held?.day)
+pub live preview = with_move(shown.study, @grip?.entry, @held?.day)
 
 task cancel_at_escape {
   run while @held is not none

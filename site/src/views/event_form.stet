@@ -4,6 +4,7 @@ import ../bench
 import ../rules/calendar { Day, Month }
 import ../rules/scenario { Event, Happening, Kind, Stretch, Upgrade }
 import ./sharing { NoEffect }
+import ./shown
 
 // Only the fields for its kind are used.
 data Entry {
@@ -20,7 +21,7 @@ data Entry {
 var opened: Entry? = none
 
 pub fn add(kind: Kind) {
-  @opened = Entry { kind, day: Month.july.day(1), library: bench.scenario.libraries[0].id }
+  @opened = Entry { kind, day: Month.july.day(1), library: shown.scenario.libraries[0].id }
 }
 
 pub fn open(event: Event) {
@@ -125,7 +126,7 @@ view FixFields(edit library: Int, edit is_critical: Bool) {
   <label>
     "Library to fix"
     <select value={edit @library}>
-      for choice in bench.scenario.libraries { <option value={choice.id}>{choice.name}</option> }
+      for choice in shown.scenario.libraries { <option value={choice.id}>{choice.name}</option> }
     </select>
   </label>
   <label><input type="checkbox" checked={edit @is_critical}/> "Critical"</label>
@@ -142,7 +143,7 @@ view UpgradeFields(edit upgrade: Upgrade) {
 
   <fieldset>
     <legend>"System libraries that change enough to break your application"</legend>
-    for library in bench.scenario.libraries {
+    for library in shown.scenario.libraries {
       <label>
         <input
           type="checkbox"

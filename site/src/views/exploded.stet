@@ -1,11 +1,11 @@
 // An option's exploded drawing, in which a library can be dragged from one source to another.
 import page
 import extra/sortable/dragging
-import ../bench
 import ../drawing/solids { Shape }
 import ../drawing/stack { Stack, Zone }
 import ../rules/packaging { Option, Source }
 import ./part_menu { PartMenu }
+import ./shown
 
 // Where the leader lines end and the callouts begin.
 const callout_x = 200
@@ -15,7 +15,7 @@ data Held { library: Int, y: Int, target: Source? }
 
 pub view Exploded(option: Option) {
   var held: Held? = none
-  live drawn = stack.explode(option, bench.scenario.libraries)
+  live drawn = stack.explode(option, shown.scenario.libraries)
   live drag = dragging.drag<Int>(
     on.lift: hold(value),
     on.follow: if @held?.library is some(library) { hold(library) },
@@ -65,7 +65,7 @@ pub view Exploded(option: Option) {
     </svg>
     <div class="callout" style.top="{percent_down(stack.application_y, @drawn)}%">
       <span>
-        "Application" <small>"{bench.scenario.estimates.app_size.with_commas()} MB"</small>
+        "Application" <small>"{shown.scenario.estimates.app_size.with_commas()} MB"</small>
       </span>
     </div>
     for part in @drawn.parts key part.library.id {
@@ -109,9 +109,9 @@ fn height_of(part: stack.Part, held: Held?) -> Int {
 fn percent_down(y: Int, drawn: Stack) -> F64 { F64(y) * 100.0 / F64(drawn.height) }
 
 view HousingName(option: Option, zone: Zone) {
-  runtime_size = bench.scenario.estimates.runtime_size
+  runtime_size = shown.scenario.estimates.runtime_size
   (name, detail) = match zone.source {
-    :bundled => ("Package", "{option.package_size(bench.scenario).with_commas()} MB, fixed by you")
+    :bundled => ("Package", "{option.package_size(shown.scenario).with_commas()} MB, fixed by you")
     :runtime if zone.is_used =>
       ("Shared runtime", "{runtime_size.with_commas()} MB, fixed upstream")
     :runtime => ("Shared runtime", "Not fitted")

@@ -3,7 +3,6 @@ import icons { Icon }
 import extra/data_table
 import widgets/dialog
 import widgets/tabs
-import ../bench
 import ../event_rows { Row }
 import ../rules/calendar
 import ../rules/measures { Measure }
@@ -12,13 +11,14 @@ import ../rules/scoring { Outcome }
 import ../wording
 import ./demands { Reasons }
 import ./sharing { NoEffect }
+import ./shown
 
 var opened: Letter? = none
 
 // The cost that's being looked at, or none for the whole score.
 var topic: Measure? = none
 
-live shown = bench.outcomes.first_where(outcome => @opened == outcome.option.letter)
+live opened_outcome = shown.outcomes.first_where(outcome => @opened == outcome.option.letter)
 
 pub fn open(letter: Letter, measure: Measure? = none) {
   @opened = letter
@@ -27,13 +27,13 @@ pub fn open(letter: Letter, measure: Measure? = none) {
 
 // Another tab may remove the option, and later give its letter to a new one.
 task close_if_removed {
-  run while @opened is not none and @shown is none
+  run while @opened is not none and @opened_outcome is none
 
   @opened = none
 }
 
 pub view JobCard() {
-  outcome = @shown else return
+  outcome = @opened_outcome else return
   option = outcome.option
   topics: List<Measure?> = [none, :rebuilds, :labor, :download, :waiting]
 
@@ -61,7 +61,7 @@ pub view JobCard() {
     </tabs.Tabs>
     <tabs.Panel id="topics">
       <Sums outcome={outcome} only={@topic}/>
-      if bench.scenario.has_critical_fix() { <NoEffect setting="A critical mark"/> }
+      if shown.scenario.has_critical_fix() { <NoEffect setting="A critical mark"/> }
       <Events key={@topic} outcome={outcome} only={@topic}/>
     </tabs.Panel>
   </dialog.Dialog>
@@ -69,13 +69,13 @@ pub view JobCard() {
 
 // Shows the steps from a cost to its points.
 view Sums(outcome: Outcome, only: Measure?) {
-  weights = bench.weights
+  weights = shown.weights
 
   <ul class="sums">
     for measure in Measure.all {
       if only is some(chosen) and chosen != measure { continue }
       cost = wording.quantity(outcome.costs.get(measure), measure)
-      budget = bench.study.budgets.get(measure).with_commas()
+      budget = shown.study.budgets.get(measure).with_commas()
       <li>
         <span class="caption">{measure.label}</span>
         <span class="steps">
@@ -96,11 +96,11 @@ view Sums(outcome: Outcome, only: Measure?) {
 }
 
 view Events(outcome: Outcome, only: Measure?) {
-  live rows = event_rows.rows(outcome, only, bench.study)
+  live rows = event_rows.rows(outcome, only, shown.study)
   live table = data_table.table(
     @rows,
     row => "{row.id}",
-    columns_for(only, bench.scenario.shares_updates),
+    columns_for(only, shown.scenario.shares_updates),
     default_sort: "day",
   )
 

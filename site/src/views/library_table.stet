@@ -4,6 +4,7 @@ import extra/data_table { column }
 import ../bench
 import ../rules/scenario { Library, Stock, max_libraries }
 import ./fields { NumberField }
+import ./shown
 
 pub view LibraryTable() {
   // Sorting is off, since a row would move while it was being edited.
@@ -15,8 +16,8 @@ pub view LibraryTable() {
     column("is_in_runtime", "In the runtime", sortable: false),
     data_table.actions_column("Remove"),
   ]
-  live table = data_table.table(bench.scenario.libraries, library => "{library.id}", @columns)
-  live is_full = bench.scenario.libraries.size >= max_libraries
+  live table = data_table.table(shown.scenario.libraries, library => "{library.id}", @columns)
+  live is_full = shown.scenario.libraries.size >= max_libraries
 
   <div class="panel">
     <header>
@@ -36,7 +37,7 @@ pub view LibraryTable() {
 
 fn add() {
   bench.change(it => it.add_library())
-  if bench.scenario.libraries.last() is some(added) { Window.focus("library-{added.id}") }
+  if shown.scenario.libraries.last() is some(added) { Window.focus("library-{added.id}") }
 }
 
 fn remove(library: Library) {
@@ -53,7 +54,7 @@ view Cell(library: Library, field: Str) {
 
   match field {
     "name" => <span class="named">
-      <span class="balloon">"{bench.scenario.part_number(id)}"</span>
+      <span class="balloon">"{shown.scenario.part_number(id)}"</span>
       <input
         id="library-{id}"
         aria-label="Name of {name}"
@@ -91,7 +92,7 @@ view Cell(library: Library, field: Str) {
     else => <button
       class="ghost icon small"
       aria-label="Remove {name}"
-      disabled={bench.scenario.libraries.size == 1}
+      disabled={shown.scenario.libraries.size == 1}
       on.click={remove(library)}
     >
       <Icon name={icons.trash_2}/>

@@ -4,13 +4,14 @@ import widgets/menus
 import ../bench
 import ../example
 import ../rules/packaging { Option, Source }
+import ./shown
 
-live is_full = bench.study.free_letter() is none
+live is_full = shown.study.free_letter() is none
 
 action add(model: Option) {
   overlap if running
 
-  letter = bench.study.free_letter() else return
+  letter = shown.study.free_letter() else return
   bench.change(it => it.add_option(model))
   await next_draw()
   Window.scroll_into_view("plate-{letter.name}")
@@ -27,7 +28,7 @@ pub view AddOption() {
       if @is_full { "Six options is the most" } else { <Icon name={icons.plus}/> "Add an option" }
     }
     for source in Source.all {
-      model = example.usual_option(source, bench.scenario.libraries)
+      model = example.usual_option(source, shown.scenario.libraries)
       <menus.MenuItem on.click={add(model)}>{model.name}</menus.MenuItem>
     }
   </menus.Menu>

@@ -5,6 +5,7 @@ import ../rules/packaging { Letter, Option }
 import ../rules/picking
 import ./fields { NumberField }
 import ./sharing { NoEffect }
+import ./shown
 
 pub view OptionTable() {
   live columns = [
@@ -14,13 +15,13 @@ pub view OptionTable() {
     column("publishing", "Publishing", sortable: false),
     column(
       "hold",
-      if bench.scenario.shares_updates { "Hold" } else { "Hold (no effect)" },
+      if shown.scenario.shares_updates { "Hold" } else { "Hold (no effect)" },
       sortable: false,
     ),
     column("update_share", "Users download", sortable: false),
     column("is_sandboxed", "Sandboxed", sortable: false),
   ]
-  live table = data_table.table(bench.study.options, option => option.letter.name, @columns)
+  live table = data_table.table(shown.study.options, option => option.letter.name, @columns)
 
   <div class="panel">
     <header>
@@ -41,7 +42,7 @@ pub view OptionTable() {
       }
     </data_table.Table>
     <NoEffect setting="A hold"/>
-    if bench.study.options.any(option => option.wants_best_hold) { <NoEffect setting="“Best”"/> }
+    if shown.study.options.any(option => option.wants_best_hold) { <NoEffect setting="“Best”"/> }
   </div>
 }
 
@@ -104,7 +105,7 @@ view Cell(option: Option, field: Str) {
 
 view HoldField(option: Option) {
   letter = option.letter
-  is_picked = picking.is_picked(bench.study, option)
+  is_picked = picking.is_picked(shown.study, option)
 
   <span class="hold">
     // The key clears any text that was refused, which she could no longer mend.

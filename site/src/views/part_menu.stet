@@ -7,6 +7,7 @@ import ../rules/packaging { Letter, Option, Source }
 import ../rules/picking
 import ../rules/study { Study }
 import ../wording
+import ./shown
 
 pub fn move(letter: Letter, library: Int, to: Source) {
   bench.change(it => it.option(letter).move(library, to))
@@ -32,7 +33,7 @@ pub view PartMenu(option: Option, part: Part) {
         on.click={move(option.letter, library.id, source)}
       >
         {source.place}
-        <small class="forecast">{forecast(bench.study, option, library.id, source)}</small>
+        <small class="forecast">{forecast(shown.study, option, library.id, source)}</small>
       </menus.RadioItem>
     }
   </menus.Menu>

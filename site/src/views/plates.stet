@@ -1,5 +1,4 @@
 // The options, side by side like the plates of a workshop manual.
-import ../bench
 import ../rules/measures { Measure }
 import ../rules/ranking
 import ../rules/scoring { Outcome }
@@ -9,6 +8,7 @@ import ./demands { Demands, Reasons }
 import ./exploded { Exploded }
 import ./job_card
 import ./option_menus { AddOption, OptionMenu }
+import ./shown
 
 pub view Plates() {
   <Chapter
@@ -18,11 +18,11 @@ pub view Plates() {
   >
     view buttons() { <AddOption/> }
     <Demands/>
-    if bench.outcomes.is_empty() {
+    if shown.outcomes.is_empty() {
       <p class="empty">"There's nothing on the bench. Add an option."</p>
     }
-    <div class="plates" class.four={bench.outcomes.size == 4}>
-      for outcome in bench.outcomes key outcome.option.letter { <Plate outcome={outcome}/> }
+    <div class="plates" class.four={shown.outcomes.size == 4}>
+      for outcome in shown.outcomes key outcome.option.letter { <Plate outcome={outcome}/> }
     </div>
   </Chapter>
 }
@@ -33,7 +33,7 @@ view Plate(outcome: Outcome) {
   <article
     id="plate-{option.letter.name}"
     class="plate option-{option.letter.name}"
-    class.winner={bench.winners == [option.letter]}
+    class.winner={shown.winners == [option.letter]}
     aria-label="Option {option.letter.label}"
   >
     <header>
@@ -47,7 +47,7 @@ view Plate(outcome: Outcome) {
         data-tip="See the events behind this score"
         on.click={job_card.open(option.letter)}
       >
-        <b>{wording.points(outcome.score(bench.weights))}</b> <span>"points"</span>
+        <b>{wording.points(outcome.score(shown.weights))}</b> <span>"points"</span>
       </button>
       <Place outcome={outcome}/>
     </div>
@@ -56,7 +56,7 @@ view Plate(outcome: Outcome) {
     </div>
     <div class="remarks" class.failed={not outcome.is_eligible()}>
       <Reasons outcome={outcome}/>
-      if outcome.is_eligible() and not bench.outcomes.all(it => it.is_eligible()) {
+      if outcome.is_eligible() and not shown.outcomes.all(it => it.is_eligible()) {
         <p>"Meets every requirement"</p>
       }
     </div>
@@ -67,13 +67,13 @@ view Plate(outcome: Outcome) {
 view Place(outcome: Outcome) {
   if not outcome.is_eligible() {
     <span class="place caption stamp rejected">"Ruled out"</span>
-  } else if bench.winners.has(outcome.option.letter) {
+  } else if shown.winners.has(outcome.option.letter) {
     <span class="place caption stamp">
-      if bench.winners.size == 1 { "Winner" } else { "Tied first" }
+      if shown.winners.size == 1 { "Winner" } else { "Tied first" }
     </span>
   } else {
     <span class="place caption">
-      {wording.ordinal(ranking.place(outcome, bench.outcomes, bench.weights))}
+      {wording.ordinal(ranking.place(outcome, shown.outcomes, shown.weights))}
     </span>
   }
 }

@@ -1,11 +1,12 @@
 // An offer to pick the ticked holds again.
 import ../bench
 import ../rules/picking
+import ./shown
 
 // An offer comes and goes as a weight moves, and mustn't shift the slider that she's holding. So
 // while any hold is picked, this keeps room for the `longest` reason, whether or not there is one.
 pub view Repick(reason: Text?, longest: Text, ...div) {
-  if not bench.picks_any_hold { return }
+  if not shown.picks_any_hold { return }
 
   <div class="repick" data-longest={longest} ...>
     if reason is some(text) {

@@ -1,8 +1,9 @@
 // The checkbox that lets one update carry several events, and the note on settings that need it.
 import ../bench
+import ./shown
 
 pub view ShareUpdates() {
-  is_on = bench.scenario.shares_updates
+  is_on = shown.scenario.shares_updates
 
   <div class="sharing">
     <label>
@@ -24,7 +25,7 @@ pub view ShareUpdates() {
 }
 
 pub view NoEffect(setting: Str) {
-  if bench.scenario.shares_updates { return }
+  if shown.scenario.shares_updates { return }
 
   <span class="note no-effect">"{setting} has no effect while “Share updates” is off."</span>
 }

@@ -1,6 +1,5 @@
 // The year as a chart. Its events are on top, and what they do to each option is underneath.
 import icons { Icon }
-import ../bench
 import ../drawing/effects { Mark, Wait }
 import ../drawing/lanes
 import ../explaining
@@ -9,6 +8,7 @@ import ../rules/scenario { Event, Kind }
 import ../rules/scoring { Outcome }
 import ./event_drag
 import ./event_form
+import ./shown
 
 pub view Timeline() {
   <div class="scroller">
@@ -23,20 +23,20 @@ pub view Timeline() {
     </div>
   </div>
   <p class="note legend">
-    if bench.scenario.shares_updates {
+    if shown.scenario.shares_updates {
       <span><i class="rebuild"></i>"An update ships"</span>
       <span><i class="rebuild several">"2"</i>"It carries this many events"</span>
     } else {
       <span><i class="rebuild"></i>"You rebuild"</span>
     }
     <span><i class="wait"></i>"Users wait this many days"</span>
-    if bench.scenario.has_critical_fix() {
+    if shown.scenario.has_critical_fix() {
       <span>
         <CriticalMark/>
-        if bench.scenario.shares_updates { "Critical" } else { "Critical (no effect)" }
+        if shown.scenario.shares_updates { "Critical" } else { "Critical (no effect)" }
       </span>
     }
-    for index, library in bench.scenario.libraries {
+    for index, library in shown.scenario.libraries {
       <span><i class="balloon">"{index + 1}"</i>{library.name}</span>
     }
   </p>
@@ -68,7 +68,7 @@ view Lane(kind: Kind) {
 }
 
 view Marker(entry: Event, row: Int) {
-  title = explaining.event_title(entry, bench.scenario)
+  title = explaining.event_title(entry, shown.scenario)
 
   <button
     class="plain marker {entry.what.kind().name}"
@@ -83,7 +83,7 @@ view Marker(entry: Event, row: Int) {
     match entry.what {
       :release => <Icon name={icons.package}/>
       :fix(library) => {
-        "{bench.scenario.part_number(library)}"
+        "{shown.scenario.part_number(library)}"
         if entry.is_critical { <CriticalMark/> }
       }
       :upgrade(_) => <Icon name={icons.chevrons_up}/>
@@ -94,7 +94,7 @@ view Marker(entry: Event, row: Int) {
 }
 
 view CriticalMark() {
-  <i class="critical" class.idle={not bench.scenario.shares_updates}>"!"</i>
+  <i class="critical" class.idle={not shown.scenario.shares_updates}>"!"</i>
 }
 
 view Effects(outcome: Outcome) {

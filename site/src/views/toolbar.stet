@@ -6,6 +6,7 @@ import ../bench
 import ../example
 import ../rules/study
 import ./replacing
+import ./shown
 
 // The largest study that the page can hold is a small fraction of this.
 const max_file_bytes = 1_000_000
@@ -29,7 +30,7 @@ pub view Toolbar() {
     <button class="ghost" disabled={not bench.can_redo} on.click={bench.step_forward()}>
       <Icon name={icons.redo_2}/>"Redo"
     </button>
-    <button class="ghost" on.click={replacing.download(bench.study)}>
+    <button class="ghost" on.click={replacing.download(shown.study)}>
       <Icon name={icons.download}/>"Export"
     </button>
     <uploads.FileButton

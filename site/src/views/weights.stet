@@ -5,13 +5,14 @@ import ../rules/scoring { Weight, max_weight }
 import ../rules/tipping { Band, Sweep, max_trial }
 import ../wording
 import ./repick { Repick }
+import ./shown
 
 pub view WeightSliders() {
   <section aria-labelledby="weights">
     <h2 id="weights">"What matters to you"</h2>
     <p class="note">
       "A track shows who'd win at each of its settings."
-      if bench.picks_any_hold { " Bands and tipping points are for the present holds." }
+      if shown.picks_any_hold { " Bands and tipping points are for the present holds." }
     </p>
     for measure in Measure.all { <WeightSlider measure={measure}/> }
     <OverdueHolds/>
@@ -19,12 +20,12 @@ pub view WeightSliders() {
 }
 
 view OverdueHolds() {
-  letters = bench.forecast.overdue
+  letters = shown.forecast.overdue
 
   <Repick
     class="overdue note"
     reason={if letters.is_empty() { none } else { wording.overdue_holds(letters) }}
-    longest={wording.overdue_holds(bench.study.options.map(option => option.letter))}
+    longest={wording.overdue_holds(shown.study.options.map(option => option.letter))}
   />
 }
 
@@ -34,8 +35,8 @@ type Finger = absent | landed(Weight?) | moving | scrolling
 
 view WeightSlider(measure: Measure) {
   var finger = Finger.absent
-  live weight = bench.weights.get(measure)
-  live sweep = Sweep(bench.outcomes, bench.weights, measure)
+  live weight = shown.weights.get(measure)
+  live sweep = Sweep(shown.outcomes, shown.weights, measure)
   live changes = [@sweep.change_below(@weight), @sweep.change_above(@weight)].filter_map(it => it)
 
   fn slide(to: Weight) {
@@ -88,7 +89,7 @@ view WeightSlider(measure: Measure) {
     </div>
     <ul>
       for setting in @changes {
-        <li>{wording.tipping_point(@weight, setting, @sweep.at(setting), bench.study.options)}</li>
+        <li>{wording.tipping_point(@weight, setting, @sweep.at(setting), shown.study.options)}</li>
       }
       if @changes.is_empty() {
         <li>"No weight from 0 to {max_trial.with_commas()} changes the result."</li>

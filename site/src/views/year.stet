@@ -7,6 +7,7 @@ import ../rules/sketching { Count }
 import ./chapter { Chapter }
 import ./event_form { EventDialog }
 import ./sharing { ShareUpdates }
+import ./shown
 import ./timeline { Timeline }
 
 pub view Year() {
@@ -29,7 +30,7 @@ pub view Year() {
 }
 
 view AddEvent() {
-  is_full = bench.scenario.events.size >= max_events
+  is_full = shown.scenario.events.size >= max_events
 
   <menus.Menu class="small" disabled={is_full}>
     view label() {
@@ -69,5 +70,5 @@ view SketchForm() {
 }
 
 fn count_of(kind: Kind) -> Count? {
-  Count.of(bench.scenario.events.count(it => it.what.kind() == kind))
+  Count.of(shown.scenario.events.count(it => it.what.kind() == kind))
 }
