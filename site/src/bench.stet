@@ -32,15 +32,10 @@ task look_at_the_save {
 
 var history = undo.History<Study>.new(max_steps: 200)
 
-// The slider that's being held. All of its moves are one step to undo.
-var sliding: Measure? = none
+// Counts the saves, whether this tab made them or heard of them.
+var revision = 0
 
-// Where a finger has slid a weight. The page shows it, but it isn't saved until the finger lifts,
-// since the browser may yet take the touch for a scroll.
-var trials = Map<Measure, Weight>()
-
-pub live study = with_trials(@saved.value, @trials)
-
+pub live saved_study = @saved.value
 pub live can_undo = @history.can_undo()
 pub live can_redo = @history.can_redo()
 
@@ -86,26 +81,13 @@ pub fn step_forward() {
   if @history.redo(edit next) { save(next) }
 }
 
-pub fn slide_weight(measure: Measure, weight: Weight) {
+// Returns the revision that it saves. Pass that as `joins` to make the next weight part of the same
+// step to undo, which it is unless something else has been saved in between.
+pub fn set_weight(measure: Measure, weight: Weight, joins: Int?) -> Int {
   before = newest()
-  if @sliding != measure { @history.record(before) }
+  if joins != @revision { @history.record(before) }
   save(before.with_weight(measure, weight))
-  @sliding = measure
-}
-
-pub fn release_slider() { @sliding = none }
-
-pub fn try_weight(measure: Measure, weight: Weight) { @trials[measure] = weight }
-
-pub fn keep_trial(measure: Measure) {
-  if @trials.swap_remove(measure) is some(weight) { slide_weight(measure, weight) }
-}
-
-pub fn drop_trial(measure: Measure) { _ = @trials.swap_remove(measure) }
-
-fn with_trials(take given: Study, tried: Map<Measure, Weight>) -> Study {
-  for measure, weight in tried { given.weights.set(measure, weight) }
-  given
+  @revision
 }
 
 // Another tab may have saved since this one last heard.
@@ -126,11 +108,11 @@ fn report_unreadable() {
 fn save(next: Study) {
   @saved.set(next)
   report_unreadable()
-  @sliding = none
+  @revision += 1
 }
 
 // Otherwise Undo would erase another tab's work.
 fn forget_history() {
   @history.clear()
-  @sliding = none
+  @revision += 1
 }

@@ -4,8 +4,9 @@ import ../rules/measures { Each }
 import ../rules/picking
 import ../rules/ranking
 import ../rules/study as studies { Study }
+import ./slider
 
-pub live study = bench.study
+pub live study = slider.with_unsaved_weights(bench.saved_study)
 pub live scenario = @study.scenario
 pub live weights = @study.weights
 

@@ -4,8 +4,6 @@ import random
 import test_tabs { BoundingBox, BrowserTab, css, open_blank_tab, open_tab, wait }
 import ../example
 import ../helpers { hold_of, open_touch_screen, remove_option, warning }
-import ../rules/measures { Measure }
-import ../rules/study
 
 with test_tabs
 

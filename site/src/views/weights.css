@@ -21,28 +21,5 @@ output { margin-inline-start: auto; font-weight: 700; font-variant-numeric: tabu
 .band span { position: absolute; translate: -50%; }
 .undecided { background: repeating-linear-gradient(45deg, var(--rule) 0 3px, var(--muted-foreground) 3px 4px); }
 
-/* The look clips a slider to its rounded ends, which would cut this taller thumb and its focus ring. */
-input { position: absolute; inset: 0; width: 100%; height: 100%; margin: 0; padding: 0; overflow: visible; background: none; appearance: none; cursor: ew-resize; }
-input::-webkit-slider-runnable-track { height: 100%; background: none; box-shadow: none; }
-input::-moz-range-track, input::-moz-range-progress { background: none; }
-input::-webkit-slider-thumb {
-  width: 12px;
-  height: 1.75rem;
-  margin: 0;
-  border: 2px solid var(--ink);
-  border-radius: 3px;
-  background: var(--sheet);
-  box-shadow: none;
-  appearance: none;
-}
-input::-moz-range-thumb {
-  box-sizing: border-box;
-  width: 12px;
-  height: 1.75rem;
-  border: 2px solid var(--ink);
-  border-radius: 3px;
-  background: var(--sheet);
-}
-
 ul { min-height: 2.6em; margin: 0.1rem 0 0; padding: 0; font-size: 0.8rem; line-height: 1.3; list-style: none; }
 li { margin: 0; }

@@ -1,11 +1,11 @@
 // A slider for each weight, over a band that shows who'd win at each of its settings.
-import ../bench
 import ../rules/measures { Measure }
-import ../rules/scoring { Weight, max_weight }
+import ../rules/scoring { Weight }
 import ../rules/tipping { Band, Sweep, max_trial }
 import ../wording
 import ./repick { Repick }
 import ./shown
+import ./slider { Slider }
 
 pub view WeightSliders() {
   <section aria-labelledby="weights">
@@ -14,7 +14,7 @@ pub view WeightSliders() {
       "A track shows who'd win at each of its settings."
       if shown.picks_any_hold { " Bands and tipping points are for the present holds." }
     </p>
-    for measure in Measure.all { <WeightSlider measure={measure}/> }
+    for measure in Measure.all { <WeightGauge measure={measure}/> }
     <OverdueHolds/>
   </section>
 }
@@ -29,35 +29,10 @@ view OverdueHolds() {
   />
 }
 
-// The browser moves a slider as soon as a finger lands on it, even one that goes on to scroll. So
-// where it landed counts only if it lifts from there, as a tap.
-type Finger = absent | landed(Weight?) | moving | scrolling
-
-view WeightSlider(measure: Measure) {
-  var finger = Finger.absent
+view WeightGauge(measure: Measure) {
   live weight = shown.weights.get(measure)
   live sweep = Sweep(shown.outcomes, shown.weights, measure)
   live changes = [@sweep.change_below(@weight), @sweep.change_above(@weight)].filter_map(it => it)
-
-  fn slide(to: Weight) {
-    match @finger {
-      :absent => bench.slide_weight(measure, to)
-      :landed(_) => @finger = :landed(to)
-      :moving => bench.try_weight(measure, to)
-      :scrolling => {}
-    }
-  }
-
-  fn let_go() {
-    if @finger is :landed(some(tapped)) { bench.try_weight(measure, tapped) }
-    bench.keep_trial(measure)
-    bench.release_slider()
-  }
-
-  fn end_touch(next: Finger) {
-    bench.drop_trial(measure)
-    @finger = next
-  }
 
   <div class="weight weight-{measure.name}">
     <div class="title">
@@ -69,23 +44,7 @@ view WeightSlider(measure: Measure) {
       <div class="bands" aria-hidden="true">
         for band in @sweep.bands() { <WinnerBand band={band} handle={@weight}/> }
       </div>
-      // on.change can't mark the end of a sweep, since a held key sends it at every step.
-      <input
-        type="range"
-        aria-label="{measure.label} weight"
-        min="0"
-        max={max_weight}
-        value={@weight}
-        on.input={slide(value)}
-        on.touchstart={@finger = :landed(none)}
-        on.touchmove={if @finger is :landed(_) { @finger = :moving }}
-        on.pointercancel={if @finger != :absent { end_touch(:scrolling) }}
-        on.touchend={end_touch(:absent)}
-        on.touchcancel={end_touch(:absent)}
-        on.pointerup={let_go()}
-        on.keyup={bench.release_slider()}
-        on.blur={bench.release_slider()}
-      />
+      <Slider measure={measure} weight={@weight}/>
     </div>
     <ul>
       for setting in @changes {

@@ -201,7 +201,7 @@ test "no handle covers a band's letter, wherever it is" {
   for setting in [25] + List.filled_by(51, half => half * 2) {
     tab.type("Download weight", "{setting}")
 
-    // A test can't measure the handle, which weights.css makes 12 pixels wide.
+    // A test can't measure the handle, which slider.css makes 12 pixels wide.
     track = tab.bounding_box("Download weight")
     x = track.x + (track.width - 12.0) * F64(setting) / 100.0
     handle = BoundingBox { ..track, x, width: 12.0 }
