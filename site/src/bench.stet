@@ -39,29 +39,49 @@ pub live saved_study = @saved.value
 pub live can_undo = @history.can_undo()
 pub live can_redo = @history.can_redo()
 
-// A form can be out of date, as when another tab has removed a library that it names. `news` is
-// shown unless the change is refused. The holds that it picks are part of the same step to undo.
-pub fn change(
-  make_change: fn(edit Study) fails OutOfDate,
-  news: Str? = none,
-  picks_holds: Bool = true,
-) {
+// An edit and the holds that it picks are one step to undo. `news` is shown unless it's refused.
+pub fn change(make_change: fn(edit Study) fails OutOfDate, news: Str? = none) {
+  (before, edited) = propose(make_change, news) else return
+  take_step(before, picking.after_edit(before, edited))
+}
+
+// A whole study comes with its own holds, so this picks none.
+pub fn replace_with(make_study: fn(Study) -> Study, news: Str? = none) {
+  (before, next) = propose(it => it = make_study(it), news) else return
+  take_step(before, next)
+}
+
+// Returns the newest study and what the change makes of it, or none if there's nothing to save.
+// A form can be out of date, as when another tab has removed a library that it names.
+fn propose(make_change: fn(edit Study) fails OutOfDate, news: Str?) -> (Study, Study)? {
   seen = copy @saved.value
   before = newest()
 
   // Controls name a library by its id and an option by its letter, and both are used again.
   if before.scenario.libraries != seen.scenario.libraries
       or as_entered(before) != as_entered(seen) {
-    return refuse(out_of_date)
+    refuse(out_of_date)
+    return none
   }
 
   var next = copy before
-  make_change(edit next) catch _ { return refuse(out_of_date) }
-  if not next.is_sound() { return refuse(unsound) }
+  make_change(edit next) catch _ {
+    refuse(out_of_date)
+    return none
+  }
+
+  if not next.is_sound() {
+    refuse(unsound)
+    return none
+  }
+
   if news is some(text) { toasts.show(text) }
-  if next == before { return }
+  if next == before { none } else { (before, next) }
+}
+
+fn take_step(before: Study, next: Study) {
   @history.record(before)
-  save(if picks_holds { picking.after_edit(before, next) } else { next })
+  save(next)
 }
 
 // A picked hold follows the rest of the study, so it's no sign that the options have been edited.

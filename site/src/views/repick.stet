@@ -3,6 +3,9 @@ import ../bench
 import ../rules/picking
 import ./shown
 
+// This isn't an edit, since an edit would see the new holds as changes and search for them again.
+fn pick_again() { bench.replace_with(picking.picked_again) }
+
 // An offer comes and goes as a weight moves, and mustn't shift the slider that she's holding. So
 // while any hold is picked, this keeps room for the `longest` reason, whether or not there is one.
 pub view Repick(reason: Text?, longest: Text, ...div) {
@@ -12,12 +15,7 @@ pub view Repick(reason: Text?, longest: Text, ...div) {
     if reason is some(text) {
       <div class="offer">
         <p>{text}</p>
-        <button
-          class="small"
-          on.click={bench.change(it => it = picking.picked_again(it), picks_holds: false)}
-        >
-          "Pick again"
-        </button>
+        <button class="small" on.click={pick_again()}>"Pick again"</button>
       </div>
     }
   </div>

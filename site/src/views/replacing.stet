@@ -49,7 +49,7 @@ fn replace_study(present: Study, next: Study, origin: Origin) {
   comfort = if next == present { "" } else { " Undo brings back what you had." }
 
   // A file has to give the costs that she exported, even if she had moved a weight since a pick.
-  bench.change(it => it = next, news: "{origin.news}{comfort}", picks_holds: false)
+  bench.replace_with(_ => next, news: "{origin.news}{comfort}")
 }
 
 fn ask(origin: Origin) -> Answer {
