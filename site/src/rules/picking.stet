@@ -2,7 +2,7 @@
 import ./holds
 import ./packaging { Letter, Option, Source }
 import ./ranking
-import ./scenario { Library, Scenario }
+import ./scenario { Library, Name, Scenario }
 import ./scoring { Outcome }
 import ./study { Study }
 
@@ -14,24 +14,15 @@ pub fn is_picked(given: Study, option: Option) -> Bool {
 pub fn after_edit(before: Study, edited: Study) -> Study {
   claim is_same_but_for_picks(result, edited)
 
-  // She needn't pick again herself, whatever she changes but a weight, a name or another option.
-  // Those pick nothing, so they leave an option's costs alone. A new option, such as a copy, comes
-  // as it's made.
-  spec is_rest_same = is_same_but_for_names(edited.scenario, before.scenario)
-    and Study {
-      ..edited,
-      scenario: before.scenario,
-      weights: before.weights,
-      options: before.options,
-    } == before
-
+  // A weight, a name or another option picks nothing, so it leaves this option's costs alone.
   claim every at, option in edited.options {
-    if is_rest_same and every it in before.options {
-      it.letter != option.letter or Option { ..it, name: option.name } == option
-    } {
-      identical(result.options[at], option)
-    } else if option.wants_best_hold and edited.scenario.shares_updates {
-      result.options[at].hold == holds.best(edited, option)
+    if leaves_alone(before, edited, option) { identical(result.options[at], option) }
+  }
+
+  // After any other change, she needn't pick again herself.
+  claim every at, option in edited.options {
+    if option.wants_best_hold and edited.scenario.shares_updates {
+      leaves_alone(before, edited, option) or result.options[at].hold == holds.best(edited, option)
     }
   }
 
@@ -40,7 +31,9 @@ pub fn after_edit(before: Study, edited: Study) -> Study {
 
 // How the option would fare after a library's move, with any hold that the move would pick.
 pub fn after_move(given: Study, option: Option, library: Int, to: Source) -> Outcome {
-  given.assess(option_after_edit(given, given, option.moved(library, to)))
+  // A move changes just this option, and doesn't even do that if the library is there already.
+  moved = option.moved(library, to)
+  given.assess(if is_altered(moved, given) { with_pick(given, moved) } else { moved })
 }
 
 // What "Pick again" does.
@@ -93,29 +86,35 @@ pub fn forecast(given: Study, winners: [Letter]) -> Forecast {
 }
 
 fn option_after_edit(before: Study, edited: Study, option: Option) -> Option {
-  if is_touched(before, edited, option) { with_pick(edited, option) } else { option }
+  if affects_every_option(before, edited) or is_altered(option, before) {
+    with_pick(edited, option)
+  } else {
+    option
+  }
 }
 
 // The weights are left out, since they have to leave the costs alone. So a hold may have stopped
 // being the best, and picking it when another option comes, goes or changes could reorder the rest.
-fn is_touched(before: Study, edited: Study, option: Option) -> Bool {
-  unnamed(edited.scenario) != unnamed(before.scenario)
+fn affects_every_option(before: Study, edited: Study) -> Bool {
+  unnamed_year(edited.scenario) != unnamed_year(before.scenario)
     or edited.requirements != before.requirements
     or edited.budgets != before.budgets
-    or before.options.any(
-      it => it.letter == option.letter and Option { ..it, name: option.name } != option
-    )
 }
 
-// Gives every library the same name, so that a comparison sees only the rest.
-fn unnamed(year: Scenario) -> Scenario {
-  Scenario { ..year, libraries: year.libraries.map(it => Library { ..it, name: "Library" }) }
+// Whether the option differs from the one that had its letter. A new one, such as a copy, doesn't.
+fn is_altered(option: Option, before: Study) -> Bool {
+  before.options.any(
+    it => it.letter == option.letter and unnamed_option(it) != unnamed_option(option)
+  )
 }
 
-pub spec fn is_same_but_for_names(one: Scenario, other: Scenario) -> Bool {
-  Scenario { ..one, libraries: other.libraries } == other
-    and one.libraries.size == other.libraries.size
-    and every at, it in other.libraries { Library { ..one.libraries[at], name: it.name } == it }
+// Renaming picks nothing, so options and libraries are compared with this in place of their names.
+const no_name: Name = "Unnamed"
+
+fn unnamed_option(option: Option) -> Option { Option { ..option, name: no_name } }
+
+fn unnamed_year(year: Scenario) -> Scenario {
+  Scenario { ..year, libraries: year.libraries.map(it => Library { ..it, name: no_name }) }
 }
 
 fn with_pick(given: Study, option: Option) -> Option {
@@ -133,4 +132,24 @@ spec fn is_same_but_for_picks(after: Study, given: Study) -> Bool {
           and given.scenario.shares_updates
           and identical(after.options[at], Option { ..option, hold: holds.best(given, option) }))
     }
+}
+
+// All that the edit has changed is weights, names and other options. `option` may be a new one.
+spec fn leaves_alone(before: Study, edited: Study, option: Option) -> Bool {
+  is_same_but_for_names(edited.scenario, before.scenario)
+    and Study {
+      ..edited,
+      scenario: before.scenario,
+      weights: before.weights,
+      options: before.options,
+    } == before
+    and every it in before.options {
+      it.letter != option.letter or Option { ..it, name: option.name } == option
+    }
+}
+
+pub spec fn is_same_but_for_names(one: Scenario, other: Scenario) -> Bool {
+  Scenario { ..one, libraries: other.libraries } == other
+    and one.libraries.size == other.libraries.size
+    and every at, it in other.libraries { Library { ..one.libraries[at], name: it.name } == it }
 }
