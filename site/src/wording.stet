@@ -46,8 +46,7 @@ pub fn listed(names: [Text]) -> Text {
 // `options` has to be all of them, since one that's ruled out can share a name too.
 fn name_of(option: Option, options: [Option]) -> Text {
   name = option.tidy_name()
-  is_shared = options.any(it => it.letter != option.letter and it.tidy_name() == name)
-  if is_shared { "{name} ({option.letter.label})" } else { name }
+  if option.shares_name(options) { name + option.letter.suffix() } else { name }
 }
 
 fn names_of(letters: [Letter], options: [Option]) -> Text {

@@ -55,11 +55,19 @@ pub data Option {
 pub Option is Json
 pub Option is fields.Fields { skip sources }
 
-// Two options have the same name if this is the same. It has no spaces at its ends, and no runs of
-// them.
+// Its name with no spaces at the ends, and no runs of them.
 pub fn Option.tidy_name(self) -> Text {
   @name.split(' ').list().filter(word => not word.is_empty()).join(" ")
 }
+
+// Whether an option with another letter has the same name, stray spaces aside.
+pub fn Option.shares_name(self, options: [Option]) -> Bool {
+  name = @tidy_name()
+  options.any(it => it.letter != @letter and it.tidy_name() == name)
+}
+
+// What follows a name that's shared, to tell its option from the others.
+pub fn Letter.suffix(self) -> Text { " ({@label})" }
 
 pub fn Option.source(self, library: Int) -> Source { @sources.get(library) else :bundled }
 

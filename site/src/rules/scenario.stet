@@ -7,9 +7,11 @@ part proofs/scenario
 
 pub const max_libraries = 12
 pub const max_events = 120
+pub const max_name_length = 40
 
 pub type Name = Text
-  where not it.is_blank() and it.char_count() <= 40, "Give it a name of up to 40 letters."
+  where not it.is_blank() and it.char_count() <= max_name_length,
+    "Give it a name of up to 40 letters."
 
 pub type Tenths = Decimal(1)
 pub type Hours = Tenths where 0 <= it.units <= 9990, "Enter 0 to 999 hours."

@@ -4,7 +4,7 @@ import ./ledger { Line }
 import ./measures { Each, Measure }
 import ./packaging { Letter, Option }
 import ./requirements { Breach, Requirements }
-import ./scenario { Name, Scenario }
+import ./scenario { Scenario, max_name_length }
 import ./scoring { Budget, Outcome, Weight, Weights }
 
 pub data Study {
@@ -63,14 +63,14 @@ pub fn Study.add_option(edit self, model: Option) {
   }
 
   letter = @free_letter() else return
-  is_name_taken = @options.any(option => option.tidy_name() == model.tidy_name())
-  name: Name = if is_name_taken {
-    "{model.name.first_chars(36)} ({letter.label})"
-  } else {
-    model.name
+  var added = Option { ..model, letter }
+  if added.shares_name(@options) {
+    // A long name is cut to make room.
+    suffix = letter.suffix()
+    added.name = "{model.name.first_chars(max_name_length - suffix.char_count())}{suffix}"
   }
 
-  @options.push(Option { ..model, letter, name })
+  @options.push(added)
 }
 
 pub fn Study.remove_option(edit self, letter: Letter) {
