@@ -16,8 +16,10 @@ test "changes outlast a reload" {
 test "Undo goes back just 200 changes" {
   set_time_limit(5m)
   tab = open_tab("/")
-  for _ in 0..201 { tab.click("Sandbox") }
-  for _ in 0..200 { tab.click("Undo") }
+
+  // These are "Sandbox" and "Undo", which would be slow to find by their labels so many times.
+  for _ in 0..201 { tab.click(css(".requirements > label:last-of-type input")) }
+  for _ in 0..200 { tab.click(css(".masthead .tools button:first-child")) }
   expect tab.is_disabled("Undo") and tab.is_checked("Sandbox")
 }
 

@@ -77,7 +77,7 @@ test "a score that's offered for a move has the hold that the move picks" {
   tab = open_ticked(budget: 150)
   expect hold_and_score(tab, :b) == "13: 50.5"
   tab.click("Move UI toolkit in option B")
-  offers = tab.texts(css(".forecast"))
+  offers = tab.texts(css(".move-score"))
   expect (offers[0], offers[2]) == ("50.5 points", "51.0 points")
   tab.click(css(".to-system"))
   expect hold_and_score(tab, :b) == "0: 51.0" and costs(tab, :b) == "13 48.5 832 25"

@@ -3,7 +3,7 @@ import ./rules/measures { Measure }
 import ./rules/packaging { Letter, Option }
 import ./rules/ranking
 import ./rules/scoring { Outcome, Weight, Weights, max_weight }
-import ./rules/tipping { TrialWeight }
+import ./rules/tipping { SearchedWeight }
 
 pub fn tenths(amount: Int) -> Text {
   whole = (amount / 10).with_commas()
@@ -90,7 +90,12 @@ pub fn overdue_holds(letters: [Letter]) -> Text {
   "At these weights, another hold is best for {listed(letters.map(it => Text(it.label)))}. Moving a weight never changes a hold."
 }
 
-pub fn tipping_point(now: Weight, then: TrialWeight, winners: [Letter], options: [Option]) -> Text {
+pub fn tipping_point(
+  now: Weight,
+  then: SearchedWeight,
+  winners: [Letter],
+  options: [Option],
+) -> Text {
   shift = "{if then > now { "Up" } else { "Down" }} {(then - now).abs().with_commas()}"
   setting = "{then.with_commas()}{if then > max_weight { " (off the scale)" } else { "" }}"
   verb = if winners.size == 1 { "wins" } else { "tie" }

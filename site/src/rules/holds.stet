@@ -77,9 +77,10 @@ fn Outlook.new(given: Study, option: Option) -> Outlook {
   outlook
 }
 
-data Trial { costs: Each<Int>, is_allowed: Bool }
+// How an option would fare with one hold.
+data Prospect { costs: Each<Int>, is_allowed: Bool }
 
-fn Outlook.trial(self, wanted: Requirements, hold: Hold) -> Trial {
+fn Outlook.prospect(self, wanted: Requirements, hold: Hold) -> Prospect {
   claim every measure: Measure { result.costs.get(measure) == @cost_at(hold, measure) }
   claim result.is_allowed == @is_allowed_at(wanted, hold)
 
@@ -94,11 +95,11 @@ fn Outlook.trial(self, wanted: Requirements, hold: Hold) -> Trial {
   is_allowed = @can_be_allowed
     and not wanted.labor_hours.is_passed_by(costs.labor)
     and not @effects.any(it => wanted.wait_days.is_passed_by(it.wait(hold)))
-  Trial { costs, is_allowed }
+  Prospect { costs, is_allowed }
 }
 
 // There's an item for each hold.
-fn trials(given: Study, option: Option) -> List<Trial> {
+fn prospects(given: Study, option: Option) -> List<Prospect> {
   claim result.size == max_hold + 1
   claim every hold: Hold {
     every run: Outcome {
@@ -109,7 +110,7 @@ fn trials(given: Study, option: Option) -> List<Trial> {
   }
 
   outlook = Outlook(given, option)
-  List.filled_by(max_hold + 1, hold => outlook.trial(given.requirements, hold))
+  List.filled_by(max_hold + 1, hold => outlook.prospect(given.requirements, hold))
 }
 
 // Whatever rules the option out comes after whatever doesn't.
@@ -129,7 +130,7 @@ pub fn best(given: Study, option: Option) -> Hold {
     }
   }
 
-  ranks = trials(given, option)
+  ranks = prospects(given, option)
     .map(it => (not it.is_allowed, scoring.burden_of(it.costs, given.budgets, given.weights)))
   first_lowest(ranks)
 }

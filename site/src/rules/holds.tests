@@ -85,8 +85,8 @@ test "every hold fares as it does in a run of the whole year, and the best is pi
   set_time_limit(120s)
   (given, option) = (draw.study(), option_with(draw.sources.0, draw.sources.1))
   runs = List.filled_by(91, hold => given.assess(Option { ..option, hold }))
-  expect trials(given, option)
-    == runs.map(run => Trial { costs: run.costs, is_allowed: run.is_eligible() })
+  expect prospects(given, option)
+    == runs.map(run => Prospect { costs: run.costs, is_allowed: run.is_eligible() })
 
   counted = runs.filter(run => run.is_eligible() or not runs.any(other => other.is_eligible()))
   lowest = counted.map(run => run.burden(given.weights)).min()

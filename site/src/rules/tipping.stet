@@ -8,9 +8,9 @@ part proofs/tipping
 
 // Only the ratios of the weights matter, so a setting past a slider's end stands for one that she
 // reaches by lowering the others.
-pub const max_trial = 1000
+pub const max_searched_weight = 1000
 
-pub type TrialWeight = Int where 0 <= it <= max_trial
+pub type SearchedWeight = Int where 0 <= it <= max_searched_weight
 
 // An option's burden, with one weight at another setting.
 pub spec fn burden_at(outcome: Outcome, weights: Weights, measure: Measure, weight: Int) -> Int {
@@ -50,7 +50,7 @@ type Trend { letter: Letter, is_eligible: Bool, at_zero: i128, slope: Parts }
   claim -3 * max_weight * max_parts <= @at_zero <= 3 * max_weight * max_parts
 
 fn Trend.new(outcome: Outcome, weights: Weights, measure: Measure) -> Trend {
-  claim every weight: TrialWeight {
+  claim every weight: SearchedWeight {
     result.at(weight) == burden_at(outcome, weights, measure, weight)
   }
 
@@ -64,13 +64,13 @@ fn Trend.new(outcome: Outcome, weights: Weights, measure: Measure) -> Trend {
   }
 }
 
-fn Trend.at(self, weight: TrialWeight) -> i128 {
+fn Trend.at(self, weight: SearchedWeight) -> i128 {
   claim never panics
 
   @at_zero + @slope * weight
 }
 
-fn lowest_at(trends: [Trend], weight: TrialWeight) -> i128? {
+fn lowest_at(trends: [Trend], weight: SearchedWeight) -> i128? {
   claim every it in trends {
     if it.is_eligible { result is some(lowest) and lowest <= it.at(weight) }
   }
@@ -82,7 +82,7 @@ fn lowest_at(trends: [Trend], weight: TrialWeight) -> i128? {
   trends.filter_map(it => if it.is_eligible { some(it.at(weight)) } else { none }).min()
 }
 
-fn leaders_at(trends: [Trend], weight: TrialWeight) -> List<Letter> {
+fn leaders_at(trends: [Trend], weight: SearchedWeight) -> List<Letter> {
   lowest = lowest_at(trends, weight)
   trends.filter_map(it => if it.is_eligible and it.at(weight) == lowest {
     some(it.letter)
@@ -93,40 +93,40 @@ fn leaders_at(trends: [Trend], weight: TrialWeight) -> List<Letter> {
 
 // Who wins at each setting of one weight, on its slider and past the end.
 pub type Sweep { winners: List<List<Letter>> }
-  claim @winners.size == max_trial + 1
+  claim @winners.size == max_searched_weight + 1
 
 pub fn Sweep.new(outcomes: [Outcome], weights: Weights, measure: Measure) -> Sweep {
-  claim every weight: TrialWeight {
+  claim every weight: SearchedWeight {
     result.at(weight) == winners_at(outcomes, weights, measure, weight)
   }
 
   trends = outcomes.map(outcome => Trend(outcome, weights, measure))
-  prove every weight: TrialWeight {
+  prove every weight: SearchedWeight {
     leaders_at(trends, weight) == winners_at(outcomes, weights, measure, weight)
   } by {
     the_leaders_are_the_winners(outcomes, weights, measure, weight)
   }
 
-  Sweep { winners: List.filled_by(max_trial + 1, weight => leaders_at(trends, weight)) }
+  Sweep { winners: List.filled_by(max_searched_weight + 1, weight => leaders_at(trends, weight)) }
 }
 
-pub fn Sweep.at(self, weight: TrialWeight) -> List<Letter> { @winners[weight] }
+pub fn Sweep.at(self, weight: SearchedWeight) -> List<Letter> { @winners[weight] }
 
 // Returns the nearest higher setting that has other winners.
-pub fn Sweep.change_above(self, now: Weight) -> TrialWeight? {
+pub fn Sweep.change_above(self, now: Weight) -> SearchedWeight? {
   claim if result is some(found) { found > now and @at(found) != @at(now) }
   claim every weight in 0..=1000 {
     if weight > now and @at(weight) != @at(now) { result is some(found) and found <= weight }
   }
 
-  for weight in now + 1..=max_trial {
+  for weight in now + 1..=max_searched_weight {
     if @winners[weight] != @winners[now] { return weight }
   }
 
   none
 }
 
-pub fn Sweep.change_below(self, now: Weight) -> TrialWeight? {
+pub fn Sweep.change_below(self, now: Weight) -> SearchedWeight? {
   claim if result is some(found) { found < now and @at(found) != @at(now) }
   claim every weight: Weight {
     if weight < now and @at(weight) != @at(now) { result is some(found) and found >= weight }

@@ -5,7 +5,7 @@ with test_tabs
 
 // A field, what's typed in it, the figures that it should change, and their new values for A, B and
 // C.
-const trials: List<(Text, Text, Text, Text)> = [
+const samples: List<(Text, Text, Text, Text)> = [
   ("Refreshing a bundled library, in hours", "1", ".cost.labor", "28 52 19"),
   ("Taking in an urgent fix, in hours", "2.5", ".cost.labor", "28 52 18.5"),
   ("Trying an upgraded system, in hours", "0", ".cost.labor", "26 38 15"),
@@ -27,7 +27,7 @@ const trials: List<(Text, Text, Text, Text)> = [
 test "each estimate changes what it should" {
   set_time_limit(120s)
   tab = open_tab("/")
-  for (field, typed, figures, expected) in trials {
+  for (field, typed, figures, expected) in samples {
     enter(tab, field, typed)
     expect (field, tab.texts(css("{figures} b")).join(" ")) == (field, expected)
     tab.click("Undo")
@@ -37,7 +37,7 @@ test "each estimate changes what it should" {
 test "an estimate that's out of range is refused" {
   set_time_limit(120s)
   tab = open_tab("/")
-  for (field, _, _, _) in trials {
+  for (field, _, _, _) in samples {
     tab.type(field, "-1")
     tab.press("tab")
     expect tab.is_disabled("Undo") and tab.value(field) != "-1"
@@ -76,7 +76,7 @@ test "each kind of field that refuses a number gives the range that it really ta
     "Hold of B, in days",
   ]
 
-  for field in Set.of(trials.map(trial => trial.0) + others) {
+  for field in Set.of(samples.map(sample => sample.0) + others) {
     tab.type(field, "0.25")
     tab.press("tab")
     said = tab.texts(role(:alert)).join("")

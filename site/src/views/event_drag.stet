@@ -16,23 +16,23 @@ data Grip { entry: Event, day: F64 }
 var grip: Grip? = none
 
 // The event, on the day that it's over.
-pub var held: Event? = none
+pub var dragged: Event? = none
 
 live drag = dragging.drag<Grip>(
   on.lift: lift(value),
   on.follow: follow(),
   on.drop: put_down(),
-  on.cancel: @held = none,
+  on.cancel: @dragged = none,
 )
 
-pub live preview = with_move(shown.study, @grip?.entry, @held?.day)
+pub live preview = with_move(shown.study, @grip?.entry, @dragged?.day)
 
 task cancel_at_escape {
-  run while @held is not none
+  run while @dragged is not none
 
   await Window.wait_for_key("Escape")
   @drag.stop()
-  @held = none
+  @dragged = none
 }
 
 pub fn press(entry: Event, pointer: PointerEvent) {
@@ -52,7 +52,7 @@ fn follow() {
   start = @grip else return
   pointed = day_at(@drag.pointer.x) else return
   day = F64(start.entry.day) + pointed - start.day
-  @held = Event { ..start.entry, day: day.round().to_int_clamped(0, days_in_year - 1) }
+  @dragged = Event { ..start.entry, day: day.round().to_int_clamped(0, days_in_year - 1) }
 }
 
 // The year is measured afresh each time, since it may scroll during a drag.
@@ -62,8 +62,8 @@ fn day_at(x: F64) -> F64? {
 }
 
 fn put_down() {
-  moved = @held.take() else return
-  seen = @grip?.entry else panic("an event is gripped before it's held")
+  moved = @dragged.take() else return
+  seen = @grip?.entry else panic("an event is gripped before it's dragged")
   bench.change(it => it.scenario.change_event(seen, moved.day, seen.what, seen.is_critical))
 }
 

@@ -3,7 +3,7 @@ import ../helpers { begin_event, drag_event }
 
 with test_tabs
 
-// Picks up the fix that comes while she's away, and holds it that many days later.
+// Picks up the fix that comes while she's away, and drags it that many days later.
 fn carry_august_fix(days: Int) -> BrowserTab {
   tab = open_tab("/")
   drag_event(tab, "fix", 213, 213 + days)

@@ -44,7 +44,7 @@ svg { display: block; width: 100%; }
 .callout small { display: block; font-size: 0.85em; color: var(--muted-foreground); }
 .callout b { font-family: var(--font-label); letter-spacing: 0.05em; text-transform: uppercase; }
 
-/* A part that's held keeps up with the pointer. */
+/* A part that's dragged keeps up with the pointer. */
 .dragging :is(.piece, .callout) { transition: none; }
 
 @media (prefers-reduced-motion: reduce) {

@@ -11,49 +11,49 @@ import ./shown
 const callout_x = 200
 
 // A library that's being dragged. It has no target while the pointer is outside the drawing.
-data Held { library: Int, y: Int, target: Source? }
+data Dragged { library: Int, y: Int, target: Source? }
 
 pub view Exploded(option: Option) {
-  var held: Held? = none
+  var dragged: Dragged? = none
   live drawn = stack.explode(option, shown.scenario.libraries)
   live drag = dragging.drag<Int>(
-    on.lift: hold(value),
-    on.follow: if @held?.library is some(library) { hold(library) },
+    on.lift: follow(value),
+    on.follow: if @dragged?.library is some(library) { follow(library) },
     on.drop: put_down(),
-    on.cancel: @held = none,
+    on.cancel: @dragged = none,
   )
 
   task cancel_at_escape {
     run while @drag.is_lifted
 
     await Window.wait_for_key("Escape")
-    @held = none
+    @dragged = none
     @drag.stop()
   }
 
-  fn hold(library: Int) {
+  fn follow(library: Int) {
     box = page.rect("#drawing-{option.letter.name}") else return
     y = (@drag.pointer.y - box.y) * F64(stack.width) / box.width
     target = if box.x <= @drag.pointer.x <= box.x + box.width { @drawn.source_at(y) } else { none }
-    @held = Held { library, y: y.to_int_clamped(0, @drawn.height), target }
+    @dragged = Dragged { library, y: y.to_int_clamped(0, @drawn.height), target }
   }
 
   fn put_down() {
-    dropped = @held.take() else return
+    dropped = @dragged.take() else return
     part_menu.move(option.letter, dropped.library, dropped.target else return)
   }
 
   <div
     class="exploded"
-    class.dragging={@held is not none}
+    class.dragging={@dragged is not none}
     id="drawing-{option.letter.name}"
     on.touchmove={if @drag.is_lifted { event.prevent_default() }}
   >
     <svg viewBox="0 0 {stack.width} {@drawn.height}" aria-hidden="true">
-      <Frame drawn={@drawn} target={@held?.target}/>
+      <Frame drawn={@drawn} target={@dragged?.target}/>
       for part in @drawn.parts key part.library.id {
         <Piece
-          y={height_of(part, @held)}
+          y={height_of(part, @dragged)}
           reach={48}
           class="library part-{part.number} {part.source.name}"
           on.pointerdown={@drag.begin(part.library.id, event.handle)}
@@ -69,7 +69,7 @@ pub view Exploded(option: Option) {
       </span>
     </div>
     for part in @drawn.parts key part.library.id {
-      <div class="callout part" style.top="{percent_down(height_of(part, @held), @drawn)}%">
+      <div class="callout part" style.top="{percent_down(height_of(part, @dragged), @drawn)}%">
         <PartMenu option={option} part={part}/>
       </div>
     }
@@ -102,8 +102,8 @@ view Frame(drawn: Stack, target: Source?) {
   </g>
 }
 
-fn height_of(part: stack.Part, held: Held?) -> Int {
-  if held is some(it) and it.library == part.library.id { it.y } else { part.y }
+fn height_of(part: stack.Part, dragged: Dragged?) -> Int {
+  if dragged is some(it) and it.library == part.library.id { it.y } else { part.y }
 }
 
 fn percent_down(y: Int, drawn: Stack) -> F64 { F64(y) * 100.0 / F64(drawn.height) }

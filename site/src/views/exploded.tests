@@ -3,7 +3,7 @@ import ../helpers { costs, open_touch_screen }
 
 with test_tabs
 
-// Picks up TLS in B's drawing, and holds it over the target.
+// Picks up TLS in B's drawing, and drags it over the target.
 fn carry_tls_to(target: Str) -> BrowserTab {
   tab = open_tab("/")
   tab.resize(1440, 1100)

@@ -9,7 +9,7 @@ import ../rules/measures { Measure }
 import ../rules/packaging { Letter }
 import ../rules/scoring { Outcome }
 import ../wording
-import ./demands { Reasons }
+import ./requirements { Reasons }
 import ./sharing { NoEffect }
 import ./shown
 

@@ -165,7 +165,7 @@ test "points have thousands separators wherever they're shown" {
   enter(tab, "Download budget, in MB", "1")
   expect tab.is_visible("It leads Shared runtime by 8,152.0 points.")
   tab.click("Move TLS in option C")
-  expect tab.texts(css(".to-runtime .forecast")) == ["11,924.5 points"]
+  expect tab.texts(css(".to-runtime .move-score")) == ["11,924.5 points"]
   tab.press("escape")
   tab.click(css(".option-c .score"))
   expect tab.texts(css(".share"))[2] == "11,880.0 points" and column(tab, 7)[11] == "8,764.93"

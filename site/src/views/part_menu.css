@@ -4,7 +4,7 @@
 
 .name { flex: 1; min-width: 0; overflow: hidden; text-align: start; text-overflow: ellipsis; white-space: nowrap; }
 small { display: block; font-size: 0.85em; color: var(--muted-foreground); }
-.forecast { margin-inline-start: auto; padding-inline-start: 1rem; }
+.move-score { margin-inline-start: auto; padding-inline-start: 1rem; }
 
 @container (max-width: 280px) {
   .part-button :global(svg) { display: none; }

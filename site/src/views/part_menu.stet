@@ -33,14 +33,15 @@ pub view PartMenu(option: Option, part: Part) {
         on.click={move(option.letter, library.id, source)}
       >
         {source.place}
-        <small class="forecast">{forecast(shown.study, option, library.id, source)}</small>
+        <small class="move-score">
+          {score_after_move(shown.study, option, library.id, source)}
+        </small>
       </menus.RadioItem>
     }
   </menus.Menu>
 }
 
-// What the option would score after the move.
-fn forecast(given: Study, option: Option, library: Int, to: Source) -> Text {
+fn score_after_move(given: Study, option: Option, library: Int, to: Source) -> Text {
   outcome = picking.after_move(given, option, library, to)
   if outcome.is_eligible() {
     "{wording.points(outcome.score(given.weights))} points"

@@ -3,10 +3,10 @@ import ../helpers { costs, move_library, scores }
 
 with test_tabs
 
-test "the menu forecasts each move, and makes the one that's picked" {
+test "the menu gives the score for each move, and makes the one that's picked" {
   tab = open_tab("/")
   tab.click("Move TLS in option B")
-  expect tab.texts(css(".forecast")) == ["57.9 points", "63.8 points", "54.5 points"]
+  expect tab.texts(css(".move-score")) == ["57.9 points", "63.8 points", "54.5 points"]
   tab.click(css(".to-system"))
 
   // Two fixes leave her hands, and April's upgrade now needs a port.
@@ -19,7 +19,7 @@ test "the menu forecasts each move, and makes the one that's picked" {
 test "the menu warns of a place that doesn't have the library" {
   tab = open_tab("/")
   tab.click("Move PDF renderer in option C")
-  expect tab.texts(css(".to-runtime .forecast")) == ["ruled out"]
+  expect tab.texts(css(".to-runtime .move-score")) == ["ruled out"]
 }
 
 test "picking the place where a library is already changes nothing" {

@@ -4,10 +4,10 @@ import ../rules/ranking
 import ../rules/scoring { Outcome }
 import ../wording
 import ./chapter { Chapter }
-import ./demands { Demands, Reasons }
 import ./exploded { Exploded }
 import ./job_card
 import ./option_menus { AddOption, OptionMenu }
+import ./requirements { RequirementFields, Reasons }
 import ./shown
 
 pub view Plates() {
@@ -17,7 +17,7 @@ pub view Plates() {
     hint="Drag a library into or out of a package, or click its name. Click any figure for the events behind it."
   >
     view buttons() { <AddOption/> }
-    <Demands/>
+    <RequirementFields/>
     if shown.outcomes.is_empty() {
       <p class="empty">"There's nothing on the bench. Add an option."</p>
     }

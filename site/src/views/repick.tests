@@ -168,7 +168,7 @@ test "the page says that bands are for the present holds, while a box is ticked 
 }
 
 // System libraries wins throughout. Waiting at 1 brings the note, and at 0 the warning too.
-test "no offer shifts the slider that she's holding, or spills over, however long it is" {
+test "no offer shifts the slider that she's moving, or spills over, however long it is" {
   set_time_limit(5m)
   (width, copies) = (each(1366, 390), each(0, 4))
   var given = example.first_study().with_weight(:waiting, 0)

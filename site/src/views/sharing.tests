@@ -121,7 +121,7 @@ test "a move isn't held if its upgrade breaks a library, as the offered score fo
   tab = open_shared()
   set_hold(tab, :c, 38)
   tab.click("Move Media codecs in option C")
-  expect tab.texts(css(".forecast"))[1..] == ["51.0 points", "53.5 points"]
+  expect tab.texts(css(".move-score"))[1..] == ["51.0 points", "53.5 points"]
   tab.click(css(".to-system"))
   expect costs(tab, :c) == "6 22 594 56" and scores(tab)[2] == "53.5"
   expect rows_on(tab, :c, ["Oct 14"])

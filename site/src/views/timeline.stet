@@ -12,7 +12,10 @@ import ./shown
 
 pub view Timeline() {
   <div class="scroller">
-    <div class="timeline" on.touchmove={if event_drag.held is not none { event.prevent_default() }}>
+    <div
+      class="timeline"
+      on.touchmove={if event_drag.dragged is not none { event.prevent_default() }}
+    >
       <Months/>
       for kind in Kind.all { <Lane kind={kind}/> }
       <div class="effects">
@@ -89,7 +92,7 @@ view Marker(entry: Event, row: Int) {
       :upgrade(_) => <Icon name={icons.chevrons_up}/>
       :away(_) => {}
     }
-    if event_drag.held?.id == entry.id { <span class="date">{calendar.label(entry.day)}</span> }
+    if event_drag.dragged?.id == entry.id { <span class="date">{calendar.label(entry.day)}</span> }
   </button>
 }
 

@@ -1,7 +1,7 @@
 // A slider for each weight, over a band that shows who'd win at each of its settings.
 import ../rules/measures { Measure }
 import ../rules/scoring { Weight }
-import ../rules/tipping { Band, Sweep, max_trial }
+import ../rules/tipping { Band, Sweep, max_searched_weight }
 import ../wording
 import ./repick { Repick }
 import ./shown
@@ -51,7 +51,7 @@ view WeightGauge(measure: Measure) {
         <li>{wording.tipping_point(@weight, setting, @sweep.at(setting), shown.study.options)}</li>
       }
       if @changes.is_empty() {
-        <li>"No weight from 0 to {max_trial.with_commas()} changes the result."</li>
+        <li>"No weight from 0 to {max_searched_weight.with_commas()} changes the result."</li>
       }
     </ul>
   </div>

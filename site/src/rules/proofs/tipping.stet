@@ -5,7 +5,7 @@ proof fn the_leaders_are_the_winners(
   outcomes: [Outcome],
   weights: Weights,
   measure: Measure,
-  weight: TrialWeight,
+  weight: SearchedWeight,
 ) {
   spec trends = outcomes.map(outcome => Trend(outcome, weights, measure))
   claim leaders_at(trends, weight) == winners_at(outcomes, weights, measure, weight)

@@ -1,4 +1,4 @@
-.demands { display: flex; flex-wrap: wrap; align-items: center; gap: 0.4rem 1rem; margin-bottom: 0.6rem; font-size: 0.85rem; }
+.requirements { display: flex; flex-wrap: wrap; align-items: center; gap: 0.4rem 1rem; margin-bottom: 0.6rem; font-size: 0.85rem; }
 h2 { margin: 0; }
 label { gap: 0.35rem; font-size: inherit; }
 .limit { display: flex; align-items: center; gap: 0.35rem; }

@@ -6,11 +6,11 @@ import ../rules/scoring { Outcome }
 import ./fields { NumberField }
 import ./shown
 
-pub view Demands() {
+pub view RequirementFields() {
   wanted = shown.study.requirements
 
-  <section class="demands" aria-labelledby="demands">
-    <h2 id="demands" class="caption">"Must have"</h2>
+  <section class="requirements" aria-labelledby="requirements">
+    <h2 id="requirements" class="caption">"Must have"</h2>
     <label>
       <input
         type="checkbox"

@@ -43,7 +43,7 @@ test "a limit counts only while it's ticked, and names the event that passes it"
 
 test "requirements can rule out everything" {
   tab = open_tab("/")
-  for demand in ["Sandbox", "No wait over", "Package up to", "Labor up to"] { tab.click(demand) }
+  for box in ["Sandbox", "No wait over", "Package up to", "Labor up to"] { tab.click(box) }
   expect tab.is_visible("No option wins")
   expect tab.texts(css(".option-c .reasons li"))
     == ["Fix to TLS, Jan 19: users wait 8 days, and the limit is 7. In all, 7 waits are too long."]
@@ -112,6 +112,6 @@ test "the three limits share a row, or else each has its own" {
     tab.resize(width, 800)
     rows = Set.of(tab.bounding_boxes(css(".limit")).map(box => box.y.to_fixed(0))).size
     expect (width, rows) == (width, if width < 740 { 3 } else { 1 })
-    expect not tab.overflows_horizontally(css(".demands"))
+    expect not tab.overflows_horizontally(css(".requirements"))
   }
 }
