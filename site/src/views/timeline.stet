@@ -1,10 +1,9 @@
 // The year as a chart. Its events are on top, and what they do to each option is underneath.
 import icons { Icon }
-import ../drawing/effects { Mark, Wait }
-import ../drawing/lanes
+import ../drawing/lanes { Mark, Marker, Strip, Wait }
 import ../explaining
-import ../rules/calendar { Month, days_in_year }
-import ../rules/scenario { Event, Kind }
+import ../rules/calendar { Month }
+import ../rules/scenario { Kind }
 import ../rules/scoring { Outcome }
 import ./event_drag
 import ./event_form
@@ -45,11 +44,6 @@ pub view Timeline() {
   </p>
 }
 
-fn percent_of_year(days: Int) -> F64 { (F64(days) * 100.0 / F64(days_in_year)).round_to(2) }
-
-// A span that runs into next year is drawn up to the edge.
-fn span_width(start: Int, days: Int) -> F64 { percent_of_year(min(days, days_in_year - start)) }
-
 view Months() {
   <div class="months" id="months" aria-hidden="true">
     for month in Month.all {
@@ -59,18 +53,18 @@ view Months() {
 }
 
 view Lane(kind: Kind) {
-  markers = lanes.stacked(event_drag.preview.scenario.events.filter(it => it.what.kind() == kind))
-  rows = (markers.map(marker => marker.row).max() else 0) + 1
+  markers = lanes.markers(event_drag.preview.scenario.events.filter(it => it.what.kind() == kind))
 
   <div class="lane lane-{kind.name}">
-    <span class="heading">{kind.plural} <small>"{markers.size}"</small></span>
-    <div class="track" style.height="{rows * 28 + 8}px">
-      for marker in markers key marker.event.id { <Marker entry={marker.event} row={marker.row}/> }
+    <span class="heading">{kind.plural} <small>"{markers.shapes.size}"</small></span>
+    <div class="track" style.height="{markers.height}px">
+      for marker in markers.shapes key marker.event.id { <EventMarker marker={marker}/> }
     </div>
   </div>
 }
 
-view Marker(entry: Event, row: Int) {
+view EventMarker(marker: Marker) {
+  entry = marker.event
   title = explaining.event_title(entry, shown.scenario)
 
   <button
@@ -79,9 +73,9 @@ view Marker(entry: Event, row: Int) {
     title={title}
     on.pointerdown={event_drag.press(entry, event)}
     on.click={if not event_drag.is_end_of_drag(event) { event_form.open(entry) }}
-    style.left="{percent_of_year(entry.day)}%"
-    style.top="{row * 28 + 6}px"
-    style.width="{span_width(entry.day, lanes.length(entry))}%"
+    style.left="{marker.left}%"
+    style.top="{marker.top}px"
+    style.width="{marker.width}%"
   >
     match entry.what {
       :release => <Icon name={icons.package}/>
@@ -108,23 +102,20 @@ view Effects(outcome: Outcome) {
       <span class="letter">{option.letter.label}</span><span class="name">{option.name}</span>
     </span>
     <div class="track" aria-hidden="true">
-      <Rebuilds marks={effects.marks(outcome.lines)}/>
-      <Waits waits={effects.waits(outcome.lines)}/>
+      <Rebuilds marks={lanes.marks(outcome.lines)}/>
+      <Waits waits={lanes.waits(outcome.lines)}/>
     </div>
   </div>
 }
 
-view Rebuilds(marks: List<Mark>) {
-  rows = (marks.map(mark => mark.row).max() else 0) + 1
-  row_height = if marks.any(mark => mark.events > 1) { 20 } else { 10 }
-
-  <div class="rebuilds" style.height="{rows * row_height + 4}px">
-    for mark in marks {
+view Rebuilds(marks: Strip<Mark>) {
+  <div class="rebuilds" style.height="{marks.height}px">
+    for mark in marks.shapes {
       <i
         class="rebuild"
         class.several={mark.events > 1}
-        style.left="{percent_of_year(mark.day)}%"
-        style.bottom="{mark.row * row_height}px"
+        style.left="{mark.left}%"
+        style.bottom="{mark.bottom}px"
       >
         if mark.events > 1 { "{mark.events}" }
       </i>
@@ -132,16 +123,14 @@ view Rebuilds(marks: List<Mark>) {
   </div>
 }
 
-view Waits(waits: List<Wait>) {
-  rows = (waits.map(wait => wait.row).max() else 0) + 1
-
-  <div class="waits" style.height="{rows * 28 + 2}px">
-    for wait in waits {
+view Waits(waits: Strip<Wait>) {
+  <div class="waits" style.height="{waits.height}px">
+    for wait in waits.shapes {
       <i
         class="wait"
-        style.left="{percent_of_year(wait.start)}%"
-        style.top="{wait.row * 28}px"
-        style.width="{span_width(wait.start, wait.days)}%"
+        style.left="{wait.left}%"
+        style.top="{wait.top}px"
+        style.width="{wait.width}%"
       >
         <small>"{wait.days}"</small>
       </i>
